@@ -1,0 +1,36 @@
+// The routes for what a reader wants from their suggestions.
+import json { Json }
+import server/http { Request, Response, SignedIn }
+import server/private_rows { Private }
+import server/verbs { Verbs }
+import ./access { Viewer }
+import ./state { DailyLimit, database, Preferences, State }
+
+pub fn add_routes(edit router: http.Router<Text>) {
+  router.read("GET /preferences", show)
+  router.write("PUT /preferences", set)
+}
+
+const default_daily_limit = 20
+
+pub fn of(state: State, viewer: Viewer) -> Preferences {
+  stored = state.preferences.get(viewer.id())
+    else return Preferences { daily_limit: default_daily_limit }
+
+  viewer.open(stored)
+}
+
+data PreferencesBody is Json { daily_limit: DailyLimit }
+
+fn show(caller: SignedIn<Text>, request: Request) -> PreferencesBody {
+  preferences = database.read(request, state => of(state, access.viewer_for(caller)))
+  PreferencesBody { daily_limit: preferences.daily_limit }
+}
+
+fn set(caller: SignedIn<Text>, request: Request, new: PreferencesBody) -> Response {
+  preferences = Preferences { daily_limit: new.daily_limit }
+  database.write(request, caller, (state, tx) => {
+    state.preferences.put(tx.user_id, Private(tx.user_id, preferences))
+    http.empty(204)
+  })
+}
