@@ -28,7 +28,7 @@ test "nobody else can tell what Ann wants to read" with scenarios {
     _ = worlds.secretly(
       owner: ann,
       outsiders: [bo, anonymous()],
-      () => ann.put("/preferences", `{"daily_limit":3}`),
+      () => ann.put("/preferences", `{"topics":["law"],"daily_limit":3}`),
     )
   })
 }

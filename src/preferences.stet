@@ -5,6 +5,7 @@ import server/private_rows { Private }
 import server/verbs { Verbs }
 import ./access { Viewer }
 import ./state { DailyLimit, database, Preferences, State }
+import ./topics { Topic, TypedTopic }
 
 pub fn add_routes(edit router: http.Router<Text>) {
   router.read("GET /preferences", show)
@@ -15,20 +16,23 @@ const default_daily_limit = 20
 
 pub fn of(state: State, viewer: Viewer) -> Preferences {
   stored = state.preferences.get(viewer.id())
-    else return Preferences { daily_limit: default_daily_limit }
+    else return Preferences { topics: [], daily_limit: default_daily_limit }
 
   viewer.open(stored)
 }
 
-data PreferencesBody is Json { daily_limit: DailyLimit }
+data PreferencesResponse is Json { topics: List<Topic>, daily_limit: DailyLimit }
 
-fn show(caller: SignedIn<Text>, request: Request) -> PreferencesBody {
+fn show(caller: SignedIn<Text>, request: Request) -> PreferencesResponse {
   preferences = database.read(request, state => of(state, access.viewer_for(caller)))
-  PreferencesBody { daily_limit: preferences.daily_limit }
+  PreferencesResponse { topics: preferences.topics, daily_limit: preferences.daily_limit }
 }
 
-fn set(caller: SignedIn<Text>, request: Request, new: PreferencesBody) -> Response {
-  preferences = Preferences { daily_limit: new.daily_limit }
+type WantedTopics = List<TypedTopic> where it.size <= 100
+data NewPreferences is Json { topics: WantedTopics, daily_limit: DailyLimit }
+
+fn set(caller: SignedIn<Text>, request: Request, new: NewPreferences) -> Response {
+  preferences = Preferences { topics: topics.normalize(new.topics), daily_limit: new.daily_limit }
   database.write(request, caller, (state, tx) => {
     state.preferences.put(tx.user_id, Private(tx.user_id, preferences))
     http.empty(204)

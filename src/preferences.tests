@@ -4,12 +4,30 @@ import ./helpers { sign_up, with_server }
 test "a daily limit is saved only if it's in range" with scenarios {
   with_server(() => {
     ann = sign_up("ann")
-    for body in [`{}`, `{"daily_limit":0}`, `{"daily_limit":10001}`] {
+    for body in [
+      `{"topics":[]}`,
+      `{"topics":[],"daily_limit":0}`,
+      `{"topics":[],"daily_limit":10001}`,
+    ] {
       expect ann.put("/preferences", body).status() == 400
     }
 
     expect ann.get("/preferences").int_at("daily_limit") == 20
-    expect ann.put("/preferences", `{"daily_limit":10000}`).status() == 204
+    expect ann.put("/preferences", `{"topics":[],"daily_limit":10000}`).status() == 204
     expect ann.get("/preferences").int_at("daily_limit") == 10_000
+  })
+}
+
+test "topics are saved in one spelling, and a blank or unprintable one is refused" with scenarios {
+  with_server(() => {
+    ann = sign_up("ann")
+    expect ann.put("/preferences", `{"topics":["Tax ","law","LAW"],"daily_limit":5}`).status()
+      == 204
+    for topic in ["", " ", `a\nb`, "a".repeat(51)] {
+      expect ann.put("/preferences", "\{\"topics\":[\"{topic}\"],\"daily_limit\":5}").status()
+        == 400
+    }
+
+    expect ann.get("/preferences").json_at("topics") == `["law","tax"]`
   })
 }

@@ -3,11 +3,13 @@
 import server/private_rows { Private }
 import server/saved_state { Tx }
 import server/store
+import ./topics { Topic }
 
 // The most posts that a reader wants in one day.
 pub type DailyLimit = Int where 1 <= it <= 10_000
 
-pub data Preferences { daily_limit: DailyLimit }
+// A reader with no topics wants every story.
+pub data Preferences { topics: List<Topic>, daily_limit: DailyLimit }
 
 // Any module can find, count, save and remove a `Private` row, but can only look inside one through
 // access.stet.

@@ -8,7 +8,7 @@ fn sample_state() -> State {
 }
 
 fn preferences_of(owner: Str) -> Private<Preferences> {
-  Private(owner, Preferences { daily_limit: 5 })
+  Private(owner, Preferences { topics: [], daily_limit: 5 })
 }
 
 // Returns whether the rules let `user_id` make this edit to the sample state.
