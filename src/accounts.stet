@@ -1,4 +1,5 @@
 // Signing up, logging in and leaving.
+import error
 import server/account
 import server/http { Anyone, NoLimit, Request, Response, SignedIn }
 import server/members
@@ -15,7 +16,15 @@ pub fn add_routes(edit router: http.Router<Text>) {
     group.write("DELETE /me", leave)
   })
 
-  members.on_removed(edit router, database, State.remove_member)
+  database.background(edit router, operator => {
+    members.clean_up_removed(operator, database, State.remove_some_of_member)
+  })
+}
+
+// Fails with 404 if there's no such account. A name is only a handle here, so one that looks like
+// an email address needn't be confirmed.
+pub fn named(directory: members.Members, name: Str) -> members.Member {
+  error.found(directory.any_by_name(name))
 }
 
 // server/members limits these two itself.

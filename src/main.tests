@@ -3,16 +3,27 @@ import server/access_test { Customer }
 import server/request_search
 import server/scenarios { anonymous, day, wait }
 import server/two_worlds
-import ./helpers { log_in, sign_up, with_server }
+import ./helpers { log_in, post_link, sign_up, with_server }
 
 fn set_up_customer(name: Str) -> Customer {
   (owner, spare) = (sign_up(name), log_in(name))
+  story = post_link(sign_up("{name}-friend"), "news", ["law"]).text_at("story")
+  expect owner.post("/stories/{story}/reposts", "").status() == 201
+  expect post_link(owner, name).status() == 201
+  expect owner.get("/accounts/{name}/posts").status() == 200
   Customer { people: [owner], leavers: [(spare, spare.new_request("POST", "/logout", ""))] }
 }
 
 test "each route keeps members apart" with scenarios {
   set_time_limit(5m)
-  access_test.run(with_server, set_up_customer)
+  access_test.run(with_server, set_up_customer, [
+    // Stories and posts are for every member, and anyone may add a post under another's story.
+    // State.rules keeps them from changing each other's posts.
+    :shared_reply("POST /posts"),
+    :shared_table("posts"),
+    :shared("/stories/*"),
+    :shared("/accounts/*"),
+  ])
 }
 
 // This fails if a generated request breaks a rule in state.stet, causes a panic or gets a 500.

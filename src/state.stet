@@ -3,6 +3,7 @@
 import server/private_rows { Private }
 import server/saved_state { Tx }
 import server/store
+import ./links { Link }
 import ./topics { Topic }
 
 // The most posts that a reader wants in one day.
@@ -11,20 +12,55 @@ pub type DailyLimit = Int where 1 <= it <= 10_000
 // A reader with no topics wants every story.
 pub data Preferences { topics: List<Topic>, daily_limit: DailyLimit }
 
+pub data Story { link: Link }
+pub data StoryIndexes { link: store.Index<Text> }
+
+pub StoryIndexes is store.Indexes<Text, Story> {
+  fn add_keys(edit self, _id: Text, story: Story) { @link.add_unique(Text(story.link)) }
+}
+
+// A post or a repost. An account has at most one for each story.
+pub data Post { at: Moment, topics: List<Topic> }
+pub data PostIndexes { account: store.Index<(Text, Moment)> }
+
+pub PostIndexes is store.Indexes<(Text, Text), Post> {
+  fn add_keys(edit self, key: (Text, Text), post: Post) { @account.add((key.1, post.at)) }
+}
+
+// Keys hold members' ids and not their names, since a name is free again once its member leaves.
+//
 // Any module can find, count, save and remove a `Private` row, but can only look inside one through
 // access.stet.
 pub type State {
-  pub preferences: store.Table<Text, Private<Preferences>> = store.Table(),  // by reader
+  // By reader.
+  pub preferences: store.Table<Text, Private<Preferences>> = store.Table(),
+
+  // By an id, which is higher for a newer story.
+  pub stories: store.Table<Text, Story, store.InMemory, StoryIndexes> = store.Table(),
+
+  // By story and account.
+  pub posts: store.Table<(Text, Text), Post, store.InMemory, PostIndexes> = store.Table(),
 }
 
 pub State is store.Tables
 
 pub const database = saved_state.Database<State>.new()
 
-// Deletes a removed member's rows. The library calls it as that member.
-pub fn State.remove_member(edit self, edit tx: Tx, _member_id: Str) {
-  State { preferences: _ } = self  // A new table won't compile until it's listed here.
+// Stories are never removed, so an id that's in another row always has one.
+pub fn State.link_of(self, story: Str) -> Link {
+  @stories.get(story)?.link else panic("a row names a story that isn't stored")
+}
+
+const removal_batch = 1_000
+
+// Deletes a batch of a removed member's rows, and returns whether there may be more. The library
+// calls it as that member.
+pub fn State.remove_some_of_member(edit self, edit tx: Tx, _member_id: Str) -> Bool {
+  // A new table won't compile until it's listed here. A story doesn't say who posted it, and stays.
+  State { preferences: _, stories: _, posts: _ } = self
+
   @preferences.remove(tx.user_id)
+  @posts.remove_range_by(it => it.account, :under(tx.user_id), removal_batch).size > 0
 }
 
 pub State is saved_state.Stored {
@@ -33,12 +69,23 @@ pub State is saved_state.Stored {
   // This runs after every change, whichever route or job made it. If a rule is broken, nothing is
   // saved.
   fn rules(before: State, after: State, edit tx: Tx) {
-    State { preferences } = after  // A new table won't compile until it's listed here.
+    // A new table won't compile until it's listed here.
+    State { preferences, stories, posts } = after
 
     own_preferences = preferences.all_changes(before.preferences, (reader, _, row) => {
       reader == tx.user_id and (row is none or row?.owner == reader)
     })
 
     tx.guard_rule("a reader can change only their own preferences", own_preferences)
+    tx.guard_rule("a story never changes", stories.all_old_rows(before.stories, _ => false))
+
+    own_posts = posts.all_changes(before.posts, ((_, account), _, _) => account == tx.user_id)
+    tx.guard_rule("a member can change only their own posts", own_posts)
+
+    true_posts = posts.all_changes(before.posts, ((story, _), earlier, post) => {
+      post is none or (earlier is none and post?.at == tx.now and stories.has(story))
+    })
+
+    tx.guard_rule("a post is of a stored story, and keeps the time that it was made", true_posts)
   }
 }

@@ -1,11 +1,19 @@
 // These tests break each rule in `State.rules` on purpose. The routes never do, so nothing else
 // would notice if a rule were weakened or removed.
 
+const now = Moment.from_seconds(1_000)
+
 fn sample_state() -> State {
   var state = State {}
   state.preferences.put("ann", preferences_of("ann"))
+  state.stories.put("story", story_at("story"))
+  state.posts.put(("story", "ann"), post_at(now - 1s))
   state
 }
+
+fn story_at(page: Str) -> Story { Story { link: Link("https://example.com/{page}") } }
+
+fn post_at(at: Moment) -> Post { Post { at, topics: [] } }
 
 fn preferences_of(owner: Str) -> Private<Preferences> {
   Private(owner, Preferences { topics: [], daily_limit: 5 })
@@ -14,7 +22,7 @@ fn preferences_of(owner: Str) -> Private<Preferences> {
 // Returns whether the rules let `user_id` make this edit to the sample state.
 fn is_allowed(user_id: Str, make_edit: fn(edit State)) -> Bool {
   before = sample_state()
-  var after = copy before, tx = saved_state.fake_tx(user_id, Moment.epoch())
+  var after = copy before, tx = saved_state.fake_tx(user_id, now)
   make_edit(edit after)
   saved_state.run_rules(before, after, edit tx)
   tx.broken_rule is none
@@ -28,9 +36,31 @@ test "a reader can change only their own preferences" {
   expect not is_allowed("bo", state => state.preferences.put("bo", preferences_of("ann")))
 }
 
-test "a removed member's preferences are deleted, and nobody else's are" {
-  var state = sample_state(), tx = saved_state.fake_tx("ann", Moment.epoch())
+test "a story never changes" {
+  expect is_allowed("bo", state => state.stories.put("new", story_at("new")))
+  expect not is_allowed("ann", state => state.stories.put("story", story_at("new")))
+  expect not is_allowed("ann", state => state.stories.remove("story"))
+}
+
+test "a member can change only their own posts" {
+  expect is_allowed("bo", state => state.posts.put(("story", "bo"), post_at(now)))
+  expect is_allowed("ann", state => state.posts.remove(("story", "ann")))
+  expect not is_allowed("ann", state => state.posts.put(("story", "bo"), post_at(now)))
+  expect not is_allowed("bo", state => state.posts.remove(("story", "ann")))
+}
+
+test "a post is of a stored story, and keeps the time that it was made" {
+  expect not is_allowed("bo", state => state.posts.put(("unknown", "bo"), post_at(now)))
+  expect not is_allowed("bo", state => state.posts.put(("story", "bo"), post_at(now - 1ms)))
+  expect not is_allowed("ann", state => state.posts.put(("story", "ann"), post_at(now)))
+}
+
+test "all of a removed member's rows are deleted, and nobody else's are" {
+  var state = sample_state(), tx = saved_state.fake_tx("bo", now)
   state.preferences.put("bo", preferences_of("bo"))
-  state.remove_member(edit tx, "ann")
-  expect state.preferences.all().keys() == ["bo"]
+  for i in 0..2_500 { state.posts.put(("{i}", "bo"), post_at(now)) }
+
+  while state.remove_some_of_member(edit tx, "bo") {}
+  expect state.preferences.all().keys() == ["ann"]
+  expect state.posts.all().keys() == [("story", "ann")]
 }

@@ -1,0 +1,81 @@
+import tasks
+import server/scenarios { day, stored_rows, wait }
+import ./helpers { post_link, sign_up, with_server }
+
+test "a link is one story, whoever posts or reposts it and however it's spelled" with scenarios {
+  with_server(() => {
+    (ann, bo, cy) = (sign_up("ann"), sign_up("bo"), sign_up("cy"))
+    first = ann.post("/posts", `{"link":"https://Example.com/a#top","topics":["Law"]}`)
+    expect first.status() == 201 and first.text_at("link") == "https://example.com/a"
+    expect first.json_at("topics") == `["law"]`
+
+    story = first.text_at("story")
+    expect post_link(bo, "a?utm_source=x").text_at("story") == story
+    expect cy.post("/stories/{story}/reposts", "").status() == 201
+    expect ann.get("/accounts/CY/posts").text_at("posts.0.story") == story
+    expect post_link(bo, "b").text_at("story") != story
+  })
+}
+
+test "posting a story again doesn't move the time that it was first carried" with scenarios {
+  with_server(() => {
+    ann = sign_up("ann")
+    first = post_link(ann, "a")
+    wait(1m)
+    expect post_link(ann, "a").text_at("error") == "already_posted"
+    expect ann.post("/stories/{first.text_at("story")}/reposts", "").status() == 409
+    expect ann.get("/accounts/ann/posts").json_at("posts") == "[{first.body}]"
+  })
+}
+
+test "a bad link, an unknown story and an unknown account are refused" with scenarios {
+  with_server(() => {
+    ann = sign_up("ann")
+    refused = ann.post("/posts", `{"link":"javascript:alert(1)"}`)
+    expect refused.status() == 400 and refused.text_at("field") == "link"
+    expect ann.post("/stories/nothing/reposts", "").status() == 404
+    expect ann.get("/accounts/nobody/posts").status() == 404
+  })
+}
+
+test "an account may post 200 times in 24 hours, and its posts come in pages" with scenarios {
+  with_server(() => {
+    ann = sign_up("ann")
+    for i in 0..200 { expect post_link(ann, "{i}").status() == 201 }
+    expect post_link(ann, "last").status() == 429
+    expect stored_rows("stories").size == 200
+    wait(day)
+    expect post_link(ann, "last").status() == 201
+
+    page = ann.get("/accounts/ann/posts?limit=200")
+    expect page.text_at("posts.0.link") == "https://example.com/last"
+    rest = ann.get("/accounts/ann/posts?from={page.text_at("next")}")
+    expect rest.int_at("posts.size") == 1 and rest.json_at("next") == "null"
+  })
+}
+
+test "members who post a new link at the same time share one story" with scenarios {
+  with_server(() => {
+    people = [sign_up("ann"), sign_up("bo")]
+    replies = simulate(only: [], () => tasks.map_index(3, i => post_link(people[i % 2], "a")))
+    expect replies.map(reply => reply.status()).sorted() == [201, 201, 409]
+    expect stored_rows("stories").size == 1
+  })
+}
+
+test "a member's posts go when they leave" with scenarios {
+  with_server(() => {
+    (ann, bo) = (sign_up("ann"), sign_up("bo"))
+    for person in [ann, bo] { expect post_link(person, "a").status() == 201 }
+    expect ann.delete("/me").status() == 204
+    wait(1m)
+    expect stored_rows("posts").size == 1
+    expect bo.get("/accounts/bo/posts").int_at("posts.size") == 1
+  })
+}
+
+test "an account whose name has an @ can be found" with scenarios {
+  with_server(() => {
+    expect sign_up("ann@work").get("/accounts/ann@work/posts").status() == 200
+  })
+}
