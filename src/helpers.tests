@@ -18,3 +18,11 @@ pub fn post_link(person: TestClient, page: Str, topics: [Str] = []) -> Reply {
   body = json.object().put("link", "https://example.com/{page}").put("topics", topics)
   person.post("/posts", body.finish())
 }
+
+pub fn start_following(reader: TestClient, name: Str) {
+  expect reader.put("/follows/{name}", `{"pinned":false}`).status() == 204
+}
+
+pub fn pin(reader: TestClient, name: Str) {
+  expect reader.put("/follows/{name}", `{"pinned":true}`).status() == 204
+}

@@ -12,6 +12,7 @@ import server/private_rows
 import server/saved_state
 import ./access
 import ./accounts
+import ./follows
 import ./posts
 import ./preferences
 import ./state { database }
@@ -22,6 +23,7 @@ claim never uses private_rows.read_as except [access.viewer_for]
 
 fn add_routes(edit router: http.Router<Text>) {
   accounts.add_routes(edit router)
+  follows.add_routes(edit router)
   posts.add_routes(edit router)
   preferences.add_routes(edit router)
   router.health("/healthz", () => true)
@@ -39,7 +41,7 @@ fn main() {
 
   http_config = http.Config {
     max_body: 65_536,
-    logged_params: ["id"],  // The log shows each write's :id, so it mustn't be a secret.
+    logged_params: ["id"],  // Not :name, since whom a reader follows is private.
   }
 
   // Check the settings first, since opening the data may upgrade it, and that can't be undone.

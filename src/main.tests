@@ -3,11 +3,13 @@ import server/access_test { Customer }
 import server/request_search
 import server/scenarios { anonymous, day, wait }
 import server/two_worlds
-import ./helpers { log_in, post_link, sign_up, with_server }
+import ./helpers { log_in, pin, post_link, sign_up, with_server }
 
 fn set_up_customer(name: Str) -> Customer {
   (owner, spare) = (sign_up(name), log_in(name))
-  story = post_link(sign_up("{name}-friend"), "news", ["law"]).text_at("story")
+  friend = sign_up("{name}-friend")
+  pin(owner, "{name}-friend")
+  story = post_link(friend, "news", ["law"]).text_at("story")
   expect owner.post("/stories/{story}/reposts", "").status() == 201
   expect post_link(owner, name).status() == 201
   expect owner.get("/accounts/{name}/posts").status() == 200
@@ -23,6 +25,10 @@ test "each route keeps members apart" with scenarios {
     :shared_table("posts"),
     :shared("/stories/*"),
     :shared("/accounts/*"),
+
+    // Anyone may follow any account.
+    :shared_input("PUT /follows/:name", "name"),
+    :shared_input("DELETE /follows/:name", "name"),
   ])
 }
 
@@ -36,11 +42,10 @@ test "no sequence of requests breaks a rule" (seed: request_search.Seed) with sc
 test "nobody else can tell what Ann wants to read" with scenarios {
   two_worlds.run(with_server, worlds => {
     (ann, bo) = (sign_up("ann"), sign_up("bo"))
-    _ = worlds.secretly(
-      owner: ann,
-      outsiders: [bo, anonymous()],
-      () => ann.put("/preferences", `{"topics":["law"],"daily_limit":3}`),
-    )
+    _ = worlds.secretly(owner: ann, outsiders: [bo, anonymous()], () => {
+      pin(ann, "bo")
+      ann.put("/preferences", `{"topics":["law"],"daily_limit":3}`)
+    })
   })
 }
 

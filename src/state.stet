@@ -27,6 +27,13 @@ pub PostIndexes is store.Indexes<(Text, Text), Post> {
   fn add_keys(edit self, key: (Text, Text), post: Post) { @account.add((key.1, post.at)) }
 }
 
+pub data Follow { is_pinned: Bool }
+pub data FollowIndexes { account: store.Index<Text> }
+
+pub FollowIndexes is store.Indexes<(Text, Text), Private<Follow>> {
+  fn add_keys(edit self, key: (Text, Text), _follow: Private<Follow>) { @account.add(key.1) }
+}
+
 // Keys hold members' ids and not their names, since a name is free again once its member leaves.
 //
 // Any module can find, count, save and remove a `Private` row, but can only look inside one through
@@ -40,6 +47,10 @@ pub type State {
 
   // By story and account.
   pub posts: store.Table<(Text, Text), Post, store.InMemory, PostIndexes> = store.Table(),
+
+  // By reader and account.
+  pub follows: store.Table<(Text, Text), Private<Follow>, store.InMemory, FollowIndexes> =
+    store.Table(),
 }
 
 pub State is store.Tables
@@ -57,10 +68,13 @@ const removal_batch = 1_000
 // calls it as that member.
 pub fn State.remove_some_of_member(edit self, edit tx: Tx, _member_id: Str) -> Bool {
   // A new table won't compile until it's listed here. A story doesn't say who posted it, and stays.
-  State { preferences: _, stories: _, posts: _ } = self
+  State { preferences: _, stories: _, posts: _, follows: _ } = self
 
-  @preferences.remove(tx.user_id)
-  @posts.remove_range_by(it => it.account, :under(tx.user_id), removal_batch).size > 0
+  member = tx.user_id
+  @preferences.remove(member)
+  @follows.remove_range(:under(member), removal_batch).size > 0
+    or @follows.remove_range_by(it => it.account, :exactly(member), removal_batch).size > 0
+    or @posts.remove_range_by(it => it.account, :under(member), removal_batch).size > 0
 }
 
 pub State is saved_state.Stored {
@@ -70,7 +84,7 @@ pub State is saved_state.Stored {
   // saved.
   fn rules(before: State, after: State, edit tx: Tx) {
     // A new table won't compile until it's listed here.
-    State { preferences, stories, posts } = after
+    State { preferences, stories, posts, follows } = after
 
     own_preferences = preferences.all_changes(before.preferences, (reader, _, row) => {
       reader == tx.user_id and (row is none or row?.owner == reader)
@@ -87,5 +101,12 @@ pub State is saved_state.Stored {
     })
 
     tx.guard_rule("a post is of a stored story, and keeps the time that it was made", true_posts)
+
+    own_follows = follows.all_changes(before.follows, ((reader, account), _, row) => match row {
+      some(follow) => reader == tx.user_id and follow.owner == reader
+      none => reader == tx.user_id or (account == tx.user_id and tx.members.get(account) is none)
+    })
+
+    tx.guard_rule("only its reader can change a follow, until the account leaves", own_follows)
   }
 }

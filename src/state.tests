@@ -8,8 +8,11 @@ fn sample_state() -> State {
   state.preferences.put("ann", preferences_of("ann"))
   state.stories.put("story", story_at("story"))
   state.posts.put(("story", "ann"), post_at(now - 1s))
+  state.follows.put(("cy", "ann"), follow_by("cy"))
   state
 }
+
+fn follow_by(reader: Str) -> Private<Follow> { Private(reader, Follow { is_pinned: false }) }
 
 fn story_at(page: Str) -> Story { Story { link: Link("https://example.com/{page}") } }
 
@@ -55,12 +58,25 @@ test "a post is of a stored story, and keeps the time that it was made" {
   expect not is_allowed("ann", state => state.posts.put(("story", "ann"), post_at(now)))
 }
 
+test "only its reader can change a follow" {
+  expect is_allowed("bo", state => state.follows.put(("bo", "ann"), follow_by("bo")))
+  expect is_allowed("cy", state => state.follows.remove(("cy", "ann")))
+  expect not is_allowed("ann", state => state.follows.put(("bo", "ann"), follow_by("bo")))
+  expect not is_allowed("bo", state => state.follows.put(("bo", "ann"), follow_by("ann")))
+  expect not is_allowed("bo", state => state.follows.remove(("cy", "ann")))
+}
+
 test "all of a removed member's rows are deleted, and nobody else's are" {
   var state = sample_state(), tx = saved_state.fake_tx("bo", now)
   state.preferences.put("bo", preferences_of("bo"))
-  for i in 0..2_500 { state.posts.put(("{i}", "bo"), post_at(now)) }
+  for i in 0..2_500 {
+    state.posts.put(("{i}", "bo"), post_at(now))
+    state.follows.put(("bo", "{i}"), follow_by("bo"))
+    state.follows.put(("{i}", "bo"), follow_by("{i}"))
+  }
 
   while state.remove_some_of_member(edit tx, "bo") {}
   expect state.preferences.all().keys() == ["ann"]
   expect state.posts.all().keys() == [("story", "ann")]
+  expect state.follows.all().keys() == [("cy", "ann")]
 }

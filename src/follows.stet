@@ -1,0 +1,83 @@
+// The routes for whom a reader follows, and which of those they've pinned.
+import error
+import json { Json }
+import server/http { Request, Response, SignedIn }
+import server/members { Members }
+import server/private_rows { Private }
+import server/verbs { Verbs }
+import ./access { Viewer }
+import ./accounts
+import ./state { database, Follow, State }
+
+pub fn add_routes(edit router: http.Router<Text>) {
+  router.read("GET /follows", list)
+  router.write("PUT /follows/:name", follow)
+  router.write("DELETE /follows/:name", unfollow)
+}
+
+pub const max_follows = 1_000
+
+// A post is delivered to all of its account's followers in one change, which other writers wait
+// for.
+const max_followers = 10_000
+
+pub data Followed is Json { account: Text, pinned: Bool }
+
+// Returns the reader's follows in the order of their names.
+pub fn of(state: State, directory: Members, viewer: Viewer) -> List<Followed> {
+  var follows = List<Followed>()
+  for row in state.follows.all().under(viewer.id()) {
+    // A member's rows are deleted soon after they leave, but not at once.
+    account = directory.get(row.key().1) else continue
+    follows.push(Followed { account: account.name, pinned: viewer.open(row.value()).is_pinned })
+  }
+
+  follows.sorted_by(followed => followed.account[..])
+}
+
+data FollowsResponse is Json { follows: List<Followed> }
+
+fn list(caller: SignedIn<Text>, request: Request) -> FollowsResponse {
+  directory = database.members()
+  database.read(request, state => {
+    FollowsResponse { follows: of(state, directory, access.viewer_for(caller)) }
+  })
+}
+
+// `pinned` has no default, so that following an account again can't unpin it by accident.
+data NewFollow is Json { pinned: Bool }
+
+fn follow(caller: SignedIn<Text>, request: Request, name: Str, new: NewFollow) -> Response {
+  database.write(request, caller, (state, tx) => {
+    account = accounts.named(tx.members, name)
+    save_follow(edit state, tx.user_id, account.id, Follow { is_pinned: new.pinned })
+    http.empty(204)
+  })
+}
+
+fn save_follow(edit state: State, reader: Str, account: Str, row: Follow) {
+  if account == reader {
+    fail error.conflict("You can't follow yourself.", code: "self_follow")
+  }
+
+  if not state.follows.has((reader, account)) {
+    if state.follows.count_under(reader) >= max_follows {
+      fail error.conflict("You can follow 1,000 accounts.", code: "too_many_follows")
+    }
+
+    if state.follows.count_by(it => it.account, account) >= max_followers {
+      fail error.conflict("An account can have 10,000 followers.", code: "too_many_followers")
+    }
+  }
+
+  state.follows.put((reader, account), Private(reader, row))
+}
+
+fn unfollow(caller: SignedIn<Text>, request: Request, name: Str) -> Response {
+  database.write(request, caller, (state, tx) => {
+    key = (tx.user_id, accounts.named(tx.members, name).id)
+    if not state.follows.has(key) { fail error.not_found() }
+    state.follows.remove(key)
+    http.empty(204)
+  })
+}
