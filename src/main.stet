@@ -16,6 +16,7 @@ import ./follows
 import ./posts
 import ./preferences
 import ./state { database }
+import ./timeline
 
 // A private row can only be read for its owner, once they've signed in. That takes this claim and
 // those in access.stet. It doesn't hide a row's key, so a route has to narrow each walk itself.
@@ -26,6 +27,7 @@ fn add_routes(edit router: http.Router<Text>) {
   follows.add_routes(edit router)
   posts.add_routes(edit router)
   preferences.add_routes(edit router)
+  timeline.add_routes(edit router)
   router.health("/healthz", () => true)
 }
 

@@ -26,6 +26,11 @@ test "each route keeps members apart" with scenarios {
     :shared("/stories/*"),
     :shared("/accounts/*"),
 
+    // A timeline shows other members' stories, and their posts add to it. State.rules says when,
+    // and the test of two worlds, below, keeps it private.
+    :shared_table("arrivals"),
+    :shared_reply("GET /timeline"),
+
     // Anyone may follow any account.
     :shared_input("PUT /follows/:name", "name"),
     :shared_input("DELETE /follows/:name", "name"),
@@ -39,13 +44,15 @@ test "no sequence of requests breaks a rule" (seed: request_search.Seed) with sc
 
 // This runs in two worlds, and Ann acts in only one. Then Bo and a guest try every route, and the
 // test fails if they're sent anything different.
-test "nobody else can tell what Ann wants to read" with scenarios {
+test "nobody else can tell what Ann wants to read, or what has reached her" with scenarios {
   two_worlds.run(with_server, worlds => {
     (ann, bo) = (sign_up("ann"), sign_up("bo"))
     _ = worlds.secretly(owner: ann, outsiders: [bo, anonymous()], () => {
       pin(ann, "bo")
       ann.put("/preferences", `{"topics":["law"],"daily_limit":3}`)
     })
+
+    expect post_link(bo, "news", ["law"]).status() == 201
   })
 }
 

@@ -8,6 +8,7 @@ import ./accounts
 import ./links { Link }
 import ./paging { Paging }
 import ./state { database, Post, State, Story }
+import ./timeline
 import ./topics { Topic, TypedTopic }
 
 pub fn add_routes(edit router: http.Router<Text>) {
@@ -67,6 +68,7 @@ fn carry(edit state: State, tx: Tx, story: Str, post_topics: [Topic]) -> Respons
 
   new = Post { at: tx.now, topics: post_topics }
   state.posts.insert((story, tx.user_id), new)
+  timeline.deliver(edit state, tx, story)
   Created(describe(state, story, new)).respond()
 }
 

@@ -34,6 +34,16 @@ pub FollowIndexes is store.Indexes<(Text, Text), Private<Follow>> {
   fn add_keys(edit self, key: (Text, Text), _follow: Private<Follow>) { @account.add(key.1) }
 }
 
+// When a story first reached a reader, and the account that it came from.
+pub data Arrival { at: Moment, via: Text }
+pub data ArrivalIndexes { reader: store.Index<(Text, Moment)> }
+
+pub ArrivalIndexes is store.Indexes<(Text, Text), Private<Arrival>> {
+  fn add_keys(edit self, key: (Text, Text), arrival: Private<Arrival>) {
+    @reader.add((key.0, arrival.read_for_index(@reader).at))
+  }
+}
+
 // Keys hold members' ids and not their names, since a name is free again once its member leaves.
 //
 // Any module can find, count, save and remove a `Private` row, but can only look inside one through
@@ -51,6 +61,10 @@ pub type State {
   // By reader and account.
   pub follows: store.Table<(Text, Text), Private<Follow>, store.InMemory, FollowIndexes> =
     store.Table(),
+
+  // By reader and story.
+  pub arrivals: store.Table<(Text, Text), Private<Arrival>, store.InMemory, ArrivalIndexes> =
+    store.Table(),
 }
 
 pub State is store.Tables
@@ -62,20 +76,31 @@ pub fn State.link_of(self, story: Str) -> Link {
   @stories.get(story)?.link else panic("a row names a story that isn't stored")
 }
 
+// Returns the ids of those whom the account's posts reach, which are its followers and itself.
+pub fn State.audience_of(self, account: Str) -> List<Text> {
+  var readers = @follows.all_with_key(it => it.account, account).map(row => row.key().0)
+  readers.push(account)
+  readers
+}
+
 const removal_batch = 1_000
 
 // Deletes a batch of a removed member's rows, and returns whether there may be more. The library
 // calls it as that member.
 pub fn State.remove_some_of_member(edit self, edit tx: Tx, _member_id: Str) -> Bool {
   // A new table won't compile until it's listed here. A story doesn't say who posted it, and stays.
-  State { preferences: _, stories: _, posts: _, follows: _ } = self
+  State { preferences: _, stories: _, posts: _, follows: _, arrivals: _ } = self
 
   member = tx.user_id
   @preferences.remove(member)
   @follows.remove_range(:under(member), removal_batch).size > 0
     or @follows.remove_range_by(it => it.account, :exactly(member), removal_batch).size > 0
+    or @arrivals.remove_range(:under(member), removal_batch).size > 0
     or @posts.remove_range_by(it => it.account, :under(member), removal_batch).size > 0
 }
+
+// Whether this change is deleting the rows of that member, who has left.
+fn has_left(tx: Tx, member: Str) -> Bool { member == tx.user_id and tx.members.get(member) is none }
 
 pub State is saved_state.Stored {
   keeps_members = true
@@ -84,7 +109,7 @@ pub State is saved_state.Stored {
   // saved.
   fn rules(before: State, after: State, edit tx: Tx) {
     // A new table won't compile until it's listed here.
-    State { preferences, stories, posts, follows } = after
+    State { preferences, stories, posts, follows, arrivals } = after
 
     own_preferences = preferences.all_changes(before.preferences, (reader, _, row) => {
       reader == tx.user_id and (row is none or row?.owner == reader)
@@ -104,9 +129,28 @@ pub State is saved_state.Stored {
 
     own_follows = follows.all_changes(before.follows, ((reader, account), _, row) => match row {
       some(follow) => reader == tx.user_id and follow.owner == reader
-      none => reader == tx.user_id or (account == tx.user_id and tx.members.get(account) is none)
+      none => reader == tx.user_id or has_left(tx, account)
     })
 
     tx.guard_rule("only its reader can change a follow, until the account leaves", own_follows)
+
+    arrivals_kept = arrivals.all_changes(before.arrivals, ((reader, _), earlier, row) => {
+      earlier is none or (row is none and has_left(tx, reader))
+    })
+
+    tx.guard_rule("an arrival stays as it is until its reader leaves", arrivals_kept)
+
+    true_arrivals = arrivals.all_changes(before.arrivals, ((reader, story), _, row) => {
+      row is none
+        or (row == Private(reader, Arrival { at: tx.now, via: tx.user_id })
+          and posts.has((story, tx.user_id))
+          and not before.posts.has((story, tx.user_id))
+          and (reader == tx.user_id or follows.has((reader, tx.user_id))))
+    })
+
+    tx.guard_rule(
+      "a story arrives only as the reader, or an account they follow, posts it",
+      true_arrivals,
+    )
   }
 }

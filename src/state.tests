@@ -9,7 +9,13 @@ fn sample_state() -> State {
   state.stories.put("story", story_at("story"))
   state.posts.put(("story", "ann"), post_at(now - 1s))
   state.follows.put(("cy", "ann"), follow_by("cy"))
+  state.arrivals.put(("cy", "story"), arrival_for("cy", now - 1s, "ann"))
+  for reader in ["cy", "di"] { state.follows.put((reader, "bo"), follow_by(reader)) }
   state
+}
+
+fn arrival_for(reader: Str, at: Moment, via: Str) -> Private<Arrival> {
+  Private(reader, Arrival { at, via })
 }
 
 fn follow_by(reader: Str) -> Private<Follow> { Private(reader, Follow { is_pinned: false }) }
@@ -66,6 +72,32 @@ test "only its reader can change a follow" {
   expect not is_allowed("bo", state => state.follows.remove(("cy", "ann")))
 }
 
+// Returns whether Bo may save this arrival as he reposts the story.
+fn may_deliver(reader: Str, arrival: Private<Arrival>) -> Bool {
+  is_allowed("bo", state => {
+    state.posts.put(("story", "bo"), post_at(now))
+    state.arrivals.put((reader, "story"), arrival)
+  })
+}
+
+test "an arrival stays as it is" {
+  expect not may_deliver("cy", arrival_for("cy", now, "bo"))
+  expect not is_allowed("ann", state => state.arrivals.remove(("cy", "story")))
+}
+
+test "a story arrives only as the reader, or an account that they follow, posts it" {
+  expect may_deliver("di", arrival_for("di", now, "bo"))
+  expect may_deliver("bo", arrival_for("bo", now, "bo"))
+  expect not may_deliver("ed", arrival_for("ed", now, "bo"))
+  expect not may_deliver("di", arrival_for("di", now - 1ms, "bo"))
+  expect not may_deliver("di", arrival_for("di", now, "ann"))
+  expect not may_deliver("di", arrival_for("bo", now, "bo"))
+  for poster in ["ann", "bo"] {
+    arrival = arrival_for(poster, now, poster)
+    expect not is_allowed(poster, state => state.arrivals.put((poster, "story"), arrival))
+  }
+}
+
 test "all of a removed member's rows are deleted, and nobody else's are" {
   var state = sample_state(), tx = saved_state.fake_tx("bo", now)
   state.preferences.put("bo", preferences_of("bo"))
@@ -73,10 +105,12 @@ test "all of a removed member's rows are deleted, and nobody else's are" {
     state.posts.put(("{i}", "bo"), post_at(now))
     state.follows.put(("bo", "{i}"), follow_by("bo"))
     state.follows.put(("{i}", "bo"), follow_by("{i}"))
+    state.arrivals.put(("bo", "{i}"), arrival_for("bo", now, "ann"))
   }
 
   while state.remove_some_of_member(edit tx, "bo") {}
   expect state.preferences.all().keys() == ["ann"]
   expect state.posts.all().keys() == [("story", "ann")]
   expect state.follows.all().keys() == [("cy", "ann")]
+  expect state.arrivals.all().keys() == [("cy", "story")]
 }

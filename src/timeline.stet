@@ -1,0 +1,44 @@
+// The record of when each story first reached each account.
+import json { Json }
+import server/http { Request, SignedIn }
+import server/private_rows { Private }
+import server/saved_state { Tx }
+import server/verbs { Verbs }
+import ./access
+import ./links { Link }
+import ./paging { Paging }
+import ./state { Arrival, database, State }
+
+pub fn add_routes(edit router: http.Router<Text>) { router.read("GET /timeline", list) }
+
+// Records that a story which is being posted has reached its poster and their followers, unless it
+// had already.
+pub fn deliver(edit state: State, tx: Tx, story: Str) {
+  arrival = Arrival { at: tx.now, via: tx.user_id }
+  for reader in state.audience_of(tx.user_id) {
+    key = (reader, story)
+    if not state.arrivals.has(key) { state.arrivals.insert(key, Private(reader, arrival)) }
+  }
+}
+
+// `via` is null if that account has left.
+data TimelineEntry { story: Text, link: Link, at: Moment, via: Text? }
+TimelineEntry is Json { writes_null = true }
+
+data TimelineResponse { stories: List<TimelineEntry>, next: Text? }
+TimelineResponse is Json { writes_null = true }
+
+// The latest to arrive come first.
+fn list(caller: SignedIn<Text>, request: Request, paging: Paging) -> TimelineResponse {
+  directory = database.members()
+  database.read(request, state => {
+    viewer = access.viewer_for(caller)
+    rows = state.arrivals.all_by(it => it.reader).under(viewer.id()).reversed()
+    page = rows.page(paging.from, paging.limit, ((_, story), stored) => {
+      Arrival { at, via } = viewer.open(stored)
+      TimelineEntry { story, link: state.link_of(story), at, via: directory.get(via)?.name }
+    })
+
+    TimelineResponse { stories: page.items, next: page.next }
+  })
+}
