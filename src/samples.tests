@@ -7,7 +7,11 @@ pub fn hour(hours: Int) -> Moment { start + 1h * hours }
 
 // Each carry is an account, and the hours since the period started.
 pub fn story(carries: [(Str, Int)], is_on_topic: Bool = true) -> Story {
-  Story { id: "", is_on_topic, carries: carries.map(((account, hours)) => Carry { account, at: hour(hours) }) }
+  Story {
+    id: "",
+    is_on_topic,
+    carries: carries.map(((account, hours)) => Carry { account, at: hour(hours) }),
+  }
 }
 
 pub fn list_of(names: Str) -> Set<Text> { Set.of(names.words().map(name => Text(name))) }
