@@ -12,6 +12,7 @@ import server/private_rows
 import server/saved_state
 import ./access
 import ./accounts
+import ./advice
 import ./follows
 import ./posts
 import ./preferences
@@ -24,6 +25,7 @@ claim never uses private_rows.read_as except [access.viewer_for]
 
 fn add_routes(edit router: http.Router<Text>) {
   accounts.add_routes(edit router)
+  advice.add_routes(edit router)
   follows.add_routes(edit router)
   posts.add_routes(edit router)
   preferences.add_routes(edit router)

@@ -21,10 +21,13 @@ pub StoryIndexes is store.Indexes<Text, Story> {
 
 // A post or a repost. An account has at most one for each story.
 pub data Post { at: Moment, topics: List<Topic> }
-pub data PostIndexes { account: store.Index<(Text, Moment)> }
+pub data PostIndexes { account: store.Index<(Text, Moment)>, time: store.Index<Moment> }
 
 pub PostIndexes is store.Indexes<(Text, Text), Post> {
-  fn add_keys(edit self, key: (Text, Text), post: Post) { @account.add((key.1, post.at)) }
+  fn add_keys(edit self, key: (Text, Text), post: Post) {
+    @account.add((key.1, post.at))
+    @time.add(post.at)
+  }
 }
 
 pub data Follow { is_pinned: Bool }

@@ -1,0 +1,54 @@
+import server/scenarios { TestClient, day, move_clock, wait }
+import ./helpers { log_in, pin, post_link, sign_up, start_following, with_server }
+
+// Ann reads about law, and follows Echo, Gossip and Slow. Scout is first with every story on law,
+// and Echo only repeats Slow.
+fn set_up_office() -> TestClient {
+  (ann, scout, slow) = (sign_up("ann"), sign_up("scout"), sign_up("slow"))
+  (echo, gossip) = (sign_up("echo"), sign_up("gossip"))
+  expect ann.put("/preferences", `{"topics":["law"],"daily_limit":10}`).status() == 204
+  for name in ["echo", "gossip", "slow"] { start_following(ann, name) }
+
+  for page in ["ruling", "appeal", "scoop"] { _ = post_link(scout, page, ["Law"]) }
+  _ = post_link(gossip, "party", ["fun"])
+  move_clock(6h)
+  for page in ["ruling", "appeal"] { _ = post_link(slow, page) }
+  move_clock(1h)
+  _ = post_link(echo, "ruling")
+  ann
+}
+
+fn redundant_follows(reader: TestClient) -> List<Text> {
+  report = json.decode<RedundancyResponse>(reader.get("/redundancy").body)
+  report.follows.filter(verdict => verdict.redundant).map(verdict => verdict.account)
+}
+
+test "only a follow that adds nothing on any topic is redundant" with scenarios {
+  with_server(() => {
+    report = set_up_office().get("/redundancy")
+    expect report.json_at("follows.0")
+      == `{"account":"echo","pinned":false,"redundant":true,"lost":0,"delayed":0,"on_topic":0}`
+    expect report.json_at("follows.1")
+      == `{"account":"gossip","pinned":false,"redundant":false,"lost":1,"delayed":0,"on_topic":0}`
+    expect report.json_at("follows.2")
+      == `{"account":"slow","pinned":false,"redundant":false,"lost":1,"delayed":1,"on_topic":2}`
+  })
+}
+
+test "a post counts until the end of the 30th day after it" with scenarios {
+  with_server(() => {
+    _ = set_up_office()  // This leaves the time at 16:00.
+    move_clock(day * 30 + 7h + 59m)
+    expect redundant_follows(log_in("ann")) == ["echo"]
+    move_clock(1m)
+    expect redundant_follows(log_in("ann")) == ["echo", "gossip", "slow"]
+  })
+}
+
+test "an account that has left no longer makes another redundant" with scenarios {
+  with_server(() => {
+    ann = set_up_office()
+    expect log_in("slow").delete("/me").status() == 204
+    expect redundant_follows(ann) == []
+  })
+}

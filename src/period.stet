@@ -1,0 +1,17 @@
+// "Last month" is today so far and the 30 days before it, in UTC.
+import json { Json }
+import time
+
+pub const day_count = 31
+
+// Both ends are included.
+pub data Period is Json { start: Moment, end: Moment }
+
+pub fn last_month(now: Moment) -> Period {
+  Period { start: now.round_down(24h) - 24h * (day_count - 1), end: now }
+}
+
+test "last month starts at midnight" {
+  period = last_month(time.parse("2027-03-31T23:59:59Z") else panic("bad time"))
+  expect "{period.start}" == "2027-03-01T00:00:00.000Z"
+}
