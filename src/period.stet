@@ -11,7 +11,14 @@ pub fn last_month(now: Moment) -> Period {
   Period { start: now.round_down(24h) - 24h * (day_count - 1), end: now }
 }
 
+// Counts from 0, and returns none for a time outside the period.
+pub fn Period.day_of(self, at: Moment) -> Size? {
+  if @start <= at <= @end { (at - @start).ms() / 24h.ms() } else { none }
+}
+
 test "last month starts at midnight" {
   period = last_month(time.parse("2027-03-31T23:59:59Z") else panic("bad time"))
   expect "{period.start}" == "2027-03-01T00:00:00.000Z"
+  expect period.day_of(period.start) == 0 and period.day_of(period.end) == day_count - 1
+  expect period.day_of(period.start - 1ms) is none and period.day_of(period.end + 1ms) is none
 }

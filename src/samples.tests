@@ -1,7 +1,9 @@
 // Histories for the tests that need no server.
+import ./period
 import ./replay { Carry, Story }
 
 pub const start = Moment.from_seconds(86_400 * 20_000)
+pub const month = period.last_month(start + 24h * 31 - 1ms)
 
 pub fn hour(hours: Int) -> Moment { start + 1h * hours }
 
