@@ -1,0 +1,63 @@
+import ./replay { Story }
+import ./samples { list_of, month, story }
+
+// Returns the suggested accounts in order, each with its gain.
+fn suggested(
+  stories: [Story],
+  daily_limit: Int = 10,
+  pinned: Str = "",
+  followed: Str = "",
+  max_accounts: Int = 10,
+) -> Text {
+  wishes = Wishes {
+    pinned: list_of(pinned).keys(),
+    followed: list_of(followed),
+    daily_limit,
+    max_accounts,
+  }
+
+  picks = suggest(candidates.gather(stories, month), stories.size, wishes)
+  picks.map(pick => "{pick.account}:{pick.gain}").join(" ")
+}
+
+// Loud has more stories than Quiet, but half of what it posts is off topic.
+fn loud_and_quiet() -> List<Story> {
+  noise = story([("loud", 1)], is_on_topic: false)
+  [story([("loud", 1)]), story([("loud", 1)]), noise, noise, story([("quiet", 1)])]
+}
+
+test "accounts are added by coverage per post, and not by coverage" {
+  expect suggested(loud_and_quiet()) == "quiet:1000 loud:2000"
+  expect suggested(loud_and_quiet(), max_accounts: 1) == "quiet:1000"
+  expect suggested([]) == ""
+}
+
+test "the limit may be reached but not passed, on each day" {
+  expect suggested(loud_and_quiet(), daily_limit: 5) == "quiet:1000 loud:2000"
+  expect suggested(loud_and_quiet(), daily_limit: 4) == "quiet:1000"
+  expect suggested([story([("ann", 23)]), story([("ann", 24)])], daily_limit: 1) == "ann:2000"
+}
+
+test "an account that doesn't fit is passed over for a worse one that does" {
+  stories = [story([("busy", 0)]), story([("busy", 0), ("slow", 6)])]
+  expect suggested(stories, daily_limit: 1) == "slow:500"
+}
+
+test "a story that's covered adds only what it gains by coming sooner" {
+  stories = [story([("fast", 0), ("slow", 6), ("echo", 7)])]
+  expect suggested(stories) == "fast:1000"
+  expect suggested(stories, pinned: "slow") == "slow:500 fast:500"
+}
+
+test "pinned accounts are kept, even if they're silent or over the limit" {
+  stories = loud_and_quiet() + [story([("tomorrow", 30)])]
+  expect suggested(stories, daily_limit: 1, pinned: "loud silent")
+    == "loud:2000 silent:0 tomorrow:1000"
+}
+
+test "a tie goes to the larger gain, then to a current follow, then to the first name" {
+  tie = story([("cy", 1), ("ann", 1), ("bo", 1)])
+  expect suggested([tie, story([("cy", 2)])], followed: "bo") == "cy:2000"
+  expect suggested([tie], followed: "bo") == "bo:1000"
+  expect suggested([tie]) == "ann:1000"
+}
