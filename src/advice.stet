@@ -1,34 +1,72 @@
 // The routes that replay last month to tell a reader who is worth following.
+import error
 import json { Json }
 import server/http { Request, SignedIn }
 import server/members { Members }
 import server/verbs { Verbs }
 import ./access { Viewer }
+import ./candidates { Candidate }
+import ./coverage
 import ./follows { Followed }
 import ./history
-import ./period { Period }
+import ./period { day_count, Period }
 import ./preferences
 import ./redundancy { Loss }
 import ./replay { Story }
-import ./state { database, State }
+import ./state { database, Preferences, State }
+import ./suggestion { Pick }
+import ./topics { Topic }
 
 pub fn add_routes(edit router: http.Router<Text>) {
   router.read("GET /redundancy", show_redundancy)
+  router.read("GET /suggestion", show_suggestion)
 }
 
 // All that one reader's advice is worked out from.
-type Month { period: Period, stories: List<Story>, follows: List<Followed> }
+type Month {
+  period: Period,
+  stories: List<Story>,
+  reader: Text,
+  wanted: Preferences,
+  follows: List<Followed>,
+}
 
 fn Month.load(state: State, directory: Members, viewer: Viewer, period: Period) -> Month {
   wanted = preferences.of(state, viewer)
   Month {
     period,
     stories: history.stories(state, directory, period, wanted.topics),
+    reader: error.found(directory.get(viewer.id())).name,
+    wanted,
     follows: follows.of(state, directory, viewer),
   }
 }
 
 fn Month.current_list(self) -> Set<Text> { Set.of(@follows.map(follow => follow.account)) }
+
+// Every account that posted, other than the reader's own.
+fn Month.candidates(self) -> Map<Text, Candidate> {
+  var found = candidates.gather(@stories, @period)
+  _ = found.swap_remove(@reader)
+  found
+}
+
+fn Month.suggest(self, among: Map<Text, Candidate>) -> List<Pick> {
+  claim every follow in @follows {
+    if follow.pinned {
+      any pick in result { pick.account == follow.account }
+    }
+  }
+
+  suggestion.suggest(among, @stories.size, suggestion.Wishes {
+    pinned: @follows.filter(follow => follow.pinned).map(follow => follow.account),
+    followed: @current_list(),
+    daily_limit: @wanted.daily_limit,
+    max_accounts: follows.max_follows,
+  })
+}
+
+fn list_of(picks: [Pick]) -> Set<Text> { Set.of(picks.map(pick => pick.account)) }
 
 data Verdict is Json {
   account: Text,
@@ -54,4 +92,66 @@ fn show_redundancy(caller: SignedIn<Text>, request: Request) -> RedundancyRespon
 
     RedundancyResponse { period: month.period, follows: verdicts }
   })
+}
+
+// What a list would have sent. `stories` counts those that earn coverage.
+data Totals is Json { accounts: Int, posts: Int, busiest_day: Int, stories: Int, coverage: Int }
+
+fn Month.totals(self, list: Set<Text>, among: Map<Text, Candidate>) -> Totals {
+  var posts = [0; day_count], offered = Set<Size>()
+  for account, candidate in among {
+    if not list.has(account) { continue }
+    for day, count in candidate.posts { posts[day] += count }
+    for offer in candidate.offers { offered.add(offer.story) }
+  }
+
+  Totals {
+    accounts: list.size,
+    posts: posts.sum(),
+    busiest_day: posts.max() else panic("a period has days"),
+    stories: offered.size,
+    coverage: coverage.total(@stories, list, @period.start),
+  }
+}
+
+data SuggestedAccount is Json { account: Text, pinned: Bool, followed: Bool, posts: Int, gain: Int }
+
+data SuggestionResponse is Json {
+  period: Period,
+  topics: List<Topic>,
+  daily_limit: Int,
+  over_limit: Bool,
+  accounts: List<SuggestedAccount>,
+  current: Totals,
+  suggested: Totals,
+}
+
+fn show_suggestion(caller: SignedIn<Text>, request: Request) -> SuggestionResponse {
+  (directory, last_month) = (database.members(), period.last_month(Clock.now()))
+  database.read(request, state => {
+    month = Month.load(state, directory, access.viewer_for(caller), last_month)
+    among = month.candidates()
+    picks = month.suggest(among)
+    suggested = month.totals(list_of(picks), among)
+    SuggestionResponse {
+      period: month.period,
+      topics: month.wanted.topics,
+      daily_limit: month.wanted.daily_limit,
+      over_limit: suggested.busiest_day > month.wanted.daily_limit,
+      accounts: picks.map(pick => month.describe(pick)),
+      current: month.totals(month.current_list(), among),
+      suggested,
+    }
+  })
+}
+
+fn Month.describe(self, pick: Pick) -> SuggestedAccount {
+  follow = @follows.first_where(follow => follow.account == pick.account)
+  SuggestedAccount {
+    account: pick.account,
+    pinned: follow?.pinned == true,
+    followed: follow is not none,
+    posts: pick.posts.sum(),
+    gain: pick.gain,
+  }
 }

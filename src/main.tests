@@ -31,6 +31,9 @@ test "each route keeps members apart" with scenarios {
     :shared_table("arrivals"),
     :shared_reply("GET /timeline"),
 
+    // Advice is worked out from everyone's posts.
+    :shared_reply("GET /suggestion"),
+
     // Anyone may follow any account.
     :shared_input("PUT /follows/:name", "name"),
     :shared_input("DELETE /follows/:name", "name"),

@@ -8,7 +8,7 @@ pub const day_count = 31
 pub data Period is Json { start: Moment, end: Moment }
 
 pub fn last_month(now: Moment) -> Period {
-  Period { start: now.round_down(24h) - 24h * (day_count - 1), end: now }
+  Period { start: now.round_down(24h) - 24h * (day_count - 1), end: now.round_down(1ms) }
 }
 
 // Counts from 0, and returns none for a time outside the period.
