@@ -6,13 +6,16 @@ import server/members { Members }
 import server/verbs { Verbs }
 import ./access { Viewer }
 import ./candidates { Candidate }
+import ./comparison
 import ./coverage
 import ./follows { Followed }
 import ./history
+import ./links { Link }
+import ./paging { PageSize }
 import ./period { day_count, Period }
 import ./preferences
 import ./redundancy { Loss }
-import ./replay { Story }
+import ./replay { Carry, Outcome, Story }
 import ./state { database, Preferences, State }
 import ./suggestion { Pick }
 import ./topics { Topic }
@@ -20,6 +23,7 @@ import ./topics { Topic }
 pub fn add_routes(edit router: http.Router<Text>) {
   router.read("GET /redundancy", show_redundancy)
   router.read("GET /suggestion", show_suggestion)
+  router.read("GET /comparison", show_comparison)
 }
 
 // All that one reader's advice is worked out from.
@@ -153,5 +157,88 @@ fn Month.describe(self, pick: Pick) -> SuggestedAccount {
     followed: follow is not none,
     posts: pick.posts.sum(),
     gain: pick.gain,
+  }
+}
+
+// `from` is the `next` of the page before, which is a story's id.
+data ComparisonQuery is http.Query {
+  outcome: Outcome? = none,
+  on_topic: Bool? = none,
+  from: Text? = none,
+  limit: PageSize = 50,
+}
+
+data Delivery is Json { at: Moment, via: Text }
+
+data ComparedStory {
+  story: Text,
+  link: Link,
+  on_topic: Bool,
+  outcome: Outcome,
+  current: Delivery?,
+  suggested: Delivery?,
+}
+
+ComparedStory is Json { writes_null = true }
+
+data Counts is Json { earlier: Int, later: Int, never: Int, new: Int, same: Int }
+
+data ComparisonResponse {
+  period: Period,
+  current: List<Text>,
+  suggested: List<Text>,
+  counts: Counts,
+  stories: List<ComparedStory>,
+  next: Text?,
+}
+
+ComparisonResponse is Json { writes_null = true }
+
+// The newest stories come first. `counts` covers every page and every outcome.
+fn show_comparison(
+  caller: SignedIn<Text>,
+  request: Request,
+  query: ComparisonQuery,
+) -> ComparisonResponse {
+  (directory, last_month) = (database.members(), period.last_month(Clock.now()))
+  database.read(request, state => {
+    month = Month.load(state, directory, access.viewer_for(caller), last_month)
+    (current, suggested) = (month.current_list(), list_of(month.suggest(month.candidates())))
+    var rows = comparison.rows(month.stories, current, suggested, month.period.start)
+    if query.on_topic is some(wanted) { rows.retain(row => row.story.is_on_topic == wanted) }
+    counts = count_outcomes(rows)
+
+    if query.outcome is some(wanted) { rows.retain(row => row.outcome == wanted) }
+    if query.from is some(last_id) { rows.retain(row => row.story.id < last_id) }
+    page = rows.first_items(query.limit).map(row => describe_row(state, row))
+    ComparisonResponse {
+      period: month.period,
+      current: current.keys(),
+      suggested: suggested.keys(),
+      counts,
+      stories: page,
+      next: if rows.size > page.size { page.last()?.story } else { none },
+    }
+  })
+}
+
+fn count_outcomes(rows: [comparison.Row]) -> Counts {
+  Counts {
+    earlier: rows.count(row => row.outcome is :earlier),
+    later: rows.count(row => row.outcome is :later),
+    never: rows.count(row => row.outcome is :never),
+    new: rows.count(row => row.outcome is :new),
+    same: rows.count(row => row.outcome is :same),
+  }
+}
+
+fn describe_row(state: State, row: comparison.Row) -> ComparedStory {
+  ComparedStory {
+    story: row.story.id,
+    link: state.link_of(row.story.id),
+    on_topic: row.story.is_on_topic,
+    outcome: row.outcome,
+    current: row.current.map(carry => Delivery { at: carry.at, via: carry.account }),
+    suggested: row.suggested.map(carry => Delivery { at: carry.at, via: carry.account }),
   }
 }

@@ -93,3 +93,46 @@ test "with no topics every story counts, and a reader isn't told to follow thems
     expect suggested_accounts(log_in("scout")) == ["gossip", "slow"]
   })
 }
+
+// Returns each story's page and outcome, following `next` to the end.
+fn compared(reader: TestClient, query: Str) -> List<Text> {
+  var found = List<Text>(), from = ""
+  loop {
+    reply = json.decode<ComparisonResponse>(reader.get("/comparison?{query}&from={from}").body)
+    for entry in reply.stories {
+      page = Text(entry.link).trim_prefix("https://example.com/")
+      found.push("{page} {entry.outcome.name}")
+    }
+
+    from = reply.next else return found
+  }
+}
+
+test "the comparison shows what would have come earlier or never, and what's new" with scenarios {
+  with_server(() => {
+    ann = set_up_office()
+    all: List<Text> = ["party never", "scoop new", "appeal earlier", "ruling earlier"]
+    expect compared(ann, "limit=4") == all and compared(ann, "limit=1") == all
+    expect compared(ann, "outcome=never") == ["party never"]
+    expect compared(ann, "on_topic=true&limit=2") == all[1..]
+    expect ann.get("/comparison?outcome=sometimes").status() == 400
+
+    reply = ann.get("/comparison?outcome=earlier&limit=1")
+    expect reply.json_at("counts") == `{"earlier":2,"later":0,"never":1,"new":1,"same":0}`
+    expect reply.text_at("stories.0.suggested.via") == "scout"
+    expect reply.text_at("stories.0.current.via") == "slow"
+    expect reply.text_at("stories.0.current.at") == ann.get("/timeline").text_at("stories.0.at")
+  })
+}
+
+test "a tight limit makes stories come later, and a pinned account's come as before"
+    with scenarios {
+  with_server(() => {
+    ann = set_up_office()
+    start_following(ann, "scout")
+    pin(ann, "gossip")
+    expect ann.put("/preferences", `{"topics":["law"],"daily_limit":3}`).status() == 204
+    expect compared(ann, "limit=50")
+      == ["party same", "scoop never", "appeal later", "ruling later"]
+  })
+}

@@ -33,6 +33,7 @@ test "each route keeps members apart" with scenarios {
 
     // Advice is worked out from everyone's posts.
     :shared_reply("GET /suggestion"),
+    :shared_reply("GET /comparison"),
 
     // Anyone may follow any account.
     :shared_input("PUT /follows/:name", "name"),

@@ -39,9 +39,9 @@ fn sole_source(story: Story, list: Set<Text>, start: Moment) -> (Text, Bool)? {
   first = try story.first_carry(list)
   runner_up = story.first_carry(list, dropped: first.account)
   match try replay.outcome(first.at, runner_up?.at, start) {
-    :lost => (first.account, true)
+    :never => (first.account, true)
     :later => (first.account, false)
-    :earlier | :gained | :same => none
+    :earlier | :new | :same => none
   }
 }
 

@@ -1,5 +1,6 @@
 // Replays a period's stories under a follow list, as if the reader had followed it all along.
 // Accounts are known by their names here.
+import json { Json }
 
 // An account posted or reposted a story.
 pub data Carry { account: Text, at: Moment }
@@ -33,7 +34,9 @@ spec fn is_kept(list: Set<Text>, dropped: Str?, account: Str) -> Bool {
 }
 
 // How a story would have come if the reader had changed their list.
-pub type Outcome = earlier | later | lost | gained | same
+pub type Outcome = earlier | later | never | new | same
+
+pub Outcome is Json
 
 // Compares when a story arrives before and after a change of list. Returns none if it's in neither
 // timeline for the period.
@@ -44,15 +47,15 @@ pub fn outcome(before: Moment?, after: Moment?, start: Moment) -> Outcome? {
     match found {
       :earlier => before is some(b) and after is some(a) and a < b
       :later => before is some(b) and after is some(a) and a > b
-      :lost => before is not none and after is none
-      :gained => before is none and after is not none
+      :never => before is not none and after is none
+      :new => before is none and after is not none
       :same => before == after
     }
   }
 
   match (before, after) {
-    (some(was), none) if was >= start => :lost
-    (none, some(now)) if now >= start => :gained
+    (some(was), none) if was >= start => :never
+    (none, some(now)) if now >= start => :new
     (some(was), some(now)) if max(was, now) >= start => if now < was {
       :earlier
     } else if now > was {

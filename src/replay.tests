@@ -11,8 +11,8 @@ test "a story comes with its earliest carry on the list, whatever their order" {
 expect outcome(hour(2), hour(1), start) == :earlier
 expect outcome(hour(1), hour(2), start) == :later
 expect outcome(hour(0), hour(0), start) == :same
-expect outcome(hour(0), none, start) == :lost
-expect outcome(none, hour(0), start) == :gained
+expect outcome(hour(0), none, start) == :never
+expect outcome(none, hour(0), start) == :new
 expect outcome(none, none, start) is none
 
 test "a story from before the period counts only if one list brings it during the period" {
