@@ -79,3 +79,18 @@ test "whatever fails, a post is saved together with its arrivals, and only once"
     expect ann.get("/timeline").int_at("stories.size") == 3
   })
 }
+
+test "a post reaches every follower, and nobody else" with scenarios {
+  with_server(() => {
+    (star, stranger) = (sign_up("star"), sign_up("stranger"))
+    fans = ["ann", "bo", "cy"].map(name => sign_up(name))
+    for fan in fans { start_following(fan, "star") }
+    start_following(star, "stranger")
+    story = post_link(star, "a").text_at("story")
+    for fan in fans {
+      expect fan.get("/timeline").text_at("stories.0.story") == story
+    }
+
+    expect stranger.get("/timeline").int_at("stories.size") == 0
+  })
+}
