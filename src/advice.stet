@@ -21,9 +21,13 @@ import ./suggestion { Pick }
 import ./topics { Topic }
 
 pub fn add_routes(edit router: http.Router<Text>) {
-  router.read("GET /redundancy", show_redundancy)
-  router.read("GET /suggestion", show_suggestion)
-  router.read("GET /comparison", show_comparison)
+  // Each of these reads the whole month. On a large site that's past a request's usual CPU time, so
+  // they go on behind other work, and each reader may have only a few under way.
+  router.with(http.Options { slow: :finish }, group => {
+    group.read("GET /redundancy", show_redundancy)
+    group.read("GET /suggestion", show_suggestion)
+    group.read("GET /comparison", show_comparison)
+  })
 }
 
 // All that one reader's advice is worked out from.
