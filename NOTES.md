@@ -23,3 +23,39 @@ SPEC.md is a brief. These are the readings that were chosen, for the owner to co
 5. Each account that's suggested is the one that added the most new, timely coverage per post.
 6. The time that a story first reached me, or that someone carried it, is never rewritten or lost.
 7. Nobody else can read or change my topics, follows, pins or timeline, or post in my name.
+
+## Other rules that a user would notice
+**Stories and topics**
+- Two links are one story if they differ only in the case of the scheme or host, a default port, `.`
+  and `..` in the path, tracking parameters (`utm_*`, `fbclid`, `gclid`, `mc_cid`, `mc_eid`, `msclkid`)
+  or a fragment. A fragment that has a `/` or starts with `!` is kept. `http` and `https`, `www.` and
+  a final `/` make different stories.
+- A link is http or https, with an ASCII host, no user name or password, and at most 4,000 bytes.
+- Posting a link that's already a story is a repost with topics. An account carries a story once, and
+  a second try gets 409. A post can't be edited or deleted.
+- A story has every topic that anyone posted it with. Topics ignore case and surrounding spaces.
+- A reader with no topics wants every story. A new reader has none, and a daily limit of 20.
+
+**Follows and the timeline**
+- Any member may see an account's posts and follow it. Nobody can follow themselves.
+- Only a follow can be pinned, and unfollowing unpins it. A pinned account may still be called redundant.
+- Following brings no earlier posts, and unfollowing takes none away.
+- When a member leaves, their posts, follows, preferences and timeline are deleted. The links that
+  they shared stay as stories and in others' timelines, with no `via`.
+
+**Advice**
+- Both lists are replayed as if they'd been followed all month, without the reader's own posts. So
+  the comparison can differ from the timeline that was recorded.
+- Only stories first posted during the period earn coverage. An older one still counts in the
+  comparison and for redundancy, if either list would have brought it during the period.
+- Accounts that always tie are each redundant, though dropping them all would lose stories.
+- Any account but the reader's may be suggested. One that doesn't fit the limit is passed over, and
+  the list ends when none that fits adds anything, or at 1,000 accounts.
+- A tie in coverage per post goes to the larger gain, then to a current follow, then to the first name.
+- A suggestion changes no follows. Each page of a comparison is worked out afresh, and names the lists
+  that it used. Its `counts` follow `on_topic`, and not `outcome` or the page.
+
+**Limits**
+- An account may post or repost 200 times in 24 hours (429), follow 1,000 accounts and have 10,000
+  followers (409).
+- A topic has 1 to 50 characters. A post may have 10, and a reader 100. A daily limit is 1 to 10,000.
