@@ -49,6 +49,7 @@ test "no sequence of requests breaks a rule" (seed: request_search.Seed) with sc
 // This runs in two worlds, and Ann acts in only one. Then Bo and a guest try every route, and the
 // test fails if they're sent anything different.
 test "nobody else can tell what Ann wants to read, or what has reached her" with scenarios {
+  set_time_limit(5m)
   two_worlds.run(with_server, worlds => {
     (ann, bo) = (sign_up("ann"), sign_up("bo"))
     _ = worlds.secretly(owner: ann, outsiders: [bo, anonymous()], () => {
