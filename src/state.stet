@@ -130,6 +130,12 @@ pub State is saved_state.Stored {
 
     tx.guard_rule("a post is of a stored story, and keeps the time that it was made", true_posts)
 
+    posts_kept = posts.all_changes(before.posts, ((_, account), _, post) => {
+      post is not none or has_left(tx, account)
+    })
+
+    tx.guard_rule("a post stays until its account leaves", posts_kept)
+
     own_follows = follows.all_changes(before.follows, ((reader, account), _, row) => match row {
       some(follow) => reader == tx.user_id and follow.owner == reader
       none => reader == tx.user_id or has_left(tx, account)
@@ -155,5 +161,15 @@ pub State is saved_state.Stored {
       "a story arrives only as the reader, or an account they follow, posts it",
       true_arrivals,
     )
+
+    // This doesn't call `audience_of`, or a mistake there would change the rule too.
+    delivered = posts.all_changes(before.posts, ((story, account), _, post) => {
+      if post is none { return true }
+      followers = follows.all_with_key(it => it.account, account).keys()
+      arrivals.has((account, story))
+        and followers.all(((reader, _)) => arrivals.has((reader, story)))
+    })
+
+    tx.guard_rule("a post has reached its account and every follower", delivered)
   }
 }

@@ -1,5 +1,6 @@
 // These tests break each rule in `State.rules` on purpose. The routes never do, so nothing else
 // would notice if a rule were weakened or removed.
+import server/members
 
 const now = Moment.from_seconds(1_000)
 
@@ -9,7 +10,10 @@ fn sample_state() -> State {
   state.stories.put("story", story_at("story"))
   state.posts.put(("story", "ann"), post_at(now - 1s))
   state.follows.put(("cy", "ann"), follow_by("cy"))
-  state.arrivals.put(("cy", "story"), arrival_for("cy", now - 1s, "ann"))
+  for reader in ["ann", "cy"] {
+    state.arrivals.put((reader, "story"), arrival_for(reader, now - 1s, "ann"))
+  }
+
   for reader in ["cy", "di"] { state.follows.put((reader, "bo"), follow_by(reader)) }
   state
 }
@@ -28,13 +32,35 @@ fn preferences_of(owner: Str) -> Private<Preferences> {
   Private(owner, Preferences { topics: [], daily_limit: 5 })
 }
 
-// Returns whether the rules let `user_id` make this edit to the sample state.
+// Returns whether the rules let `user_id` make this edit to the sample state. A fake change has no
+// members, so to the rules this user has left.
 fn is_allowed(user_id: Str, make_edit: fn(edit State)) -> Bool {
-  before = sample_state()
-  var after = copy before, tx = saved_state.fake_tx(user_id, now)
+  passes_rules(sample_state(), saved_state.fake_tx(user_id, now), make_edit)
+}
+
+fn passes_rules(before: State, take tx: Tx, make_edit: fn(edit State)) -> Bool {
+  var after = copy before
   make_edit(edit after)
   saved_state.run_rules(before, after, edit tx)
   tx.broken_rule is none
+}
+
+// Returns a change that's made by a member who hasn't left.
+fn member_tx() -> Tx {
+  var sign_up = saved_state.fake_tx("", now)
+  member = members.add_account(edit sign_up, "flo", members.no_password(), database).to_member()
+  var tx = saved_state.fake_tx(member.id, now)
+  tx.members = sign_up.members
+  tx
+}
+
+// Saves a post of Bo's, and delivers it to everyone that it should reach.
+fn post_as_bo(edit state: State, story: Str = "story", at: Moment = now) {
+  state.posts.put((story, "bo"), post_at(at))
+  for reader in ["bo", "cy", "di"] {
+    if state.arrivals.has((reader, story)) { continue }
+    state.arrivals.put((reader, story), arrival_for(reader, now, "bo"))
+  }
 }
 
 test "a reader can change only their own preferences" {
@@ -52,15 +78,41 @@ test "a story never changes" {
 }
 
 test "a member can change only their own posts" {
-  expect is_allowed("bo", state => state.posts.put(("story", "bo"), post_at(now)))
-  expect is_allowed("ann", state => state.posts.remove(("story", "ann")))
-  expect not is_allowed("ann", state => state.posts.put(("story", "bo"), post_at(now)))
+  expect is_allowed("bo", state => post_as_bo(edit state))
   expect not is_allowed("bo", state => state.posts.remove(("story", "ann")))
+
+  // Cy and Ann have the story already, so only the name on the post is wrong.
+  expect is_allowed("cy", state => state.posts.put(("story", "cy"), post_at(now)))
+  expect not is_allowed("ann", state => state.posts.put(("story", "cy"), post_at(now)))
+}
+
+test "posts, arrivals and followers can be taken away only once their member has left" {
+  (rows, has_left) = (each("posts", "arrivals", "follows"), each(false, true))
+  tx = if has_left { saved_state.fake_tx("flo", now) } else { member_tx() }
+  id = copy tx.user_id
+  var before = sample_state()
+  before.posts.put(("story", id), post_at(now - 1s))
+  before.arrivals.put((id, "story"), arrival_for(id, now - 1s, id))
+  before.follows.put(("cy", id), follow_by("cy"))
+
+  expect has_left == passes_rules(before, tx, state => match rows {
+    "posts" => state.posts.remove(("story", id))
+    "arrivals" => state.arrivals.remove((id, "story"))
+    else => state.follows.remove(("cy", id))
+  })
+}
+
+test "a post has to reach its account and every follower" {
+  missed = each("bo", "di")
+  expect not is_allowed("bo", state => {
+    post_as_bo(edit state)
+    state.arrivals.remove((missed, "story"))
+  })
 }
 
 test "a post is of a stored story, and keeps the time that it was made" {
-  expect not is_allowed("bo", state => state.posts.put(("unknown", "bo"), post_at(now)))
-  expect not is_allowed("bo", state => state.posts.put(("story", "bo"), post_at(now - 1ms)))
+  expect not is_allowed("bo", state => post_as_bo(edit state, "unknown"))
+  expect not is_allowed("bo", state => post_as_bo(edit state, at: now - 1ms))
   expect not is_allowed("ann", state => state.posts.put(("story", "ann"), post_at(now)))
 }
 
@@ -75,7 +127,7 @@ test "only its reader can change a follow" {
 // Returns whether Bo may save this arrival as he reposts the story.
 fn may_deliver(reader: Str, arrival: Private<Arrival>) -> Bool {
   is_allowed("bo", state => {
-    state.posts.put(("story", "bo"), post_at(now))
+    post_as_bo(edit state)
     state.arrivals.put((reader, "story"), arrival)
   })
 }
@@ -92,10 +144,17 @@ test "a story arrives only as the reader, or an account that they follow, posts 
   expect not may_deliver("di", arrival_for("di", now - 1ms, "bo"))
   expect not may_deliver("di", arrival_for("di", now, "ann"))
   expect not may_deliver("di", arrival_for("bo", now, "bo"))
-  for poster in ["ann", "bo"] {
-    arrival = arrival_for(poster, now, poster)
-    expect not is_allowed(poster, state => state.arrivals.put((poster, "story"), arrival))
-  }
+
+  // Bo hasn't posted it, and Ann did before Ed began to follow her.
+  expect not is_allowed("bo", state => {
+    state.arrivals.put(("bo", "story"), arrival_for("bo", now, "bo"))
+  })
+
+  var before = sample_state()
+  before.follows.put(("ed", "ann"), follow_by("ed"))
+  expect not passes_rules(before, saved_state.fake_tx("ann", now), state => {
+    state.arrivals.put(("ed", "story"), arrival_for("ed", now, "ann"))
+  })
 }
 
 test "all of a removed member's rows are deleted, and nobody else's are" {
@@ -112,5 +171,5 @@ test "all of a removed member's rows are deleted, and nobody else's are" {
   expect state.preferences.all().keys() == ["ann"]
   expect state.posts.all().keys() == [("story", "ann")]
   expect state.follows.all().keys() == [("cy", "ann")]
-  expect state.arrivals.all().keys() == [("cy", "story")]
+  expect state.arrivals.all().keys() == [("ann", "story"), ("cy", "story")]
 }
