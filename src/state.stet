@@ -81,7 +81,11 @@ pub fn State.link_of(self, story: Str) -> Link {
 
 // Returns the ids of those whom the account's posts reach, which are its followers and itself.
 pub fn State.audience_of(self, account: Str) -> List<Text> {
-  var readers = @follows.all_with_key(it => it.account, account).map(row => row.key().0)
+  claim every reader: Text {
+    result.has(reader) == (reader == account or @follows.row((reader, account)) is not none)
+  }
+
+  var readers = @follows.all_with_key(it => it.account, account).keys().map(key => key.0)
   readers.push(account)
   readers
 }
@@ -95,11 +99,23 @@ pub fn State.remove_some_of_member(edit self, edit tx: Tx, _member_id: Str) -> B
   State { preferences: _, stories: _, posts: _, follows: _, arrivals: _ } = self
 
   member = tx.user_id
+  if tx.members.get(member) is not none {
+    panic("only a member who has left has their rows deleted")
+  }
+
   @preferences.remove(member)
-  @follows.remove_range(:under(member), removal_batch).size > 0
-    or @follows.remove_range_by(it => it.account, :exactly(member), removal_batch).size > 0
-    or @arrivals.remove_range(:under(member), removal_batch).size > 0
-    or @posts.remove_range_by(it => it.account, :under(member), removal_batch).size > 0
+  if @follows.remove_range(:under(member), removal_batch).size > 0 { return true }
+
+  // A proof wouldn't know which rows `remove_range_by` takes, so these are removed by their keys.
+  followers = @follows.all_with_key(it => it.account, member).limit(removal_batch).keys()
+  for (reader, _) in followers { @follows.remove((reader, member)) }
+  if followers.size > 0 { return true }
+
+  if @arrivals.remove_range(:under(member), removal_batch).size > 0 { return true }
+
+  posts = @posts.all_by(it => it.account).under(member).limit(removal_batch).keys()
+  for (story, _) in posts { @posts.remove((story, member)) }
+  posts.size > 0
 }
 
 // Whether this change is deleting the rows of that member, who has left.
@@ -109,7 +125,7 @@ pub State is saved_state.Stored {
   keeps_members = true
 
   // This runs after every change, whichever route or job made it. If a rule is broken, nothing is
-  // saved.
+  // saved. `stet prove` shows that none of them breaks one.
   fn rules(before: State, after: State, edit tx: Tx) {
     // A new table won't compile until it's listed here.
     State { preferences, stories, posts, follows, arrivals } = after
@@ -118,36 +134,49 @@ pub State is saved_state.Stored {
       reader == tx.user_id and (row is none or row?.owner == reader)
     })
 
-    tx.guard_rule("a reader can change only their own preferences", own_preferences)
-    tx.guard_rule("a story never changes", stories.all_old_rows(before.stories, _ => false))
+    kept_own_preferences =
+      tx.keeps_rule("a reader can change only their own preferences", own_preferences)
+    proved require kept_own_preferences
+
+    fixed_stories = stories.all_old_rows(before.stories, _ => false)
+    kept_fixed_stories = tx.keeps_rule("a story never changes", fixed_stories)
+    proved require kept_fixed_stories
 
     own_posts = posts.all_changes(before.posts, ((_, account), _, _) => account == tx.user_id)
-    tx.guard_rule("a member can change only their own posts", own_posts)
+    kept_own_posts = tx.keeps_rule("a member can change only their own posts", own_posts)
+    proved require kept_own_posts
 
     true_posts = posts.all_changes(before.posts, ((story, _), earlier, post) => {
       post is none or (earlier is none and post?.at == tx.now and stories.has(story))
     })
 
-    tx.guard_rule("a post is of a stored story, and keeps the time that it was made", true_posts)
+    kept_true_posts =
+      tx.keeps_rule("a post is of a stored story, and keeps the time that it was made", true_posts)
+    proved require kept_true_posts
 
-    posts_kept = posts.all_changes(before.posts, ((_, account), _, post) => {
+    lasting_posts = posts.all_changes(before.posts, ((_, account), _, post) => {
       post is not none or has_left(tx, account)
     })
 
-    tx.guard_rule("a post stays until its account leaves", posts_kept)
+    kept_lasting_posts = tx.keeps_rule("a post stays until its account leaves", lasting_posts)
+    proved require kept_lasting_posts
 
     own_follows = follows.all_changes(before.follows, ((reader, account), _, row) => match row {
       some(follow) => reader == tx.user_id and follow.owner == reader
       none => reader == tx.user_id or has_left(tx, account)
     })
 
-    tx.guard_rule("only its reader can change a follow, until the account leaves", own_follows)
+    kept_own_follows =
+      tx.keeps_rule("only its reader can change a follow, until the account leaves", own_follows)
+    proved require kept_own_follows
 
-    arrivals_kept = arrivals.all_changes(before.arrivals, ((reader, _), earlier, row) => {
+    lasting_arrivals = arrivals.all_changes(before.arrivals, ((reader, _), earlier, row) => {
       earlier is none or (row is none and has_left(tx, reader))
     })
 
-    tx.guard_rule("an arrival stays as it is until its reader leaves", arrivals_kept)
+    kept_lasting_arrivals =
+      tx.keeps_rule("an arrival stays as it is until its reader leaves", lasting_arrivals)
+    proved require kept_lasting_arrivals
 
     true_arrivals = arrivals.all_changes(before.arrivals, ((reader, story), _, row) => {
       row is none
@@ -157,10 +186,11 @@ pub State is saved_state.Stored {
           and (reader == tx.user_id or follows.has((reader, tx.user_id))))
     })
 
-    tx.guard_rule(
+    kept_true_arrivals = tx.keeps_rule(
       "a story arrives only as the reader, or an account they follow, posts it",
       true_arrivals,
     )
+    proved require kept_true_arrivals
 
     // This doesn't call `audience_of`, or a mistake there would change the rule too.
     delivered = posts.all_changes(before.posts, ((story, account), _, post) => {
@@ -170,6 +200,7 @@ pub State is saved_state.Stored {
         and followers.all(((reader, _)) => arrivals.has((reader, story)))
     })
 
-    tx.guard_rule("a post has reached its account and every follower", delivered)
+    kept_delivered = tx.keeps_rule("a post has reached its account and every follower", delivered)
+    proved require kept_delivered
   }
 }

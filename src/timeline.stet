@@ -15,7 +15,10 @@ pub fn add_routes(edit router: http.Router<Text>) { router.read("GET /timeline",
 // had already.
 pub fn deliver(edit state: State, tx: Tx, story: Str) {
   arrival = Arrival { at: tx.now, via: tx.user_id }
-  for reader in state.audience_of(tx.user_id) {
+  readers = state.audience_of(tx.user_id)
+  for done, reader in readers {
+    invariant every earlier in readers[..done] { state.arrivals.row((earlier, story)) is not none }
+
     key = (reader, story)
     if not state.arrivals.has(key) { state.arrivals.insert(key, Private(reader, arrival)) }
   }
