@@ -1,6 +1,6 @@
-// Plays random months through the real server, and checks its advice against a slow model. The
-// model is written from SPEC.md and NOTES.md, and shares no code with the server.
-import json
+// Plays random months through the real server, and checks its timelines and advice against a slow
+// model. The model is written from SPEC.md and NOTES.md, and shares no code with the server.
+import json { Json }
 import random
 import time
 import server/scenarios { TestClient, checkpoint, move_clock }
@@ -11,16 +11,67 @@ const page_count = 14
 const day_ms = 86_400_000
 
 // Times are in milliseconds.
-data Post { account: Text, page: Int, topic: Text, at: Int }
-data World { posts: List<Post>, start: Int }
-data Reader { name: Text, topic: Text, limit: Int, follows: List<Text>, pins: List<Text> }
+data Post { account: Text, page: Int, topics: List<Text>, at: Int }
+data Arrival { page: Int, at: Int, via: Text? }
+
+// `follows` and `pins` are in the order of their names.
+data Reader {
+  name: Text,
+  topics: List<Text> = [],
+  limit: Int = 20,
+  follows: List<Text> = [],
+  pins: List<Text> = [],
+  timeline: List<Arrival> = [],
+}
+
+// `readers` is in the order of `names`, and `story_ids` has each page in the order that it was
+// first posted.
+data World {
+  readers: List<Reader>,
+  posts: List<Post> = [],
+  story_ids: Map<Int, Text> = Map(),
+  start: Int = 0,
+}
+
+fn World.record(edit self, post: Post) {
+  @posts.push(post)
+  for edit reader in @readers {
+    if reader.name != post.account and not reader.follows.has(post.account) { continue }
+    if reader.timeline.any(arrival => arrival.page == post.page) { continue }
+    reader.timeline.push(Arrival { page: post.page, at: post.at, via: post.account })
+  }
+}
+
+fn Reader.unfollow(edit self, account: Str) {
+  @follows.retain(name => name != account)
+  @pins.retain(name => name != account)
+}
+
+fn Reader.follow(edit self, account: Str, is_pinned: Bool) {
+  @unfollow(account)
+  @follows = (@follows + [Text(account)]).sorted()
+  if is_pinned { @pins = (@pins + [Text(account)]).sorted() }
+}
+
+// The member leaves, and a stranger takes their name.
+fn World.replace_member(edit self, name: Str) {
+  @posts.retain(post => post.account != name)
+  for edit reader in @readers {
+    if reader.name == name { reader = Reader { name } }
+    reader.unfollow(name)
+    for edit arrival in reader.timeline {
+      if arrival.via == name { arrival.via = none }
+    }
+  }
+}
 
 fn World.arrival(self, page: Int, list: [Text]) -> Int? {
   @posts.filter(post => post.page == page and list.has(post.account)).map(post => post.at).min()
 }
 
 fn World.is_on_topic(self, page: Int, reader: Reader) -> Bool {
-  reader.topic == "" or @posts.any(post => post.page == page and post.topic == reader.topic)
+  reader.topics.is_empty()
+    or @posts.any(post => post.page == page and post.topics.any(topic => reader.topics.has(topic)))
 }
 
 fn World.coverage(self, list: [Text], reader: Reader) -> Int {
@@ -71,9 +122,64 @@ fn World.outcome(self, page: Int, before: [Text], after: [Text]) -> Text {
   if now_at < was_at { "earlier" } else if now_at > was_at { "later" } else { "same" }
 }
 
+// Returns up to two topics.
+fn some_topics(edit rng: random.Rng) -> List<Text> {
+  var topics: List<Text> = ["law", "tax", "fun", "art"]
+  rng.shuffle(edit topics)
+  topics.truncate([0, 1, 1, 2][rng.below(4)])
+  topics
+}
+
+// Each `play_` function takes one step in both the server and the model.
+fn play_post(edit world: World, edit rng: random.Rng, client: TestClient, name: Str, page: Int) {
+  var topics = List<Text>()
+  reply = if world.story_ids.get(page) is some(id) and rng.below(3) == 0 {
+    client.post("/stories/{id}/reposts", "")
+  } else {
+    topics = some_topics(edit rng)
+    post_link(client, "{page}", topics.map(topic => topic[..]))
+  }
+
+  is_repeat = world.posts.any(post => post.account == name and post.page == page)
+  expect reply.status() == if is_repeat { 409 } else { 201 }
+  if is_repeat { return }
+
+  story = reply.text_at("story")
+  expect world.story_ids.get_or_insert(page, story) == story
+  at = time.parse(reply.text_at("at")) else panic("a post has a time")
+  world.record(Post { account: name, page, topics, at: at.ms() })
+}
+
+// Follows, pins, unpins or unfollows the account.
+fn play_follow(edit reader: Reader, edit rng: random.Rng, client: TestClient, account: Str) {
+  if account == reader.name { return }
+  if rng.below(3) == 0 {
+    status = if reader.follows.has(account) { 204 } else { 404 }
+    expect client.delete("/follows/{account}").status() == status
+    return reader.unfollow(account)
+  }
+
+  is_pinned = rng.below(5) == 0
+  if is_pinned { pin(client, account) } else { start_following(client, account) }
+  reader.follow(account, is_pinned)
+}
+
+fn play_preferences(edit reader: Reader, edit rng: random.Rng, client: TestClient) {
+  (reader.topics, reader.limit) = (some_topics(edit rng), 1 + rng.below(8))
+  body = json.object().put("topics", reader.topics).put("daily_limit", reader.limit)
+  expect client.put("/preferences", body.finish()).status() == 204
+}
+
 // Posts come in bursts, and a long gap partway through puts the first of them before the period.
+// Meanwhile, readers change their follows and preferences, and now and then one leaves.
 fn play_month(edit rng: random.Rng) -> World {
-  var people = names.map(name => sign_up(name)), posts = List<Post>()
+  var people = names.map(name => sign_up(name))
+  var world = World { readers: names.map(name => Reader { name }) }
+  for who, edit reader in world.readers {
+    play_preferences(edit reader, edit rng, people[who])
+    for account in names { play_follow(edit reader, edit rng, people[who], account) }
+  }
+
   gap_at = rng.below(20)
   for step in 0..40 {
     if step == gap_at {
@@ -82,37 +188,54 @@ fn play_month(edit rng: random.Rng) -> World {
     }
 
     move_clock(1h * [0, 0, 1, 2, 6, 20][rng.below(6)])
-    (who, page) = (rng.below(names.size), rng.below(min(4 + step / 2, page_count)))
-    topic = ["law", "tax", "fun", "fun"][rng.below(4)]
-    reply = post_link(people[who], "{page}", [topic])
-    is_repeat = posts.any(post => post.account == names[who] and post.page == page)
-    expect reply.status() == if is_repeat { 409 } else { 201 }
-    if is_repeat { continue }
+    (poster, page) = (rng.below(names.size), rng.below(min(4 + step / 2, page_count)))
+    play_post(edit world, edit rng, people[poster], names[poster], page)
 
-    at = time.parse(reply.text_at("at")) else panic("a post has a time")
-    posts.push(Post { account: names[who], page, topic, at: at.ms() })
-  }
-
-  World { posts, start: (checkpoint().at / day_ms - 30) * day_ms }
-}
-
-fn set_up_reader(edit rng: random.Rng, client: TestClient, name: Str) -> Reader {
-  (topic, limit) = (["", "law", "tax"][rng.below(3)], 1 + rng.below(8))
-  body = json.object().put("topics", topic.words().list()).put("daily_limit", limit)
-  expect client.put("/preferences", body.finish()).status() == 204
-
-  var reader = Reader { name, topic, limit, follows: [], pins: [] }
-  for account in names {
-    if account == name or rng.below(3) == 0 { continue }
-    start_following(client, account)
-    reader.follows.push(account)
-    if rng.below(5) == 0 {
-      pin(client, account)
-      reader.pins.push(account)
+    (who, other) = (rng.below(names.size), rng.below(names.size))
+    match rng.below(40) {
+      0 => {
+        password = json.object().put("password", "{names[who]} password").finish()
+        expect people[who].call("DELETE", "/me", password).status() == 204
+        people[who] = sign_up(names[who])
+        world.replace_member(names[who])
+      }
+      1..=4 => play_preferences(edit world.readers[who], edit rng, people[who])
+      5..=24 => play_follow(edit world.readers[who], edit rng, people[who], names[other])
+      else => {}
     }
   }
 
-  reader
+  world.start = (checkpoint().at / day_ms - 30) * day_ms
+  world
+}
+
+data Page<T> { stories: List<T>, next: Text? }
+
+Page<T: Json> is Json
+
+// Returns the stories of every page. `path` ends with its query.
+fn all_pages<T: Json + Owned + Copy>(client: TestClient, path: Str, limit: Int) -> List<T> {
+  var found = List<T>(), from = ""
+  loop {
+    page = json.decode<Page<T>>(client.get("{path}&limit={limit}&from={from}").body)
+    expect page.stories.size <= limit
+    expect page.stories.size == limit or page.next is none
+    from = page.next else return found + page.stories
+    found += page.stories
+  }
+}
+
+data TimelineEntry is Json { story: Text, link: Text, at: Moment, via: Text? }
+
+fn check_timeline(world: World, reader: Reader, client: TestClient) {
+  expected = reader.timeline.reversed().map(Arrival { page, at, via } => TimelineEntry {
+    story: world.story_ids[page],
+    link: "https://example.com/{page}",
+    at: Moment.from_ms(at),
+    via,
+  })
+
+  expect all_pages<TimelineEntry>(client, "/timeline?", 5) == expected
 }
 
 fn check_suggestion(world: World, reader: Reader, client: TestClient) {
@@ -163,14 +286,14 @@ fn check_comparison(world: World, reader: Reader, client: TestClient) {
   expect found.sorted() == expected.sorted()
 }
 
-test "the server's advice agrees with a plain model" with scenarios {
+test "the server's timelines and advice agree with a plain model" with scenarios {
   set_time_limit(120s)
   var rng = random.new(each(0..40))
   with_server(() => {
     world = play_month(edit rng)
-    for name in names {
-      client = log_in(name)
-      reader = set_up_reader(edit rng, client, name)
+    for reader in world.readers {
+      client = log_in(reader.name)
+      check_timeline(world, reader, client)
       check_suggestion(world, reader, client)
       check_redundancy(world, reader, client)
       check_comparison(world, reader, client)
