@@ -34,6 +34,7 @@ data World {
 }
 
 fn World.record(edit self, post: Post) {
+  expect @posts.all(earlier => earlier.at < post.at)
   @posts.push(post)
   for edit reader in @readers {
     if reader.name != post.account and not reader.follows.has(post.account) { continue }
@@ -65,27 +66,33 @@ fn World.replace_member(edit self, name: Str) {
   }
 }
 
-fn World.arrival(self, page: Int, list: [Text]) -> Int? {
-  @posts.filter(post => post.page == page and list.has(post.account)).map(post => post.at).min()
+// The posts were made one at a time, so no two have the same time.
+fn World.first_post(self, page: Int, list: [Text]) -> read Post? {
+  @posts.first_where(post => post.page == page and list.has(post.account))
 }
+
+fn World.arrival(self, page: Int, list: [Text]) -> Int? { @first_post(page, list)?.at }
 
 fn World.is_on_topic(self, page: Int, reader: Reader) -> Bool {
   reader.topics.is_empty()
     or @posts.any(post => post.page == page and post.topics.any(topic => reader.topics.has(topic)))
 }
 
-fn World.coverage(self, list: [Text], reader: Reader) -> Int {
-  var total = 0
+// Returns the points of each story that earns any.
+fn World.points(self, list: [Text], reader: Reader) -> List<Int> {
+  var points = List<Int>()
   for page in 0..page_count {
     at = @arrival(page, list) else continue
     broke = @arrival(page, names) else continue
     if broke >= @start and @is_on_topic(page, reader) {
-      total += 1_000 * 21_600_000 / (21_600_000 + at - broke)
+      points.push(1_000 * 21_600_000 / (21_600_000 + at - broke))
     }
   }
 
-  total
+  points
 }
+
+fn World.coverage(self, list: [Text], reader: Reader) -> Int { @points(list, reader).sum() }
 
 fn World.posts_by(self, list: [Text]) -> List<Post> {
   @posts.filter(post => post.at >= @start and list.has(post.account))
@@ -238,57 +245,123 @@ fn check_timeline(world: World, reader: Reader, client: TestClient) {
   expect all_pages<TimelineEntry>(client, "/timeline?", 5) == expected
 }
 
+data Suggested is Json { account: Text, pinned: Bool, followed: Bool, posts: Int, gain: Int }
+data Totals is Json { accounts: Int, posts: Int, busiest_day: Int, stories: Int, coverage: Int }
+
+fn World.totals(self, list: [Text], reader: Reader) -> Totals {
+  posts = @posts_by(list)
+  Totals {
+    accounts: list.size,
+    posts: posts.size,
+    busiest_day: posts.map(post => @same_day_count(list, post)).max() else 0,
+    stories: @points(list, reader).size,
+    coverage: @coverage(list, reader),
+  }
+}
+
 fn check_suggestion(world: World, reader: Reader, client: TestClient) {
   (reply, list) = (client.get("/suggestion"), world.suggest(reader))
-  expect reply.int_at("accounts.size") == list.size
-  for i, account in list {
-    expect reply.text_at("accounts.{i}.account") == account
-    expect reply.int_at("accounts.{i}.gain")
-      == world.coverage(list[..i + 1], reader) - world.coverage(list[..i], reader)
-  }
+  accounts = List.filled_by(list.size, i => Suggested {
+    account: list[i],
+    pinned: reader.pins.has(list[i]),
+    followed: reader.follows.has(list[i]),
+    posts: world.posts_by([list[i]]).size,
+    gain: world.coverage(list[..i + 1], reader) - world.coverage(list[..i], reader),
+  })
 
-  for (side, accounts) in [("current", reader.follows), ("suggested", list)] {
-    posts = world.posts_by(accounts)
-    busiest_day = posts.map(post => world.same_day_count(accounts, post)).max() else 0
-    expect reply.int_at("{side}.coverage") == world.coverage(accounts, reader)
-    expect reply.int_at("{side}.posts") == posts.size
-    expect reply.int_at("{side}.busiest_day") == busiest_day
-  }
+  expect reply.json_at("accounts") == json.encode(accounts)
+  expect reply.json_at("current") == json.encode(world.totals(reader.follows, reader))
+  expect reply.json_at("suggested") == json.encode(world.totals(list, reader))
+  expect reply.json_at("over_limit")
+    == "{world.totals(reader.pins, reader).busiest_day > reader.limit}"
+  expect reply.json_at("topics") == json.encode(reader.topics.sorted())
+  expect reply.int_at("daily_limit") == reader.limit
+  expect reply.text_at("period.start") == "{Moment.from_ms(world.start)}"
+}
+
+data Verdict is Json {
+  account: Text,
+  pinned: Bool,
+  redundant: Bool,
+  lost: Int,
+  delayed: Int,
+  on_topic: Int,
 }
 
 fn check_redundancy(world: World, reader: Reader, client: TestClient) {
-  reply = client.get("/redundancy")
-  expect reply.int_at("follows.size") == reader.follows.size
-  for i, account in reader.follows {
+  verdicts = reader.follows.map(account => {
     rest = reader.follows.filter(other => other != account)
-    outcomes = List.filled_by(page_count, page => world.outcome(page, reader.follows, rest))
-    (lost, delayed) = (outcomes.count(it => it == "never"), outcomes.count(it => it == "later"))
-    expect reply.int_at("follows.{i}.lost") == lost
-    expect reply.int_at("follows.{i}.delayed") == delayed
-    expect reply.json_at("follows.{i}.redundant") == "{lost + delayed == 0}"
-  }
-}
-
-fn check_comparison(world: World, reader: Reader, client: TestClient) {
-  (reply, list) = (client.get("/comparison"), world.suggest(reader))
-  var expected = List<Text>()
-  for page in 0..page_count {
-    outcome = world.outcome(page, reader.follows, list)
-    if outcome == "" { continue }
-    expected.push("https://example.com/{page} {outcome} {world.is_on_topic(page, reader)}")
-  }
-
-  found = List.filled_by(reply.int_at("stories.size"), i => {
-    (link, outcome) = (reply.text_at("stories.{i}.link"), reply.text_at("stories.{i}.outcome"))
-    "{link} {outcome} {reply.json_at("stories.{i}.on_topic")}"
+    pages = world.story_ids.keys()
+    lost = pages.filter(page => world.outcome(page, reader.follows, rest) == "never")
+    delayed = pages.filter(page => world.outcome(page, reader.follows, rest) == "later")
+    Verdict {
+      account,
+      pinned: reader.pins.has(account),
+      redundant: lost.is_empty() and delayed.is_empty(),
+      lost: lost.size,
+      delayed: delayed.size,
+      on_topic: (lost + delayed).count(page => world.is_on_topic(page, reader)),
+    }
   })
 
-  expect found.sorted() == expected.sorted()
+  expect client.get("/redundancy").json_at("follows") == json.encode(verdicts)
+}
+
+data Delivery is Json { at: Moment, via: Text }
+
+data Compared is Json {
+  story: Text,
+  link: Text,
+  on_topic: Bool,
+  outcome: Text,
+  current: Delivery?,
+  suggested: Delivery?,
+}
+
+fn World.delivery(self, page: Int, list: [Text]) -> Delivery? {
+  post = try @first_post(page, list)
+  Delivery { at: Moment.from_ms(post.at), via: post.account }
+}
+
+// The newest stories come first.
+fn World.compare(self, reader: Reader, list: [Text]) -> List<Compared> {
+  rows = @story_ids.keys().reversed().map(page => Compared {
+    story: @story_ids[page],
+    link: "https://example.com/{page}",
+    on_topic: @is_on_topic(page, reader),
+    outcome: @outcome(page, reader.follows, list),
+    current: @delivery(page, reader.follows),
+    suggested: @delivery(page, list),
+  })
+
+  rows.filter(row => row.outcome != "")
+}
+
+const outcomes: List<Text> = ["earlier", "later", "never", "new", "same"]
+
+// Checks the whole comparison, and then one that's narrowed at random.
+fn check_comparison(world: World, reader: Reader, client: TestClient, edit rng: random.Rng) {
+  list = world.suggest(reader)
+  rows = world.compare(reader, list)
+  expect all_pages<Compared>(client, "/comparison?", 5) == rows
+
+  (on_topic, outcome) = (["", "true", "false"][rng.below(3)], (outcomes + ["", ""])[rng.below(7)])
+  counted = rows.filter(row => on_topic == "" or on_topic == "{row.on_topic}")
+  listed = counted.filter(row => outcome == "" or outcome == row.outcome)
+  path = "/comparison?on_topic={on_topic}&outcome={outcome}"
+  expect all_pages<Compared>(client, path, 2) == listed
+
+  reply = client.get("{path}&limit=1&from={listed.first()?.story else ""}")
+  expect reply.json_at("current") == json.encode(reader.follows)
+  expect reply.json_at("suggested") == json.encode(list)
+  for name in outcomes {
+    expect reply.int_at("counts.{name}") == counted.count(row => row.outcome == name)
+  }
 }
 
 test "the server's timelines and advice agree with a plain model" with scenarios {
   set_time_limit(120s)
-  var rng = random.new(each(0..40))
+  var rng = random.new(each(0..80))
   with_server(() => {
     world = play_month(edit rng)
     for reader in world.readers {
@@ -296,7 +369,7 @@ test "the server's timelines and advice agree with a plain model" with scenarios
       check_timeline(world, reader, client)
       check_suggestion(world, reader, client)
       check_redundancy(world, reader, client)
-      check_comparison(world, reader, client)
+      check_comparison(world, reader, client, edit rng)
     }
   })
 }
