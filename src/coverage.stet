@@ -11,13 +11,24 @@ const half_delay = 6h
 pub fn points_after(delay: Duration) -> Points {
   require delay >= 0s
 
+  claim result == worth(delay)
+
   full_points * half_delay.ms() / (half_delay.ms() + delay.ms())
 }
 
-pub proof fn sooner_is_never_worth_less(sooner: Duration, later: Duration) {
-  require 0s <= sooner <= later
+// This is NOTES.md's formula, with its numbers written out so that the code's can't change it.
+pub spec fn worth(delay: Duration) -> Int {
+  opaque
 
-  claim points_after(sooner) >= points_after(later)
+  claim 0 <= result <= 1_000
+
+  1_000 * 21_600_000 / (21_600_000 + max(delay.ms(), 0))
+}
+
+pub proof fn sooner_is_never_worth_less(sooner: Duration, later: Duration) {
+  require sooner <= later
+
+  claim worth(sooner) >= worth(later)
 }
 
 // Returns when the story was first posted, or none if it earns no points. Those that do are on
@@ -36,30 +47,62 @@ pub fn scored_from(story: Story, start: Moment) -> Moment? {
   if story.is_on_topic and first.at >= start { first.at } else { none }
 }
 
-fn story_points(story: Story, list: Set<Text>, start: Moment) -> Points {
-  // The points are those of one carry on the list, and it's the earliest.
-  claim every carry in story.carries {
-    if is_first_on(list, story, carry) and scored_from(story, start) is some(broke) {
-      result == points_after(carry.at - broke)
-    }
+// What a story earns under a list. The claims about totals and suggestions are all in its terms.
+pub spec fn earned(story: Story, list: [Text], start: Moment) -> Int {
+  broke = scored_from(story, start) else return 0
+  best_worth(story.carries, list, broke)
+}
+
+pub spec fn best_worth(carries: [Carry], list: [Text], broke: Moment) -> Int {
+  claim 0 <= result <= 1_000
+  claim every carry in carries {
+    if list.has(carry.account) { worth(carry.at - broke) <= result }
   }
 
-  claim if result > 0 {
-    scored_from(story, start) is not none and any carry in story.carries { list.has(carry.account) }
+  claim result == 0 or any carry in carries {
+    list.has(carry.account) and worth(carry.at - broke) == result
   }
+
+  last = carries.last() else return 0
+  earlier = best_worth(carries[..carries.size - 1], list, broke)
+  if list.has(last.account) { max(earlier, worth(last.at - broke)) } else { earlier }
+}
+
+// However many accounts on a list carry a story, it earns what the earliest one's carry is worth.
+pub proof fn counts_once_at_the_earliest(story: Story, list: [Text], start: Moment, first: Carry) {
+  require story.carries.has(first) and list.has(first.account)
+  require every other in story.carries {
+    if list.has(other.account) { other.at >= first.at }
+  }
+
+  claim earned(story, list, start)
+    == if scored_from(story, start) is some(broke) { worth(first.at - broke) } else { 0 }
+
+  if scored_from(story, start) is some(broke) {
+    prove every other in story.carries {
+      if list.has(other.account) { worth(other.at - broke) <= worth(first.at - broke) }
+    } by {
+      sooner_is_never_worth_less(first.at - broke, other.at - broke)
+    }
+  }
+}
+
+pub spec fn coverage_of(stories: [Story], list: [Text], start: Moment) -> Int {
+  stories.sum(story => earned(story, list, start))
+}
+
+fn story_points(story: Story, list: Set<Text>, start: Moment) -> Points {
+  claim result == earned(story, list.keys(), start)
 
   broke = scored_from(story, start) else return 0
   first = story.first_carry(list) else return 0
+  proof counts_once_at_the_earliest(story, list.keys(), start, first)
   points_after(first.at - broke)
 }
 
-spec fn is_first_on(list: Set<Text>, story: Story, carry: Carry) -> Bool {
-  list.has(carry.account) and every other in story.carries {
-    if list.has(other.account) { other.at >= carry.at }
-  }
-}
-
 pub fn total(stories: [Story], list: Set<Text>, start: Moment) -> Int {
+  claim result == coverage_of(stories, list.keys(), start)
+
   // However many accounts repeat a story, it can't count for more than one.
   claim result <= full_points * stories.size
 
