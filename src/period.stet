@@ -8,12 +8,28 @@ pub const day_count = 31
 pub data Period is Json { start: Moment, end: Moment }
 
 pub fn last_month(now: Moment) -> Period {
+  // It starts at a UTC midnight, and now is on its last day.
+  claim if Moment.epoch() <= now {
+    result.start.micros() % day_micros == 0
+      and result.is_on_day(result.end, 30)
+      and result.end.ms() == now.ms()
+  }
+
   Period { start: now.round_down(24h) - 24h * (day_count - 1), end: now.round_down(1ms) }
 }
 
 // Counts from 0, and returns none for a time outside the period.
 pub fn Period.day_of(self, at: Moment) -> Size? {
+  claim (result is not none) == (@start <= at <= @end)
+  claim every day in 0..day_count { (result == day) == @is_on_day(at, day) }
+
   if @start <= at <= @end { (at - @start).ms() / 24h.ms() } else { none }
+}
+
+const day_micros = 86_400_000_000
+
+pub spec fn Period.is_on_day(self, at: Moment, day: Int) -> Bool {
+  @start <= at <= @end and day * day_micros <= (at - @start).micros() < (day + 1) * day_micros
 }
 
 test "last month starts at midnight" {
