@@ -5,7 +5,7 @@ import server/http { Request, SignedIn }
 import server/members { Members }
 import server/verbs { Verbs }
 import ./access { Viewer }
-import ./candidates { Candidate }
+import ./candidates { Candidates }
 import ./comparison
 import ./coverage
 import ./follows { Followed }
@@ -38,6 +38,7 @@ type Month {
   wanted: Preferences,
   follows: List<Followed>,
 }
+  claim every story in @stories { story.ends_by(@period.end) }
 
 fn Month.load(state: State, directory: Members, viewer: Viewer, period: Period) -> Month {
   wanted = preferences.of(state, viewer)
@@ -52,21 +53,17 @@ fn Month.load(state: State, directory: Members, viewer: Viewer, period: Period) 
 
 fn Month.current_list(self) -> Set<Text> { Set.of(@follows.map(follow => follow.account)) }
 
-// Every account that posted, other than the reader's own.
-fn Month.candidates(self) -> Map<Text, Candidate> {
-  var found = candidates.gather(@stories, @period)
-  _ = found.swap_remove(@reader)
-  found
-}
+fn Month.candidates(self) -> Candidates { candidates.gather(@stories, @period) }
 
-fn Month.suggest(self, among: Map<Text, Candidate>) -> List<Pick> {
+fn Month.suggest(self, among: Candidates) -> List<Pick> {
   claim every follow in @follows {
     if follow.pinned {
       any pick in result { pick.account == follow.account }
     }
   }
 
-  suggestion.suggest(among, @stories.size, suggestion.Wishes {
+  suggestion.suggest(among, suggestion.Wishes {
+    reader: @reader,
     pinned: @follows.filter(follow => follow.pinned).map(follow => follow.account),
     followed: @current_list(),
     daily_limit: @wanted.daily_limit,
@@ -105,9 +102,9 @@ fn show_redundancy(caller: SignedIn<Text>, request: Request) -> RedundancyRespon
 // What a list would have sent. `stories` counts those that earn coverage.
 data Totals is Json { accounts: Int, posts: Int, busiest_day: Int, stories: Int, coverage: Int }
 
-fn Month.totals(self, list: Set<Text>, among: Map<Text, Candidate>) -> Totals {
+fn Month.totals(self, list: Set<Text>, among: Candidates) -> Totals {
   var posts = [0; day_count], offered = Set<Size>()
-  for account, candidate in among {
+  for account, candidate in among.by_account {
     if not list.has(account) { continue }
     for day, count in candidate.posts { posts[day] += count }
     for offer in candidate.offers { offered.add(offer.story) }

@@ -9,36 +9,56 @@ pub type DailyPosts = [Size; day_count]
 // What a story would earn if it came from this account. `story` is its position in the period's.
 pub data Offer { story: Size, points: Points }
 
+// `offers` are in the order of their stories, with one at most for each.
 pub data Candidate { posts: DailyPosts = [0; day_count], offers: List<Offer> = [] }
 
-// Returns a candidate for each account that posted during the period, by name.
-pub fn gather(stories: [Story], period: Period) -> Map<Text, Candidate> {
-  claim every account: Text {
-    every day in 0..day_count {
-      counted(result, account, day) == posts_by(account, day, stories, period)
-    }
-  }
+// A candidate for each account that posted during the period, by name. An account that has none
+// posted nothing and offers nothing.
+pub type Candidates {
+  pub readonly by_account: Map<Text, Candidate>,
+  pub readonly stories: [Story],
+  pub readonly period: Period,
+}
+  claim counts_posts(@by_account, @stories, @period)
+  claim lists_offers(@by_account, @stories, @period.start)
 
-  var candidates = Map<Text, Candidate>()
+pub fn gather(stories: [Story], period: Period) -> Candidates {
+  from stories
+  proved require every story in stories { story.ends_by(period.end) }
+
+  claim result.stories == stories and result.period == period
+
+  var by_account = Map<Text, Candidate>()
   for position, story in stories {
-    invariant every account: Text {
-      every day in 0..day_count {
-        counted(candidates, account, day) == posts_by(account, day, stories[..position], period)
-      }
-    }
+    invariant counts_posts(by_account, stories[..position], period)
+    invariant lists_offers(by_account, stories[..position], period.start)
 
-    add_story(edit candidates, position, story, period)
+    add_story(edit by_account, position, story, period)
   }
 
-  candidates
+  Candidates { by_account, stories, period }
 }
 
 fn add_story(edit candidates: Map<Text, Candidate>, position: Size, story: Story, period: Period) {
+  proved require story.ends_by(period.end)
+  proved require every account: Text {
+    every offer in offers_of(candidates, account) { offer.story < position }
+  }
+
   claim every account: Text {
     every day in 0..day_count {
       counted(candidates, account, day)
         == counted(old candidates, account, day) + carried_on(day, account, story.carries, period)
     }
+  }
+
+  claim every account: Text {
+    adds_offer(
+      offers_of(old candidates, account),
+      offers_of(candidates, account),
+      position,
+      coverage.earned(story, [account], period.start),
+    )
   }
 
   scored_from = coverage.scored_from(story, period.start)
@@ -51,12 +71,76 @@ fn add_story(edit candidates: Map<Text, Candidate>, position: Size, story: Story
       }
     }
 
+    invariant every account: Text {
+      adds_offer(
+        offers_of(old candidates, account),
+        offers_of(candidates, account),
+        position,
+        if scored_from is some(broke) {
+          coverage.best_worth(story.carries[..done], [account], broke)
+        } else {
+          0
+        },
+      )
+    }
+
     day = period.day_of(carry.at) else continue
     edit candidate = candidates.get_or_insert(carry.account, Candidate {})
     candidate.posts[day] += 1
     if scored_from is some(broke) {
-      points = coverage.points_after(carry.at - broke)
-      candidate.offers.push(Offer { story: position, points })
+      candidate.offer(position, coverage.points_after(carry.at - broke))
+    }
+  }
+}
+
+// The store lets an account carry a story only once, but it would count once even so.
+fn Candidate.offer(edit self, story: Size, points: Points) {
+  if edit @offers.last() is some(last) and last.story == story {
+    last.points = max(last.points, points)
+  } else {
+    @offers.push(Offer { story, points })
+  }
+}
+
+// Whether `after` is `before` with an offer of those points. An offer of 0 may be left out.
+spec fn adds_offer(before: [Offer], after: [Offer], story: Int, points: Int) -> Bool {
+  (after == before and points == 0)
+    or (after.last() is some(last)
+      and last.story == story
+      and last.points == points
+      and after[..after.size - 1] == before)
+}
+
+// Whether these offers are just what each story would earn from this account alone.
+pub spec fn are_offers_of(account: Text, offers: [Offer], stories: [Story], start: Moment) -> Bool {
+  claim if result {
+    every offer in offers { offer.story < stories.size }
+  }
+
+  story = stories.last() else return offers.is_empty()
+  (position, points) = (stories.size - 1, coverage.earned(story, [account], start))
+  if offers.last() is some(last) and last.story == position {
+    last.points == points
+      and are_offers_of(account, offers[..offers.size - 1], stories[..position], start)
+  } else {
+    points == 0 and are_offers_of(account, offers, stories[..position], start)
+  }
+}
+
+spec fn lists_offers(candidates: Map<Text, Candidate>, stories: [Story], start: Moment) -> Bool {
+  every account: Text {
+    are_offers_of(account, offers_of(candidates, account), stories, start)
+  }
+}
+
+pub spec fn offers_of(candidates: Map<Text, Candidate>, account: Str) -> [Offer] {
+  if candidates.get(account) is some(candidate) { candidate.offers } else { [] }
+}
+
+spec fn counts_posts(candidates: Map<Text, Candidate>, stories: [Story], period: Period) -> Bool {
+  every account: Text {
+    every day in 0..day_count {
+      counted(candidates, account, day) == posts_by(account, day, stories, period)
     }
   }
 }

@@ -7,9 +7,15 @@ test "every post in the period costs, and only new stories on topic are offered"
     story([("ann", 30), ("bo", 24)]),
   ]
 
-  found = gather(stories, month)
+  found = gather(stories, month).by_account
   expect found.keys() == ["ann", "bo"]
   expect found["ann"].posts[..3] == [1, 2, 0]
   expect found["ann"].offers == [Offer { story: 2, points: 500 }]
   expect found["bo"].offers == [Offer { story: 2, points: 1_000 }]
+}
+
+test "an account that carried a story twice would offer it once, at the earlier time" {
+  stories = [story([("ann", 6), ("bo", 0), ("ann", 24), ("bo", 6)])]
+  found = gather(stories, month).by_account
+  expect found["ann"].offers == [Offer { story: 0, points: 500 }] and found["ann"].posts.sum() == 2
 }

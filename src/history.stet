@@ -8,6 +8,8 @@ import ./topics { Topic }
 // Returns every story that was carried during the period, newest first. A story has all the topics
 // that anyone has posted it with, and with no topics wanted, every story is on topic.
 pub fn stories(state: State, directory: Members, period: Period, wanted: [Topic]) -> List<Story> {
+  claim every story in result { story.ends_by(period.end) }
+
   wanted_set = Set.of(wanted)
   var names = Map<Text, Text?>()
   story_ids(state, period).map(id => {

@@ -9,6 +9,10 @@ pub data Carry { account: Text, at: Moment }
 // before the period, since a story that had already arrived can't arrive again.
 pub data Story { id: Text, is_on_topic: Bool, carries: List<Carry> }
 
+pub spec fn Story.ends_by(self, end: Moment) -> Bool {
+  every carry in @carries { carry.at <= end }
+}
+
 // Returns the carry that would have brought the story first, if `dropped` were left off the list.
 pub fn Story.first_carry(self, list: Set<Text>, dropped: Str? = none) -> read Carry? {
   claim if result is some(first) {

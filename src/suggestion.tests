@@ -10,13 +10,14 @@ fn suggested(
   max_accounts: Int = 10,
 ) -> Text {
   wishes = Wishes {
+    reader: "me",
     pinned: list_of(pinned).keys(),
     followed: list_of(followed),
     daily_limit,
     max_accounts,
   }
 
-  picks = suggest(candidates.gather(stories, month), stories.size, wishes)
+  picks = suggest(candidates.gather(stories, month), wishes)
   picks.map(pick => "{pick.account}:{pick.gain}").join(" ")
 }
 
@@ -60,4 +61,8 @@ test "a tie goes to the larger gain, then to a current follow, then to the first
   expect suggested([tie, story([("cy", 2)])], followed: "bo") == "cy:2000"
   expect suggested([tie], followed: "bo") == "bo:1000"
   expect suggested([tie]) == "ann:1000"
+}
+
+test "the reader's own account is passed over" {
+  expect suggested([story([("me", 0), ("ann", 6)])]) == "ann:500"
 }
