@@ -149,6 +149,11 @@ spec fn counted(candidates: Map<Text, Candidate>, account: Str, day: Int) -> Int
   if candidates.get(account) is some(candidate) { candidate.posts.get(day) else 0 } else { 0 }
 }
 
+// How many posts the list would have sent on that day of the period.
+pub spec fn Candidates.posts_on(self, day: Int, list: [Text]) -> Int {
+  list.sum(account => posts_by(account, day, @stories, @period))
+}
+
 // How many times the account posted or reposted on that day of the period.
 pub spec fn posts_by(account: Str, day: Int, stories: [Story], period: Period) -> Int {
   stories.sum(story => carried_on(day, account, story.carries, period))

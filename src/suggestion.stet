@@ -1,8 +1,11 @@
 // Builds a suggested follow list. It starts from the pinned accounts, and then repeatedly adds the
 // account with the most new coverage per post, among those that fit the daily limit.
-import ./candidates { Candidate, Candidates, DailyPosts }
+part proofs/suggestion
+
+import ./candidates { Candidate, Candidates, DailyPosts, Offer }
 import ./coverage { Points }
 import ./period { day_count }
+import ./replay { Story }
 
 pub data Wishes {
   reader: Text,  // Their own account is never suggested.
@@ -18,51 +21,163 @@ pub data Pick { account: Text, gain: Int, posts: DailyPosts }
 // The list so far, with the posts that it sends each day and the points that it earns for each
 // story.
 type Draft { picks: List<Pick>, posts: DailyPosts, points: List<Points> }
-  claim every day in 0..day_count { @posts[day] == posts_on(day, @picks) }
-
-spec fn posts_on(day: Int, picks: [Pick]) -> Int { picks.sum(pick => pick.posts.get(day) else 0) }
 
 pub fn suggest(among: Candidates, wishes: Wishes) -> List<Pick> {
   // The list starts with every pinned account, whatever they post.
   claim result.size >= wishes.pinned.size
-    and every i, account in wishes.pinned { result[i].account == account }
+    and names_of(result)[..wishes.pinned.size] == wishes.pinned
+
+  // Each account after them was the best that could be added to those before it.
+  claim every i in wishes.pinned.size..result.size {
+    is_best_next(result[i].account, names_of(result)[..i], among, wishes)
+  }
+
+  // The list ends only when it's full, or no account that fits would add anything.
+  claim result.size >= wishes.max_accounts or is_complete(names_of(result), among, wishes)
+  claim result.size <= max(wishes.max_accounts, wishes.pinned.size)
+
+  // Each account is shown with what it added to the list's coverage, and with all of its posts.
+  claim every i, pick in result { is_accurate(pick, names_of(result)[..i], among) }
 
   // A day is over the limit only by the pinned accounts' own posts.
   claim every day in 0..day_count {
-    posts_on(day, result) <= max(wishes.daily_limit, posts_on(day, result[..wishes.pinned.size]))
+    among.posts_on(day, names_of(result))
+      <= max(wishes.daily_limit, among.posts_on(day, wishes.pinned))
   }
 
-  // Each account is charged for all of its posts.
-  claim every pick in result {
-    if among.by_account.get(pick.account) is some(candidate) { pick.posts == candidate.posts }
-  }
-
-  candidates = among.by_account
   var draft = Draft { picks: [], posts: [0; day_count], points: List.filled(among.stories.size, 0) }
-  for account in wishes.pinned {
-    draft.add(account, candidates.get(account) else Candidate {})
+  proof empty_list_earns_nothing(among.stories, among.period.start)
+  for done, account in wishes.pinned {
+    invariant draft.is_up_to_date(among) and names_of(draft.picks) == wishes.pinned[..done]
+    invariant every i, pick in draft.picks { is_accurate(pick, names_of(draft.picks)[..i], among) }
+
+    draft.add(account, among)
   }
 
   while draft.picks.size < wishes.max_accounts {
-    best = draft.best_bid(candidates, wishes) else break
-    draft.add(best.account, candidates[best.account])
+    spec list = names_of(draft.picks)
+
+    invariant draft.is_up_to_date(among)
+    invariant wishes.pinned.size <= list.size <= max(wishes.max_accounts, wishes.pinned.size)
+      and list[..wishes.pinned.size] == wishes.pinned
+    invariant every i, pick in draft.picks { is_accurate(pick, list[..i], among) }
+    invariant every i in wishes.pinned.size..list.size {
+      is_best_next(list[i], list[..i], among, wishes)
+    }
+
+    invariant every day in 0..day_count {
+      draft.posts[day] <= max(wishes.daily_limit, among.posts_on(day, wishes.pinned))
+    }
+
+    draft.add(draft.next_account(among, wishes) else break, among)
   }
 
   draft.picks
 }
 
-fn Draft.add(edit self, account: Str, candidate: Candidate) {
-  @picks.push(Pick { account, gain: @gain_from(candidate), posts: candidate.posts })
-  for day in 0..day_count { @posts[day] += candidate.posts[day] }
-  for offer in candidate.offers {
-    @points[offer.story] = max(@points[offer.story], offer.points)
+pub spec fn names_of(picks: [Pick]) -> [Text] { picks.map(pick => pick.account) }
+
+// What the list's coverage would gain by this account.
+spec fn gain_by(account: Text, list: [Text], among: Candidates) -> Int {
+  coverage.coverage_of(among.stories, list + [account], among.period.start)
+    - coverage.coverage_of(among.stories, list, among.period.start)
+}
+
+spec fn post_count(account: Text, among: Candidates) -> Int {
+  range_list(0, day_count).sum(day => among.posts_on(day, [account]))
+}
+
+spec fn may_add(account: Text, list: [Text], among: Candidates, wishes: Wishes) -> Bool {
+  account != wishes.reader and gain_by(account, list, among) > 0 and every day in 0..day_count {
+    among.posts_on(day, [account]) == 0
+      or among.posts_on(day, list + [account]) <= wishes.daily_limit
   }
+}
+
+pub spec fn is_best_next(account: Text, list: [Text], among: Candidates, wishes: Wishes) -> Bool {
+  opaque
+  may_add(account, list, among, wishes) and every rival: Text {
+    if may_add(rival, list, among, wishes) {
+      is_no_worse(
+        gain_by(account, list, among),
+        post_count(account, among),
+        gain_by(rival, list, among),
+        post_count(rival, among),
+      )
+    }
+  }
+}
+
+pub spec fn is_complete(list: [Text], among: Candidates, wishes: Wishes) -> Bool {
+  opaque
+  every account: Text { not may_add(account, list, among, wishes) }
+}
+
+pub spec fn is_accurate(pick: Pick, earlier: [Text], among: Candidates) -> Bool {
+  opaque
+  pick.gain == gain_by(pick.account, earlier, among)
+    and every day in 0..day_count { pick.posts[day] == among.posts_on(day, [pick.account]) }
+}
+
+fn Draft.add(edit self, account: Text, among: Candidates) {
+  proved require @is_up_to_date(among)
+
+  claim @is_up_to_date(among)
+  claim @picks.last() is some(pick)
+    and @picks == old @picks + [pick]
+    and pick.account == account
+    and is_accurate(pick, names_of(old @picks), among)
+
+  candidate = among.by_account.get(account) else Candidate {}
+  spec list = names_of(@picks)
+  proof gain_is_new_coverage(
+    account, candidate.offers, @points, among.stories, list, among.period.start,
+  )
+  @picks.push(Pick { account, gain: @gain_from(candidate), posts: candidate.posts })
+  prove names_of(@picks) == list + [account]
+  for day in 0..day_count { @posts[day] += candidate.posts[day] }
+  raise(edit @points, candidate.offers)
+  proof raised_is_earned(account, candidate.offers, among.stories, list, among.period.start)
+}
+
+fn raise(edit points: List<Points>, offers: [Offer]) {
+  claim points.size == old points.size
+  claim every story in 0..points.size {
+    points[story] == max((old points)[story], best_offer(offers, story))
+  }
+
+  for done, offer in offers {
+    invariant points.size == old points.size
+    invariant every story in 0..points.size {
+      points[story] == max((old points)[story], best_offer(offers[..done], story))
+    }
+
+    points[offer.story] = max(points[offer.story], offer.points)
+  }
+}
+
+fn Draft.next_account(self, among: Candidates, wishes: Wishes) -> Text? {
+  proved require @is_up_to_date(among)
+
+  claim if result is some(account) {
+    is_best_next(account, names_of(@picks), among, wishes)
+  } else {
+    is_complete(names_of(@picks), among, wishes)
+  }
+
+  claim if result is some(account) { may_add(account, names_of(@picks), among, wishes) }
+
+  prove every account: Text { has_accurate_bid(self, account, among, wishes) } by {
+    bid_is_accurate(self, account, among, wishes)
+  }
+
+  (try @best_bid(among.by_account, wishes)).account
 }
 
 // A story that's already covered adds only what it gains by coming sooner. So an account that's on
 // the list has nothing more to add.
 fn Draft.gain_from(self, candidate: Candidate) -> Int {
-  claim result == new_coverage(candidate, @points) >= 0
+  claim result == new_coverage(candidate.offers, @points) >= 0
 
   candidate.offers.sum(offer => max(offer.points - @points[offer.story], 0))
 }
@@ -89,7 +204,7 @@ fn Draft.best_bid(self, candidates: Map<Text, Candidate>, wishes: Wishes) -> Bid
     candidates.get(winner.account) is some(candidate)
       and winner.account != wishes.reader
       and fits(candidate, @posts, wishes.daily_limit)
-      and winner.gain == new_coverage(candidate, @points) > 0
+      and winner.gain == new_coverage(candidate.offers, @points) > 0
       and winner.posts == candidate.posts.sum()
   }
 
@@ -97,9 +212,14 @@ fn Draft.best_bid(self, candidates: Map<Text, Candidate>, wishes: Wishes) -> Bid
   claim every name, rival in candidates {
     if name != wishes.reader
         and fits(rival, @posts, wishes.daily_limit)
-        and new_coverage(rival, @points) > 0 {
+        and new_coverage(rival.offers, @points) > 0 {
       result is some(winner)
-        and is_no_worse(winner.gain, winner.posts, new_coverage(rival, @points), rival.posts.sum())
+        and is_no_worse(
+          winner.gain,
+          winner.posts,
+          new_coverage(rival.offers, @points),
+          rival.posts.sum(),
+        )
     }
   }
 
@@ -110,12 +230,12 @@ fn Draft.best_bid(self, candidates: Map<Text, Candidate>, wishes: Wishes) -> Bid
       if not _rest.has(name)
           and name != wishes.reader
           and fits(rival, @posts, wishes.daily_limit)
-          and new_coverage(rival, @points) > 0 {
+          and new_coverage(rival.offers, @points) > 0 {
         best is some(leader)
           and is_no_worse(
             leader.gain,
             leader.posts,
-            new_coverage(rival, @points),
+            new_coverage(rival.offers, @points),
             rival.posts.sum(),
           )
       }
@@ -140,8 +260,8 @@ spec fn fits(candidate: Candidate, posts: DailyPosts, daily_limit: Int) -> Bool 
   }
 }
 
-spec fn new_coverage(candidate: Candidate, points: [Points]) -> Int {
-  candidate.offers.sum(offer => max(offer.points - (points.get(offer.story) else 0), 0))
+spec fn new_coverage(offers: [Offer], points: [Points]) -> Int {
+  offers.sum(offer => max(offer.points - (points.get(offer.story) else 0), 0))
 }
 
 // Whether the first gain per post is at least the second.
