@@ -91,6 +91,15 @@ pub spec fn coverage_of(stories: [Story], list: [Text], start: Moment) -> Int {
   stories.sum(story => earned(story, list, start))
 }
 
+// A list's order and its repeats make no difference.
+pub proof fn only_members_matter(stories: [Story], list: [Text], other: [Text], start: Moment) {
+  require every account: Text { list.has(account) == other.has(account) }
+
+  claim coverage_of(stories, list, start) == coverage_of(stories, other, start)
+
+  prove every story in stories { earned(story, list, start) == earned(story, other, start) }
+}
+
 fn story_points(story: Story, list: Set<Text>, start: Moment) -> Points {
   claim result == earned(story, list.keys(), start)
 

@@ -39,6 +39,14 @@ pub fn suggest(among: Candidates, wishes: Wishes) -> List<Pick> {
   // Each account is shown with what it added to the list's coverage, and with all of its posts.
   claim every i, pick in result { is_accurate(pick, names_of(result)[..i], among) }
 
+  // No account is suggested twice, and no story is counted in two accounts' gains.
+  claim every i in wishes.pinned.size..result.size {
+    not names_of(result)[..i].has(result[i].account)
+  }
+
+  claim result.sum(pick => pick.gain)
+    == coverage.coverage_of(among.stories, names_of(result), among.period.start)
+
   // A day is over the limit only by the pinned accounts' own posts.
   claim every day in 0..day_count {
     among.posts_on(day, names_of(result))
@@ -72,6 +80,13 @@ pub fn suggest(among: Candidates, wishes: Wishes) -> List<Pick> {
     draft.add(draft.next_account(among, wishes) else break, among)
   }
 
+  proof gains_add_up(draft.picks, among)
+  prove every i in wishes.pinned.size..draft.picks.size {
+    not names_of(draft.picks)[..i].has(draft.picks[i].account)
+  } by {
+    best_is_new(draft.picks[i].account, names_of(draft.picks)[..i], among, wishes)
+  }
+
   draft.picks
 }
 
@@ -94,15 +109,28 @@ spec fn may_add(account: Text, list: [Text], among: Candidates, wishes: Wishes) 
   }
 }
 
+// Where an account stands in a round.
+spec data Standing { account: Text, gain: Int, posts: Int }
+
+spec fn standing_of(account: Text, list: [Text], among: Candidates) -> Standing {
+  Standing { account, gain: gain_by(account, list, among), posts: post_count(account, among) }
+}
+
+// The most gain per post comes first, then the larger gain, a current follow and the first name.
+spec fn is_no_worse(one: Standing, rival: Standing, followed: Set<Text>) -> Bool {
+  lead = one.gain * rival.posts - rival.gain * one.posts
+  (-lead, -one.gain, not followed.has(one.account), one.account)
+    <= (0, -rival.gain, not followed.has(rival.account), rival.account)
+}
+
 pub spec fn is_best_next(account: Text, list: [Text], among: Candidates, wishes: Wishes) -> Bool {
   opaque
   may_add(account, list, among, wishes) and every rival: Text {
     if may_add(rival, list, among, wishes) {
       is_no_worse(
-        gain_by(account, list, among),
-        post_count(account, among),
-        gain_by(rival, list, among),
-        post_count(rival, among),
+        standing_of(account, list, among),
+        standing_of(rival, list, among),
+        wishes.followed,
       )
     }
   }
@@ -208,36 +236,31 @@ fn Draft.best_bid(self, candidates: Map<Text, Candidate>, wishes: Wishes) -> Bid
       and winner.posts == candidate.posts.sum()
   }
 
-  // No account that fits adds more per post.
+  // No account that fits ranks higher.
   claim every name, rival in candidates {
     if name != wishes.reader
         and fits(rival, @posts, wishes.daily_limit)
         and new_coverage(rival.offers, @points) > 0 {
       result is some(winner)
-        and is_no_worse(
-          winner.gain,
-          winner.posts,
-          new_coverage(rival.offers, @points),
-          rival.posts.sum(),
-        )
+        and is_no_worse(winner.standing(), @standing_of(name, rival), wishes.followed)
     }
   }
 
   var best: Bid? = none
   for account, candidate in candidates {
-    invariant if best is some(leader) { leader.gain > 0 and leader.posts >= 0 }
+    invariant if best is some(leader) {
+      leader.gain > 0
+        and leader.posts >= 0
+        and leader.is_followed == wishes.followed.has(leader.account)
+    }
+
     invariant every name, rival in candidates {
       if not _rest.has(name)
           and name != wishes.reader
           and fits(rival, @posts, wishes.daily_limit)
           and new_coverage(rival.offers, @points) > 0 {
         best is some(leader)
-          and is_no_worse(
-            leader.gain,
-            leader.posts,
-            new_coverage(rival.offers, @points),
-            rival.posts.sum(),
-          )
+          and is_no_worse(leader.standing(), @standing_of(name, rival), wishes.followed)
       }
     }
 
@@ -264,9 +287,12 @@ spec fn new_coverage(offers: [Offer], points: [Points]) -> Int {
   offers.sum(offer => max(offer.points - (points.get(offer.story) else 0), 0))
 }
 
-// Whether the first gain per post is at least the second.
-spec fn is_no_worse(gain: Int, posts: Int, rival_gain: Int, rival_posts: Int) -> Bool {
-  gain * rival_posts >= rival_gain * posts
+spec fn Bid.standing(self) -> Standing {
+  Standing { account: @account, gain: @gain, posts: @posts }
+}
+
+spec fn Draft.standing_of(self, account: Text, candidate: Candidate) -> Standing {
+  Standing { account, gain: new_coverage(candidate.offers, @points), posts: candidate.posts.sum() }
 }
 
 // Gains per post are compared by cross-multiplying, so that nothing is rounded.

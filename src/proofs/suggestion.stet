@@ -119,3 +119,30 @@ proof fn bid_is_accurate(draft: Draft, account: Text, among: Candidates, wishes:
     among.period.start,
   )
 }
+
+proof fn gains_add_up(picks: [Pick], among: Candidates) {
+  require every i, pick in picks { is_accurate(pick, names_of(picks)[..i], among) }
+  decreases picks.size
+
+  claim picks.sum(pick => pick.gain)
+    == coverage.coverage_of(among.stories, names_of(picks), among.period.start)
+
+  if picks.last() is some(last) {
+    earlier = picks[..picks.size - 1]
+    prove names_of(picks) == names_of(earlier) + [last.account]
+    prove every i in 0..=earlier.size { names_of(picks)[..i] == names_of(earlier)[..i] }
+    gains_add_up(earlier, among)
+  } else {
+    empty_list_earns_nothing(among.stories, among.period.start)
+  }
+}
+
+proof fn best_is_new(account: Text, list: [Text], among: Candidates, wishes: Wishes) {
+  require is_best_next(account, list, among, wishes)
+
+  claim not list.has(account)
+
+  if list.has(account) {
+    coverage.only_members_matter(among.stories, list, list + [account], among.period.start)
+  }
+}
