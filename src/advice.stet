@@ -14,7 +14,7 @@ import ./links { Link }
 import ./paging { PageSize }
 import ./period { day_count, Period }
 import ./preferences
-import ./redundancy { Loss }
+import ./redundancy { Verdict }
 import ./replay { Carry, Outcome, Story }
 import ./state { database, Preferences, State }
 import ./suggestion { Pick }
@@ -51,7 +51,21 @@ fn Month.load(state: State, directory: Members, viewer: Viewer, period: Period) 
   }
 }
 
-fn Month.current_list(self) -> Set<Text> { Set.of(@follows.map(follow => follow.account)) }
+fn Month.current_list(self) -> Set<Text> {
+  claim every account: Text {
+    result.has(account) == @follows.any(follow => follow.account == account)
+  }
+
+  Set.of(@follows.map(follow => follow.account))
+}
+
+fn Month.pins(self) -> List<Text> {
+  claim every account: Text {
+    result.has(account) == @follows.any(follow => follow.pinned and follow.account == account)
+  }
+
+  @follows.filter(follow => follow.pinned).map(follow => follow.account)
+}
 
 fn Month.candidates(self) -> Candidates { candidates.gather(@stories, @period) }
 
@@ -64,7 +78,7 @@ fn Month.suggest(self, among: Candidates) -> List<Pick> {
 
   suggestion.suggest(among, suggestion.Wishes {
     reader: @reader,
-    pinned: @follows.filter(follow => follow.pinned).map(follow => follow.account),
+    pinned: @pins(),
     followed: @current_list(),
     daily_limit: @wanted.daily_limit,
     max_accounts: follows.max_follows,
@@ -73,30 +87,23 @@ fn Month.suggest(self, among: Candidates) -> List<Pick> {
 
 fn list_of(picks: [Pick]) -> Set<Text> { Set.of(picks.map(pick => pick.account)) }
 
-data Verdict is Json {
-  account: Text,
-  pinned: Bool,
-  redundant: Bool,
-  lost: Int,
-  delayed: Int,
-  on_topic: Int,
-}
-
 data RedundancyResponse is Json { period: Period, follows: List<Verdict> }
 
 fn show_redundancy(caller: SignedIn<Text>, request: Request) -> RedundancyResponse {
   (directory, last_month) = (database.members(), period.last_month(Clock.now()))
   database.read(request, state => {
-    month = Month.load(state, directory, access.viewer_for(caller), last_month)
-    losses = redundancy.losses(month.stories, month.current_list(), month.period.start)
-    verdicts = month.follows.map(Followed { account, pinned } => {
-      loss = losses.get(account) else Loss {}
-      Loss { lost, delayed, on_topic } = loss
-      Verdict { account, pinned, redundant: not losses.has(account), lost, delayed, on_topic }
-    })
-
-    RedundancyResponse { period: month.period, follows: verdicts }
+    Month.load(state, directory, access.viewer_for(caller), last_month).redundancy()
   })
+}
+
+fn Month.redundancy(self) -> RedundancyResponse {
+  claim result.follows.map(verdict => verdict.account) == @current_list().keys()
+  claim every verdict in result.follows {
+    verdict.is_accurate(@stories, @current_list(), @period.start)
+  }
+
+  verdicts = redundancy.verdicts(@stories, @current_list(), Set.of(@pins()), @period.start)
+  RedundancyResponse { period: @period, follows: verdicts }
 }
 
 // What a list would have sent. `stories` counts those that earn coverage.

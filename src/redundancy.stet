@@ -1,29 +1,64 @@
 // What a reader would have missed by dropping just one account from their list.
+import json { Json }
 import ./replay { Carry, Story }
 
-// Counts of stories. `on_topic` is how many of the lost and delayed are on the reader's topics.
-pub data Loss { lost: Int = 0, delayed: Int = 0, on_topic: Int = 0 }
+// The last three are counts of stories. `on_topic` is how many of the lost and delayed are on the
+// reader's topics.
+pub data Verdict {
+  account: Text,
+  pinned: Bool,
+  redundant: Bool,
+  lost: Int,
+  delayed: Int,
+  on_topic: Int,
+}
 
-// Returns what dropping each account alone would have cost. An account is left out if that's
-// nothing, on any topic, and then it's redundant.
-pub fn losses(stories: [Story], list: Set<Text>, start: Moment) -> Map<Text, Loss> {
+pub Verdict is Json
+
+// Returns a verdict on each account on the list, in its order.
+pub fn verdicts(
+  stories: [Story],
+  list: Set<Text>,
+  pinned: Set<Text>,
+  start: Moment,
+) -> List<Verdict> {
+  claim result.map(verdict => verdict.account) == list.keys()
+  claim every verdict in result { verdict.pinned == pinned.has(verdict.account) }
+
+  claim every verdict in result { verdict.is_accurate(stories, list, start) }
+
   // Whatever a redundant account carried in the period, the list had already brought, or another
   // account on it brought at that same moment.
-  claim every account: Text {
-    if list.has(account) and not result.has(account) {
-      every story in stories { is_covered_without(account, story, list, start) }
+  claim every verdict in result {
+    if verdict.redundant {
+      every story in stories { is_covered_without(verdict.account, story, list, start) }
     }
   }
 
-  // Any other account was alone in bringing some story first.
+  by_account = losses(stories, list, start)
+  list.keys().map(account => {
+    loss = by_account.get(account) else Loss {}
+    Loss { lost, delayed, on_topic } = loss
+    redundant = lost == 0 and delayed == 0
+    Verdict { account, pinned: pinned.has(account), redundant, lost, delayed, on_topic }
+  })
+}
+
+data Loss { lost: Int = 0, delayed: Int = 0, on_topic: Int = 0 }
+
+// Returns what dropping each account alone would have cost. An account is left out if that's
+// nothing.
+fn losses(stories: [Story], list: Set<Text>, start: Moment) -> Map<Text, Loss> {
   claim every account: Text {
-    if result.has(account) {
-      any story in stories { was_alone_first(account, story, list) }
-    }
+    is_loss_of(account, result.get(account) else Loss {}, stories, list, start)
   }
 
   var by_account = Map<Text, Loss>()
-  for story in stories {
+  for done, story in stories {
+    invariant every account: Text {
+      is_loss_of(account, by_account.get(account) else Loss {}, stories[..done], list, start)
+    }
+
     (account, is_lost) = sole_source(story, list, start) else continue
     edit loss = by_account.get_or_insert(account, Loss {})
     if is_lost { loss.lost += 1 } else { loss.delayed += 1 }
@@ -36,6 +71,11 @@ pub fn losses(stories: [Story], list: Set<Text>, start: Moment) -> Map<Text, Los
 // Returns the account without which the story would have been lost or delayed, and whether it would
 // have been lost. Only the first to carry it can be that account.
 fn sole_source(story: Story, list: Set<Text>, start: Moment) -> (Text, Bool)? {
+  claim every account: Text {
+    (result == (account, true)) == is_lost_without(account, story, list, start)
+      and (result == (account, false)) == is_delayed_without(account, story, list, start)
+  }
+
   first = try story.first_carry(list)
   runner_up = story.first_carry(list, dropped: first.account)
   match try replay.outcome(first.at, runner_up?.at, start) {
@@ -54,6 +94,44 @@ spec fn is_covered_without(account: Str, story: Story, list: Set<Text>, start: M
       }
     }
   }
+}
+
+// An account is redundant exactly when no story is lost or delayed, and the counts are exact.
+pub spec fn Verdict.is_accurate(self, stories: [Story], list: Set<Text>, start: Moment) -> Bool {
+  loss = Loss { lost: @lost, delayed: @delayed, on_topic: @on_topic }
+  is_loss_of(@account, loss, stories, list, start) and @redundant == (@lost == 0 and @delayed == 0)
+}
+
+spec fn is_loss_of(
+  account: Str,
+  loss: Loss,
+  stories: [Story],
+  list: Set<Text>,
+  start: Moment,
+) -> Bool {
+  loss.lost == stories.count(story => is_lost_without(account, story, list, start))
+    and loss.delayed == stories.count(story => is_delayed_without(account, story, list, start))
+    and loss.on_topic == stories.count(story => {
+      story.is_on_topic
+        and (is_lost_without(account, story, list, start)
+          or is_delayed_without(account, story, list, start))
+    })
+}
+
+// The story came during the period, and no other account on the list carried it.
+spec fn is_lost_without(account: Str, story: Story, list: Set<Text>, start: Moment) -> Bool {
+  was_alone_first(account, story, list) and every carry in story.carries {
+    if list.has(carry.account) { carry.account == account and carry.at >= start }
+  }
+}
+
+// Other accounts on the list would have brought it later, and not before the period.
+spec fn is_delayed_without(account: Str, story: Story, list: Set<Text>, start: Moment) -> Bool {
+  was_alone_first(account, story, list)
+    and (any other in story.carries { other.account != account and list.has(other.account) })
+    and every other in story.carries {
+      if other.account != account and list.has(other.account) { other.at >= start }
+    }
 }
 
 spec fn was_alone_first(account: Str, story: Story, list: Set<Text>) -> Bool {

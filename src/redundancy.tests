@@ -31,3 +31,8 @@ test "a story from before the period matters only if it would have come during i
   expect losses(stories, list_of("bo"), start).get("bo")?.lost == 1
   expect losses(stories, list_of("ann bo"), start).keys() == ["ann"]
 }
+
+test "an account isn't needed for a story that would have come before the period either way" {
+  stories = [story([("ann", -5), ("bo", -1), ("cy", 1)])]
+  expect verdicts(stories, list_of("ann bo cy"), list_of(""), start).all(it => it.redundant)
+}
