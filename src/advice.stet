@@ -9,7 +9,7 @@ import ./candidates { Candidates }
 import ./comparison
 import ./coverage
 import ./follows { Followed }
-import ./history
+import ./history { History }
 import ./links { Link }
 import ./paging { PageSize }
 import ./period { day_count, Period }
@@ -41,10 +41,17 @@ type Month {
   claim every story in @stories { story.ends_by(@period.end) }
 
 fn Month.load(state: State, directory: Members, viewer: Viewer, period: Period) -> Month {
+  claim if succeeds {
+    result.period == period
+      and History { state, directory, period, wanted: Set.of(result.wanted.topics) }.has_stories(
+        result.stories
+      )
+  }
+
   wanted = preferences.of(state, viewer)
   Month {
     period,
-    stories: history.stories(state, directory, period, wanted.topics),
+    stories: History { state, directory, period, wanted: Set.of(wanted.topics) }.stories(),
     reader: error.found(directory.get(viewer.id())).name,
     wanted,
     follows: follows.of(state, directory, viewer),

@@ -2,37 +2,148 @@
 import server/members { Members }
 import ./period { Period }
 import ./replay { Carry, Story }
-import ./state { State }
+import ./state { Post, State }
 import ./topics { Topic }
 
-// Returns every story that was carried during the period, newest first. A story has all the topics
-// that anyone has posted it with, and with no topics wanted, every story is on topic.
-pub fn stories(state: State, directory: Members, period: Period, wanted: [Topic]) -> List<Story> {
-  claim every story in result { story.ends_by(period.end) }
+// The stored posts, as one reader sees them in one period. A story has all the topics that anyone
+// has posted it with, and with no topics wanted, every story is on topic.
+pub data History { state: read State, directory: read Members, period: Period, wanted: Set<Topic> }
 
-  wanted_set = Set.of(wanted)
-  var names = Map<Text, Text?>()
-  story_ids(state, period).map(id => {
-    var story = Story { id, is_on_topic: wanted.is_empty(), carries: [] }
-    for row in state.posts.all().under(id) {
-      (account, post) = (row.key().1, row.value())
-      if post.at > period.end { continue }
+// Returns every story that was carried during the period, newest first.
+pub fn History.stories(self) -> List<Story> {
+  claim @has_stories(result)
+  claim every story in result { story.ends_by(@period.end) }
 
-      // A member's posts are deleted soon after they leave, but not at once.
-      name = names.get_or_insert_by(account, () => directory.get(account)?.name) else continue
-      story.carries.push(Carry { account: name, at: post.at })
-      if post.topics.any(topic => wanted_set.has(topic)) { story.is_on_topic = true }
-    }
+  var names = Names(), stories = List<Story>()
+  ids = @story_ids()
+  for done, id in ids {
+    invariant @has_names(names)
+    invariant stories.size == done
+      and every i, story in stories { story.id == ids[i] and @has_story(story) }
 
-    story
-  })
+    stories.push(@read_story(id, edit names))
+  }
+
+  stories
 }
 
-fn story_ids(state: State, period: Period) -> List<Text> {
+fn History.story_ids(self) -> List<Text> {
+  claim every id: Text { result.has(id) == @was_carried(id) }
+  claim every i in 1..result.size { result[i - 1] > result[i] }
+
   var ids = Set<Text>()
-  for row in state.posts.all_by(it => it.time).from(period.start).through(period.end) {
+  for row in @state.posts.all_by(it => it.time).from(@period.start).through(@period.end) {
+    invariant every id in ids { @was_carried(id) }
+    invariant every id: Text {
+      every account: Text {
+        if @is_in_period(id, account) { ids.has(id) or _rest.rows_left().has((id, account)) }
+      }
+    }
+
     ids.add(row.key().0)
   }
 
   ids.keys().sorted().reversed()
+}
+
+// The names that have been looked up so far, by their members' ids.
+type Names = Map<Text, Text?>
+
+fn History.read_story(self, id: Text, edit names: Names) -> Story {
+  proved require @has_names(names)
+
+  claim @has_names(names)
+  claim result.id == id and @has_story(result)
+
+  var story = Story { id, is_on_topic: @wanted.is_empty(), carries: [] }
+  for row in @state.posts.all().under(id) {
+    invariant @has_names(names) and story.id == id and @has_read(story, _rest.rows_left())
+
+    (account, post) = (row.key().1, row.value())
+    if post.at > @period.end { continue }
+
+    // A member's posts are deleted soon after they leave, but not at once.
+    name = names.get_or_insert_by(account, () => @directory.get(account)?.name) else continue
+    story.carries.push(Carry { account: name, at: post.at })
+    if post.topics.any(topic => @wanted.has(topic)) { story.is_on_topic = true }
+  }
+
+  story
+}
+
+// Whether these are just the stories that were carried during the period, each once.
+pub spec fn History.has_stories(self, stories: [Story]) -> Bool {
+  has_each = every id: Text { stories.any(story => story.id == id) == @was_carried(id) }
+  is_newest_first = every i in 1..stories.size { stories[i - 1].id > stories[i].id }
+  has_each and is_newest_first and every story in stories { @has_story(story) }
+}
+
+spec fn History.was_carried(self, story: Text) -> Bool {
+  any account: Text { @is_in_period(story, account) }
+}
+
+spec fn History.is_in_period(self, story: Text, account: Text) -> Bool {
+  @state.posts.row((story, account)) is some(post) and @period.start <= post.at <= @period.end
+}
+
+spec fn History.has_story(self, story: Story) -> Bool { @has_read(story, Posts()) }
+
+type Posts = SpecMap<(Text, Text), Post>
+
+// Whether the story has just its stored posts and their topics, leaving out any that are `unread`.
+spec fn History.has_read(self, story: Story, unread: Posts) -> Bool {
+  invents_none = every carry in story.carries {
+    any account: Text { @is_carry_of(carry, (story.id, account), unread) }
+  }
+
+  misses_none = every account: Text {
+    if @post((story.id, account), unread) is not none {
+      any carry in story.carries { @is_carry_of(carry, (story.id, account), unread) }
+    }
+  }
+
+  repeats_none = if @has_unique_names() {
+    story.carries.all_distinct(carry => carry.account)
+  } else {
+    true
+  }
+
+  has_wanted_topic = any account: Text {
+    @post((story.id, account), unread) is some(post)
+      and post.topics.any(topic => @wanted.has(topic))
+  }
+
+  invents_none
+    and misses_none
+    and repeats_none
+    and story.is_on_topic == (@wanted.is_empty() or has_wanted_topic)
+}
+
+// A post counts unless it's from after the period, or its member has left.
+spec fn History.post(self, key: (Text, Text), unread: Posts) -> Post? {
+  post = try @state.posts.row(key)
+  if post.at <= @period.end and @directory.get(key.1) is not none and not unread.has(key) {
+    post
+  } else {
+    none
+  }
+}
+
+spec fn History.is_carry_of(self, carry: Carry, key: (Text, Text), unread: Posts) -> Bool {
+  @post(key, unread)?.at == carry.at and @directory.get(key.1)?.name == carry.account
+}
+
+// server/members sees to this, but doesn't claim it.
+spec fn History.has_unique_names(self) -> Bool {
+  every id: Text {
+    every other: Text {
+      if id != other and @directory.get(id) is some(member) {
+        @directory.get(other)?.name != member.name
+      }
+    }
+  }
+}
+
+spec fn History.has_names(self, names: Names) -> Bool {
+  every id, name in names { name == @directory.get(id)?.name }
 }
