@@ -20,3 +20,6 @@ pub fn Viewer.open<T>(self, stored: Private<T>) -> read T {
 
   stored.read(@reader) else panic("a private row is stored under its owner's key")
 }
+
+// What `open` returns, for claims. It's none if the row is someone else's.
+pub spec fn Viewer.sees<T>(self, stored: Private<T>) -> T? { stored.read(@reader) }

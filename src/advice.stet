@@ -48,6 +48,14 @@ fn Month.load(state: State, directory: Members, viewer: Viewer, period: Period) 
       )
   }
 
+  claim if succeeds {
+    directory.get(viewer.id())?.name == result.reader
+      and preferences.are_preferences_of(viewer.id(), result.wanted, state)
+      and follows.are_follows_of(viewer.id(), result.follows, state, directory)
+  }
+
+  claim fails == (directory.get(viewer.id()) is none)
+
   wanted = preferences.of(state, viewer)
   Month {
     period,

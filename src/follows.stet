@@ -25,14 +25,54 @@ pub data Followed is Json { account: Text, pinned: Bool }
 
 // Returns the reader's follows in the order of their names.
 pub fn of(state: State, directory: Members, viewer: Viewer) -> List<Followed> {
+  claim are_follows_of(viewer.id(), result, state, directory)
+
   var follows = List<Followed>()
   for row in state.follows.all().under(viewer.id()) {
+    invariant every followed in follows {
+      any account: Text {
+        is_stored(followed, (viewer.id(), account), state, directory)
+      }
+    }
+
+    invariant every account: Text {
+      key = (viewer.id(), account)
+      if state.follows.row(key) is not none
+          and directory.get(account) is not none
+          and not _rest.rows_left().has(key) {
+        any followed in follows { is_stored(followed, key, state, directory) }
+      }
+    }
+
     // A member's rows are deleted soon after they leave, but not at once.
     account = directory.get(row.key().1) else continue
     follows.push(Followed { account: account.name, pinned: viewer.open(row.value()).is_pinned })
   }
 
   follows.sorted_by(followed => followed.account[..])
+}
+
+// Whether these are the reader's own follows and pins, and all of them whose accounts haven't left.
+pub spec fn are_follows_of(
+  reader: Str,
+  follows: [Followed],
+  state: State,
+  directory: Members,
+) -> Bool {
+  invents_none = every followed in follows {
+    any account: Text { is_stored(followed, (reader, account), state, directory) }
+  }
+
+  invents_none and every account: Text {
+    if state.follows.row((reader, account)) is not none and directory.get(account) is not none {
+      any followed in follows { is_stored(followed, (reader, account), state, directory) }
+    }
+  }
+}
+
+spec fn is_stored(followed: Followed, key: (Text, Text), state: State, directory: Members) -> Bool {
+  state.follows.row(key) == Private(key.0, Follow { is_pinned: followed.pinned })
+    and directory.get(key.1)?.name == followed.account
 }
 
 data FollowsResponse is Json { follows: List<Followed> }

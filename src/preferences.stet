@@ -15,10 +15,18 @@ pub fn add_routes(edit router: http.Router<Text>) {
 const default_daily_limit = 20
 
 pub fn of(state: State, viewer: Viewer) -> Preferences {
+  claim are_preferences_of(viewer.id(), result, state)
+
   stored = state.preferences.get(viewer.id())
     else return Preferences { topics: [], daily_limit: default_daily_limit }
 
   viewer.open(stored)
+}
+
+pub spec fn are_preferences_of(reader: Str, preferences: Preferences, state: State) -> Bool {
+  stored = state.preferences.row(reader)
+    else return preferences.topics.is_empty() and preferences.daily_limit == 20
+  stored == Private(reader, preferences)
 }
 
 data PreferencesResponse is Json { topics: List<Topic>, daily_limit: DailyLimit }
