@@ -17,7 +17,7 @@ import ./preferences
 import ./redundancy { Verdict }
 import ./replay { Carry, Outcome, Story }
 import ./state { database, Preferences, State }
-import ./suggestion { Pick }
+import ./suggestion { Pick, Wishes }
 import ./topics { Topic }
 
 pub fn add_routes(edit router: http.Router<Text>) {
@@ -82,25 +82,24 @@ fn Month.pins(self) -> List<Text> {
   @follows.filter(follow => follow.pinned).map(follow => follow.account)
 }
 
-fn Month.candidates(self) -> Candidates { candidates.gather(@stories, @period) }
+fn Month.candidates(self) -> Candidates {
+  claim result.stories == @stories and result.period == @period
 
-fn Month.suggest(self, among: Candidates) -> List<Pick> {
-  claim every follow in @follows {
-    if follow.pinned {
-      any pick in result { pick.account == follow.account }
-    }
-  }
+  candidates.gather(@stories, @period)
+}
 
-  suggestion.suggest(among, suggestion.Wishes {
+fn Month.wishes(self) -> Wishes {
+  claim result.reader == @reader and result.pinned == @pins() and result.followed == @current_list()
+  claim result.daily_limit == @wanted.daily_limit and result.max_accounts == 1_000
+
+  Wishes {
     reader: @reader,
     pinned: @pins(),
     followed: @current_list(),
     daily_limit: @wanted.daily_limit,
     max_accounts: follows.max_follows,
-  })
+  }
 }
-
-fn list_of(picks: [Pick]) -> Set<Text> { Set.of(picks.map(pick => pick.account)) }
 
 data RedundancyResponse is Json { period: Period, follows: List<Verdict> }
 
@@ -124,20 +123,28 @@ fn Month.redundancy(self) -> RedundancyResponse {
 // What a list would have sent. `stories` counts those that earn coverage.
 data Totals is Json { accounts: Int, posts: Int, busiest_day: Int, stories: Int, coverage: Int }
 
-fn Month.totals(self, list: Set<Text>, among: Candidates) -> Totals {
+fn totals_of(list: [Text], among: Candidates) -> Totals {
+  claim result.coverage == coverage.coverage_of(among.stories, list, among.period.start)
+  claim every day in 0..day_count { among.posts_on(day, list) <= result.busiest_day }
+  claim any day in 0..day_count { among.posts_on(day, list) == result.busiest_day }
+
   var posts = [0; day_count], offered = Set<Size>()
-  for account, candidate in among.by_account {
-    if not list.has(account) { continue }
+  for done, account in list {
+    invariant every day in 0..day_count { posts[day] == among.posts_on(day, list[..done]) }
+
+    candidate = among.by_account.get(account) else continue
     for day, count in candidate.posts { posts[day] += count }
     for offer in candidate.offers { offered.add(offer.story) }
   }
 
+  accounts = Set.of(list)
+  proof coverage.only_members_matter(among.stories, list, accounts.keys(), among.period.start)
   Totals {
     accounts: list.size,
     posts: posts.sum(),
     busiest_day: posts.max() else panic("a period has days"),
     stories: offered.size,
-    coverage: coverage.total(@stories, list, @period.start),
+    coverage: coverage.total(among.stories, accounts, among.period.start),
   }
 }
 
@@ -153,26 +160,66 @@ data SuggestionResponse is Json {
   suggested: Totals,
 }
 
+spec fn SuggestionResponse.list(self) -> [Text] { @accounts.map(suggested => suggested.account) }
+
 fn show_suggestion(caller: SignedIn<Text>, request: Request) -> SuggestionResponse {
   (directory, last_month) = (database.members(), period.last_month(Clock.now()))
   database.read(request, state => {
-    month = Month.load(state, directory, access.viewer_for(caller), last_month)
-    among = month.candidates()
-    picks = month.suggest(among)
-    suggested = month.totals(list_of(picks), among)
-    SuggestionResponse {
-      period: month.period,
-      topics: month.wanted.topics,
-      daily_limit: month.wanted.daily_limit,
-      over_limit: suggested.busiest_day > month.wanted.daily_limit,
-      accounts: picks.map(pick => month.describe(pick)),
-      current: month.totals(month.current_list(), among),
-      suggested,
-    }
+    Month.load(state, directory, access.viewer_for(caller), last_month).suggestion()
   })
 }
 
+fn Month.suggestion(self) -> SuggestionResponse {
+  claim suggestion.is_built_greedily(result.list(), @candidates(), @wishes())
+  claim every i, suggested in result.accounts {
+    suggested.gain == suggestion.gain_by(suggested.account, result.list()[..i], @candidates())
+  }
+
+  claim result.suggested.coverage == coverage.coverage_of(@stories, result.list(), @period.start)
+  claim result.current.coverage
+    == coverage.coverage_of(@stories, @current_list().keys(), @period.start)
+
+  // No pin is dropped, and the reader isn't told to follow themselves.
+  claim every follow in @follows {
+    if follow.pinned { result.list().has(follow.account) }
+  }
+
+  claim if result.list().has(@reader) { @pins().has(@reader) }
+
+  // No day is over the reader's limit unless the reply says so, and then their pins alone pass it.
+  claim result.over_limit == any day in 0..day_count {
+    @candidates().posts_on(day, result.list()) > @wanted.daily_limit
+  }
+
+  claim every day in 0..day_count {
+    @candidates().posts_on(day, result.list())
+      <= max(@wanted.daily_limit, @candidates().posts_on(day, @pins()))
+  }
+
+  among = @candidates()
+  picks = suggestion.suggest(among, @wishes())
+  (list, accounts) = (picks.map(pick => pick.account), picks.map(pick => @describe(pick)))
+  prove list == suggestion.names_of(picks) and accounts.map(suggested => suggested.account) == list
+  prove every i, pick in picks {
+    pick.gain == suggestion.gain_by(pick.account, list[..i], among)
+  }
+
+  prove every account in @pins() { list.has(account) }
+  suggested = totals_of(list, among)
+  SuggestionResponse {
+    period: @period,
+    topics: @wanted.topics,
+    daily_limit: @wanted.daily_limit,
+    over_limit: suggested.busiest_day > @wanted.daily_limit,
+    accounts,
+    current: totals_of(@current_list().keys(), among),
+    suggested,
+  }
+}
+
 fn Month.describe(self, pick: Pick) -> SuggestedAccount {
+  claim result.account == pick.account and result.gain == pick.gain
+
   follow = @follows.first_where(follow => follow.account == pick.account)
   SuggestedAccount {
     account: pick.account,
@@ -226,7 +273,8 @@ fn show_comparison(
   (directory, last_month) = (database.members(), period.last_month(Clock.now()))
   database.read(request, state => {
     month = Month.load(state, directory, access.viewer_for(caller), last_month)
-    (current, suggested) = (month.current_list(), list_of(month.suggest(month.candidates())))
+    picks = suggestion.suggest(month.candidates(), month.wishes())
+    (current, suggested) = (month.current_list(), Set.of(picks.map(pick => pick.account)))
     var rows = comparison.rows(month.stories, current, suggested, month.period.start)
     if query.on_topic is some(wanted) { rows.retain(row => row.story.is_on_topic == wanted) }
     counts = count_outcomes(rows)

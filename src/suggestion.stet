@@ -23,18 +23,7 @@ pub data Pick { account: Text, gain: Int, posts: DailyPosts }
 type Draft { picks: List<Pick>, posts: DailyPosts, points: List<Points> }
 
 pub fn suggest(among: Candidates, wishes: Wishes) -> List<Pick> {
-  // The list starts with every pinned account, whatever they post.
-  claim result.size >= wishes.pinned.size
-    and names_of(result)[..wishes.pinned.size] == wishes.pinned
-
-  // Each account after them was the best that could be added to those before it.
-  claim every i in wishes.pinned.size..result.size {
-    is_best_next(result[i].account, names_of(result)[..i], among, wishes)
-  }
-
-  // The list ends only when it's full, or no account that fits would add anything.
-  claim result.size >= wishes.max_accounts or is_complete(names_of(result), among, wishes)
-  claim result.size <= max(wishes.max_accounts, wishes.pinned.size)
+  claim is_built_greedily(names_of(result), among, wishes)
 
   // Each account is shown with what it added to the list's coverage, and with all of its posts.
   claim every i, pick in result { is_accurate(pick, names_of(result)[..i], among) }
@@ -92,8 +81,20 @@ pub fn suggest(among: Candidates, wishes: Wishes) -> List<Pick> {
 
 pub spec fn names_of(picks: [Pick]) -> [Text] { picks.map(pick => pick.account) }
 
+pub spec fn is_built_greedily(list: [Text], among: Candidates, wishes: Wishes) -> Bool {
+  // The list starts with every pinned account, whatever they post.
+  wishes.pinned.is_prefix_of(list)
+    // Each account after them was the best that could be added to those before it.
+    and (every i in wishes.pinned.size..list.size {
+      is_best_next(list[i], list[..i], among, wishes)
+    })
+    // It ends just when it's full, or no account that fits would add anything.
+    and (list.size >= wishes.max_accounts or is_complete(list, among, wishes))
+    and list.size <= max(wishes.max_accounts, wishes.pinned.size)
+}
+
 // What the list's coverage would gain by this account.
-spec fn gain_by(account: Text, list: [Text], among: Candidates) -> Int {
+pub spec fn gain_by(account: Text, list: [Text], among: Candidates) -> Int {
   coverage.coverage_of(among.stories, list + [account], among.period.start)
     - coverage.coverage_of(among.stories, list, among.period.start)
 }
