@@ -3,7 +3,7 @@ import server/access_test { Customer }
 import server/request_search
 import server/scenarios { anonymous, day, wait }
 import server/two_worlds
-import ./helpers { log_in, pin, post_link, sign_up, with_server }
+import ./helpers { log_in, pin, post_link, sign_up, start_following, with_server }
 
 fn set_up_customer(name: Str) -> Customer {
   (owner, spare) = (sign_up(name), log_in(name))
@@ -58,6 +58,32 @@ test "nobody else can tell what Ann wants to read, or what has reached her" with
     })
 
     expect post_link(bo, "news", ["law"]).status() == 201
+  })
+}
+
+// These worlds differ by less: in the end, only by one pin or by one story in Ann's timeline.
+test "nobody else can tell whom Ann pinned, or what came from an account that she's dropped"
+    with scenarios {
+  set_time_limit(5m)
+  secret = each("pin", "arrival")
+  two_worlds.run(with_server, worlds => {
+    (ann, bo, cy) = (sign_up("ann"), sign_up("bo"), sign_up("cy"))
+    for name in ["ann", "cy"] { start_following(bo, name) }
+    expect post_link(ann, "early", ["tax"]).status() == 201
+    start_following(ann, "cy")
+
+    _ = worlds.secretly(owner: ann, outsiders: [bo, cy], () => match secret {
+      "pin" => ann.put("/follows/cy", `{"pinned":true}`)
+      else => ann.delete("/follows/cy")
+    })
+
+    expect post_link(cy, "news", ["law"]).status() == 201
+    if secret == "arrival" {
+      pin(ann, "cy")  // so that both worlds have a follow to remove, and their clocks stay together
+      expect ann.delete("/follows/cy").status() == 204
+    }
+
+    worlds.also_get(["/timeline?limit=1", "/comparison?limit=1", "/accounts/ann/posts?limit=1"])
   })
 }
 

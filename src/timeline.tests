@@ -1,5 +1,5 @@
 import tasks
-import server/scenarios { Reply, TestClient, power_loss, start, wait }
+import server/scenarios { Reply, TestClient, power_loss, start, stored_rows, wait }
 import ./helpers { post_link, sign_up, start_following, with_server }
 
 test "a story reaches a reader once, when the first account that they follow carries it"
@@ -92,5 +92,31 @@ test "a post reaches every follower, and nobody else" with scenarios {
     }
 
     expect stranger.get("/timeline").int_at("stories.size") == 0
+  })
+}
+
+test "a member who leaves amid posts and follows is cleared away, and others lose nothing"
+    with scenarios {
+  with_server(() => {
+    (ann, bo, cy) = (sign_up("ann"), sign_up("bo"), sign_up("cy"))
+    for reader in [ann, bo] { start_following(reader, "cy") }
+    start_following(ann, "bo")
+    statuses = simulate(only: [], () => tasks.map_index(5, i => match i {
+      0 => bo.delete("/me").status()
+      1 => post_link(bo, "last").status()
+      2 => post_link(cy, "news").status()
+      3 => cy.put("/follows/bo", `{"pinned":true}`).status()
+      else => ann.get("/suggestion").status()
+    }))
+
+    expect statuses[0] == 204 and statuses[2] == 201 and statuses[4] == 200
+    expect statuses[1] is 201 | 401 and statuses[3] is 204 | 404
+
+    wait(1m)
+    expect stored_rows("posts").size == 1 and stored_rows("follows").size == 1
+    timeline = ann.get("/timeline")
+    expect timeline.contains("/news") and timeline.contains("/last") == (statuses[1] == 201)
+    expect stored_rows("arrivals").size
+      == timeline.int_at("stories.size") + cy.get("/timeline").int_at("stories.size")
   })
 }
