@@ -30,8 +30,9 @@ pub fn gather(stories: [Story], period: Period) -> Candidates {
 
   var by_account = Map<Text, Candidate>()
   for position, story in stories {
+    // The candidates agree with the stories so far.
     invariant counts_posts(by_account, stories[..position], period)
-    invariant lists_offers(by_account, stories[..position], period.start)
+      and lists_offers(by_account, stories[..position], period.start)
 
     add_story(edit by_account, position, story, period)
   }

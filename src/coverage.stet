@@ -79,6 +79,7 @@ pub proof fn counts_once_at_the_earliest(story: Story, list: [Text], start: Mome
     == if scored_from(story, start) is some(broke) { worth(first.at - broke) } else { 0 }
 
   if scored_from(story, start) is some(broke) {
+    // The best carry is the earliest, since a later one is never worth more.
     prove every other in story.carries {
       if list.has(other.account) { worth(other.at - broke) <= worth(first.at - broke) }
     } by {
@@ -96,8 +97,6 @@ pub proof fn only_members_matter(stories: [Story], list: [Text], other: [Text], 
   require every account: Text { list.has(account) == other.has(account) }
 
   claim coverage_of(stories, list, start) == coverage_of(stories, other, start)
-
-  prove every story in stories { earned(story, list, start) == earned(story, other, start) }
 }
 
 fn story_points(story: Story, list: Set<Text>, start: Moment) -> Points {

@@ -17,7 +17,6 @@ pub fn History.stories(self) -> List<Story> {
   var names = Names(), stories = List<Story>()
   ids = @story_ids()
   for done, id in ids {
-    invariant @has_names(names)
     invariant stories.size == done
       and every i, story in stories { story.id == ids[i] and @has_story(story) }
 

@@ -175,14 +175,7 @@ fn raise(edit points: List<Points>, offers: [Offer]) {
     points[story] == max((old points)[story], best_offer(offers, story))
   }
 
-  for done, offer in offers {
-    invariant points.size == old points.size
-    invariant every story in 0..points.size {
-      points[story] == max((old points)[story], best_offer(offers[..done], story))
-    }
-
-    points[offer.story] = max(points[offer.story], offer.points)
-  }
+  for offer in offers { points[offer.story] = max(points[offer.story], offer.points) }
 }
 
 fn Draft.next_account(self, among: Candidates, wishes: Wishes) -> Text? {

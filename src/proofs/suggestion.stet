@@ -59,12 +59,6 @@ proof fn raised_is_earned(
   }
 
   best_offer_is_earned(account, offers, stories, start)
-  prove every story in stories {
-    coverage.earned(story, list + [account], start)
-      == max(coverage.earned(story, list, start), coverage.earned(story, [account], start))
-  } by {
-    earns_the_better(story, list, account, start)
-  }
 }
 
 proof fn gain_is_new_coverage(
@@ -130,10 +124,7 @@ proof fn gains_add_up(picks: [Pick], among: Candidates) {
   if picks.last() is some(last) {
     earlier = picks[..picks.size - 1]
     prove names_of(picks) == names_of(earlier) + [last.account]
-    prove every i in 0..=earlier.size { names_of(picks)[..i] == names_of(earlier)[..i] }
     gains_add_up(earlier, among)
-  } else {
-    empty_list_earns_nothing(among.stories, among.period.start)
   }
 }
 
