@@ -28,7 +28,7 @@ pub fn suggest(among: Candidates, wishes: Wishes) -> List<Pick> {
   // Each account is shown with what it added to the list's coverage, and with all of its posts.
   claim every i, pick in result { is_accurate(pick, names_of(result)[..i], among) }
 
-  // No account is suggested twice, and no story is counted in two accounts' gains.
+  // No account is added twice, and no story is counted in two accounts' gains.
   claim every i in wishes.pinned.size..result.size {
     not names_of(result)[..i].has(result[i].account)
   }
@@ -79,75 +79,6 @@ pub fn suggest(among: Candidates, wishes: Wishes) -> List<Pick> {
   draft.picks
 }
 
-pub spec fn names_of(picks: [Pick]) -> [Text] { picks.map(pick => pick.account) }
-
-pub spec fn is_built_greedily(list: [Text], among: Candidates, wishes: Wishes) -> Bool {
-  // The list starts with every pinned account, whatever they post.
-  wishes.pinned.is_prefix_of(list)
-    // Each account after them was the best that could be added to those before it.
-    and (every i in wishes.pinned.size..list.size {
-      is_best_next(list[i], list[..i], among, wishes)
-    })
-    // It ends just when it's full, or no account that fits would add anything.
-    and (list.size >= wishes.max_accounts or is_complete(list, among, wishes))
-    and list.size <= max(wishes.max_accounts, wishes.pinned.size)
-}
-
-// What the list's coverage would gain by this account.
-pub spec fn gain_by(account: Text, list: [Text], among: Candidates) -> Int {
-  coverage.coverage_of(among.stories, list + [account], among.period.start)
-    - coverage.coverage_of(among.stories, list, among.period.start)
-}
-
-spec fn post_count(account: Text, among: Candidates) -> Int {
-  range_list(0, day_count).sum(day => among.posts_on(day, [account]))
-}
-
-spec fn may_add(account: Text, list: [Text], among: Candidates, wishes: Wishes) -> Bool {
-  account != wishes.reader and gain_by(account, list, among) > 0 and every day in 0..day_count {
-    among.posts_on(day, [account]) == 0
-      or among.posts_on(day, list + [account]) <= wishes.daily_limit
-  }
-}
-
-// Where an account stands in a round.
-spec data Standing { account: Text, gain: Int, posts: Int }
-
-spec fn standing_of(account: Text, list: [Text], among: Candidates) -> Standing {
-  Standing { account, gain: gain_by(account, list, among), posts: post_count(account, among) }
-}
-
-// The most gain per post comes first, then the larger gain, a current follow and the first name.
-spec fn is_no_worse(one: Standing, rival: Standing, followed: Set<Text>) -> Bool {
-  lead = one.gain * rival.posts - rival.gain * one.posts
-  (-lead, -one.gain, not followed.has(one.account), one.account)
-    <= (0, -rival.gain, not followed.has(rival.account), rival.account)
-}
-
-pub spec fn is_best_next(account: Text, list: [Text], among: Candidates, wishes: Wishes) -> Bool {
-  opaque
-  may_add(account, list, among, wishes) and every rival: Text {
-    if may_add(rival, list, among, wishes) {
-      is_no_worse(
-        standing_of(account, list, among),
-        standing_of(rival, list, among),
-        wishes.followed,
-      )
-    }
-  }
-}
-
-pub spec fn is_complete(list: [Text], among: Candidates, wishes: Wishes) -> Bool {
-  opaque
-  every account: Text { not may_add(account, list, among, wishes) }
-}
-
-pub spec fn is_accurate(pick: Pick, earlier: [Text], among: Candidates) -> Bool {
-  opaque
-  pick.gain == gain_by(pick.account, earlier, among)
-    and every day in 0..day_count { pick.posts[day] == among.posts_on(day, [pick.account]) }
-}
-
 fn Draft.add(edit self, account: Text, among: Candidates) {
   proved require @is_up_to_date(among)
 
@@ -169,6 +100,7 @@ fn Draft.add(edit self, account: Text, among: Candidates) {
   proof raised_is_earned(account, candidate.offers, among.stories, list, among.period.start)
 }
 
+// Each story keeps the better of the points that it had and those that are offered.
 fn raise(edit points: List<Points>, offers: [Offer]) {
   claim points.size == old points.size
   claim every story in 0..points.size {
@@ -271,24 +203,6 @@ fn Draft.best_bid(self, candidates: Map<Text, Candidate>, wishes: Wishes) -> Bid
   best
 }
 
-spec fn fits(candidate: Candidate, posts: DailyPosts, daily_limit: Int) -> Bool {
-  every day in 0..day_count {
-    candidate.posts[day] == 0 or posts[day] + candidate.posts[day] <= daily_limit
-  }
-}
-
-spec fn new_coverage(offers: [Offer], points: [Points]) -> Int {
-  offers.sum(offer => max(offer.points - (points.get(offer.story) else 0), 0))
-}
-
-spec fn Bid.standing(self) -> Standing {
-  Standing { account: @account, gain: @gain, posts: @posts }
-}
-
-spec fn Draft.standing_of(self, account: Text, candidate: Candidate) -> Standing {
-  Standing { account, gain: new_coverage(candidate.offers, @points), posts: candidate.posts.sum() }
-}
-
 // Gains per post are compared by cross-multiplying, so that nothing is rounded.
 fn Bid.beats(self, other: Bid) -> Bool {
   (ours, theirs) = (@gain * other.posts, other.gain * @posts)
@@ -296,4 +210,76 @@ fn Bid.beats(self, other: Bid) -> Bool {
   if @gain != other.gain { return @gain > other.gain }
   if @is_followed != other.is_followed { return @is_followed }
   @account < other.account
+}
+
+// The rest says what the claims on `suggest` mean. It's worked out from the stories themselves, and
+// uses none of the code above.
+
+pub spec fn names_of(picks: [Pick]) -> [Text] { picks.map(pick => pick.account) }
+
+pub spec fn is_built_greedily(list: [Text], among: Candidates, wishes: Wishes) -> Bool {
+  // The list starts with every pinned account, whatever they post.
+  wishes.pinned.is_prefix_of(list)
+    // Each account after them was the best that could be added to those before it.
+    and (every i in wishes.pinned.size..list.size {
+      is_best_next(list[i], list[..i], among, wishes)
+    })
+    // It ends just when it's full, or no account that fits would add anything.
+    and (list.size >= wishes.max_accounts or is_complete(list, among, wishes))
+    and list.size <= max(wishes.max_accounts, wishes.pinned.size)
+}
+
+// What the list's coverage would gain by this account.
+pub spec fn gain_by(account: Text, list: [Text], among: Candidates) -> Int {
+  coverage.coverage_of(among.stories, list + [account], among.period.start)
+    - coverage.coverage_of(among.stories, list, among.period.start)
+}
+
+spec fn post_count(account: Text, among: Candidates) -> Int {
+  range_list(0, day_count).sum(day => among.posts_on(day, [account]))
+}
+
+spec fn may_add(account: Text, list: [Text], among: Candidates, wishes: Wishes) -> Bool {
+  account != wishes.reader and gain_by(account, list, among) > 0 and every day in 0..day_count {
+    among.posts_on(day, [account]) == 0
+      or among.posts_on(day, list + [account]) <= wishes.daily_limit
+  }
+}
+
+// Where an account stands in a round.
+spec data Standing { account: Text, gain: Int, posts: Int }
+
+spec fn standing_of(account: Text, list: [Text], among: Candidates) -> Standing {
+  Standing { account, gain: gain_by(account, list, among), posts: post_count(account, among) }
+}
+
+// The most gain per post comes first, then the larger gain, a current follow and the first name.
+spec fn is_no_worse(one: Standing, rival: Standing, followed: Set<Text>) -> Bool {
+  lead = one.gain * rival.posts - rival.gain * one.posts
+  (-lead, -one.gain, not followed.has(one.account), one.account)
+    <= (0, -rival.gain, not followed.has(rival.account), rival.account)
+}
+
+pub spec fn is_best_next(account: Text, list: [Text], among: Candidates, wishes: Wishes) -> Bool {
+  opaque
+  may_add(account, list, among, wishes) and every rival: Text {
+    if may_add(rival, list, among, wishes) {
+      is_no_worse(
+        standing_of(account, list, among),
+        standing_of(rival, list, among),
+        wishes.followed,
+      )
+    }
+  }
+}
+
+pub spec fn is_complete(list: [Text], among: Candidates, wishes: Wishes) -> Bool {
+  opaque
+  every account: Text { not may_add(account, list, among, wishes) }
+}
+
+pub spec fn is_accurate(pick: Pick, earlier: [Text], among: Candidates) -> Bool {
+  opaque
+  pick.gain == gain_by(pick.account, earlier, among)
+    and every day in 0..day_count { pick.posts[day] == among.posts_on(day, [pick.account]) }
 }

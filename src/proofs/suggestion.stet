@@ -12,6 +12,24 @@ spec fn are_earned(points: [Points], stories: [Story], list: [Text], start: Mome
     and every i, story in stories { points[i] == coverage.earned(story, list, start) }
 }
 
+spec fn fits(candidate: Candidate, posts: DailyPosts, daily_limit: Int) -> Bool {
+  every day in 0..day_count {
+    candidate.posts[day] == 0 or posts[day] + candidate.posts[day] <= daily_limit
+  }
+}
+
+spec fn new_coverage(offers: [Offer], points: [Points]) -> Int {
+  offers.sum(offer => max(offer.points - (points.get(offer.story) else 0), 0))
+}
+
+spec fn Bid.standing(self) -> Standing {
+  Standing { account: @account, gain: @gain, posts: @posts }
+}
+
+spec fn Draft.standing_of(self, account: Text, candidate: Candidate) -> Standing {
+  Standing { account, gain: new_coverage(candidate.offers, @points), posts: candidate.posts.sum() }
+}
+
 spec fn best_offer(offers: [Offer], story: Int) -> Int {
   claim if every offer in offers { offer.story != story } { result == 0 }
 
