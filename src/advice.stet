@@ -179,6 +179,8 @@ fn Month.suggestion(self) -> SuggestionResponse {
   claim result.current.coverage
     == coverage.coverage_of(@stories, @current_list().keys(), @period.start)
 
+  claim result.accounts.sum(suggested => suggested.gain) == result.suggested.coverage
+
   // No pin is dropped, and the reader isn't told to follow themselves.
   claim every follow in @follows {
     if follow.pinned { result.list().has(follow.account) }
