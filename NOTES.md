@@ -14,6 +14,10 @@ SPEC.md is a brief. These are the readings that were chosen, for the owner to co
   it, and 1,000 × 6 h / (6 h + delay), rounded down, if it comes later.
 - **When has a story "reached" an account?** When the account, or one that it followed at that time,
   first posted or reposted it. An account "carries" a story only by posting or reposting it.
+- **Should a member's posts outlast their account?** No. Leaving is the one exception to rule 6: it
+  deletes their posts and their timeline, and everyone's advice is then worked out without them.
+- **May the limit on followers be seen?** It can be. A refusal shows that an account has 10,000
+  followers, so someone who controls all the rest can tell when one more comes or goes, though not who.
 
 ## Rules that must always hold
 1. A story counts once toward my coverage, at the earliest time that an account on the list carried it.
@@ -23,6 +27,7 @@ SPEC.md is a brief. These are the readings that were chosen, for the owner to co
 5. Each account that's suggested is the one that added the most new, timely coverage per post.
 6. The time that a story first reached me, or that someone carried it, is never rewritten or lost.
 7. Nobody else can read or change my topics, follows, pins or timeline, or post in my name.
+8. A post reaches everyone who follows its account at that moment, unless the story had already.
 
 ## Other rules that a user would notice
 **Stories and topics**

@@ -52,35 +52,58 @@ and a page's `next` as `?from=`. A failure is `{"error": code, "message": text}`
 repeats an `idempotency-key` header gets the first reply.
 
 ## What's proved
-These are proved of the functions that work out the advice, for any stories that they're given.
-Reading the stories, follows and topics out of the store, and putting the answers into replies, is
-only tested.
+The numbers are those of the rules in NOTES.md. The proofs are about calls that return, and they
+take the server library's word for sign-in, members, tables and indexes.
 
-- Under a list, a story comes at the earliest time that an account on it carried it, and the coverage
-  that it earns is that one carry's. Coming sooner never earns less.
-- If an account is found redundant, then whatever it carried in the period had already come from the
-  list, or came from another account on it at the same moment. Any other account was alone in
-  bringing some story first. The counts of lost and delayed stories are only tested.
-- Every pinned account is on the suggested list.
-- On each day, the suggested accounts' posts add up to no more than the limit, or than the pinned
-  accounts' own if that's more. Counting each account's posts by day is only tested.
-- The account that's chosen in a round fits the limit and adds some coverage, and no other that fits
-  adds more per post. One is chosen whenever there is one. Working out what each account offers,
-  keeping track of what's covered, breaking ties and ending the rounds are only tested.
-- Given a story's two times, "earlier", "later", "never", "new" and "same" are each said only when true.
-- The contents of a member's preferences, pins and timeline entries can only be read in a request
-  that they signed in to. That leaves out the tables' keys and indexes, so hiding whom they follow,
-  and which stories reached them when, is only tested.
+**The advice,** from the stored rows to the record that's sent as the reply:
+- It's worked out from just the stories that were posted or reposted in the period, each once, with
+  all of their posts so far by members who haven't left, and from the reader's own follows, pins and
+  preferences. The period starts at a UTC midnight, 30 days before today.
+- (1) A list's coverage is the sum of what its stories earn, and a new story on topic earns what its
+  earliest carry on the list is worth. Coming sooner never earns less. That goes for both totals
+  and for each `gain`, and the gains add up to the suggested total.
+- (2) Each follow gets a verdict, with exact counts of the stories that dropping it alone would have
+  lost or delayed in the period, and it's redundant exactly when both are 0. Whatever a redundant
+  account carried in the period had already come from the list, or came from another account on it
+  at the same moment.
+- (3) The suggested list starts with every pinned account.
+- (4) On each day, the suggested accounts' posts add up to no more than the limit, or than the pinned
+  accounts' own if that's more. `over_limit` is true exactly when some day is over.
+- (5) Each account after the pins isn't the reader's or already on the list, fits the limit, and adds
+  some coverage. No other such account would have added more per post, and ties go as NOTES.md says.
+  The list ends just when there's none left, or at 1,000 accounts.
+- Given two lists, the comparison has every story that either would have brought in the period, with
+  its earliest carry on each. "Earlier", "later", "never", "new" and "same" are each said only when
+  true.
 
-## What's checked as it runs
-The store refuses any change that posts in another's name, moves the time of a post or an arrival,
-delivers a story from an account that the reader doesn't follow, or alters someone else's
-preferences or follows (other than to end the follows of an account that has left).
+These stop short in a few places, which are only tested: that each handler passes in today's period
+and sends that record as JSON; that no two members have one name, and no follow is listed twice or
+is the reader's own; a reply's `pinned`, `followed`, `posts`, `busiest_day` and its totals of accounts
+and stories; and the comparison's choice of lists, filters, counts, pages and reply.
+
+**Every change to the store,** by any route or job. Each is also checked as it's saved.
+- (6) A post or an arrival has the time that it was saved, is never edited, and is deleted only once
+  its member has left. The job that deletes them checks that on every call. A story never changes.
+- (7) Nobody posts in another's name, or alters someone else's preferences, follows or pins, other
+  than to end the follows of an account that has left.
+- (8) When a post is saved, its story has reached its account and every follower. It reaches nobody
+  else, and arrives in no other way.
+
+A server that refused every write would keep those too. That valid ones are accepted is only tested.
+
+**Privacy** (7). The contents of a member's preferences, pins and timeline entries can only be read
+in a request that they signed in to. The follows, preferences and timeline entries that are looked up
+for a reader are their own. But any code can read the tables' keys and indexes, or test an exact
+guess at a row, so it's only tested that no reply gives away another member's by a count, an order or
+a refusal. That test doesn't cover timing, or the limit on followers (see NOTES.md).
 
 ## What's only tested
-Besides the above: recognizing a link or a topic, delivering each post to every follower, the limits,
-deleting an account, and keeping what was acknowledged through crashes, disk faults and requests
-at the same time. src/model.tests checks all three kinds of advice against a plain model.
+Besides the above: recognizing a link or a topic, that a timeline's pages leave nothing out, the
+quotas, that deleting an account clears all of its rows, and keeping what was acknowledged through
+crashes, disk faults and requests at the same time.
+
+src/model.tests plays random months through the real server, in which members post, follow, pin,
+unfollow and leave. It checks the timelines and all three kinds of advice against a plain model.
 
 ## Size
 All rows are kept in memory and none expire, so the server refuses new ones with 507 as it nears its
