@@ -136,3 +136,37 @@ test "a tight limit makes stories come later, and a pinned account's come as bef
       == ["party same", "scoop never", "appeal later", "ruling later"]
   })
 }
+
+test "a post from before the period, which never reached the reader, makes nobody redundant"
+    with scenarios {
+  with_server(() => {
+    (ann, bo) = (sign_up("ann"), sign_up("bo"))
+    _ = sign_up("cy")
+    _ = post_link(bo, "essay")
+    for name in ["bo", "cy"] { start_following(ann, name) }
+
+    move_clock(day * 40)
+    _ = post_link(log_in("cy"), "essay")
+    reader = log_in("ann")
+    expect reader.get("/timeline").text_at("stories.0.via") == "cy"
+    expect redundant_follows(reader) == ["bo"]
+    expect compared(reader, "limit=50") == ["essay never"]
+  })
+}
+
+test "a story that the reader had before the period earns nothing, though its first poster has left"
+    with scenarios {
+  with_server(() => {
+    (ann, bo) = (sign_up("ann"), sign_up("bo"))
+    _ = sign_up("cy")
+    for name in ["bo", "cy"] { start_following(ann, name) }
+    _ = post_link(bo, "essay")
+    expect bo.delete("/me").status() == 204
+
+    move_clock(day * 40)
+    _ = post_link(log_in("cy"), "essay")
+    reader = log_in("ann")
+    expect redundant_follows(reader) == ["cy"]
+    expect suggested_accounts(reader) == [] and compared(reader, "limit=50") == []
+  })
+}
