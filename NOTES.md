@@ -49,10 +49,13 @@ SPEC.md is a brief. These are the readings that were chosen, for the owner to co
   they shared stay as stories and in others' timelines, with no `via`.
 
 **Advice**
-- Both lists are replayed as if they'd been followed all month, without the reader's own posts. So
-  the comparison can differ from the timeline that was recorded.
-- Only stories first posted during the period earn coverage. An older one still counts in the
-  comparison and for redundancy, if either list would have brought it during the period.
+- Both lists are replayed as if the reader had switched to them as the period started, without the
+  reader's own posts since. So the comparison differs from the timeline that was recorded if they
+  posted or changed their follows during the period, or an account that they followed has left.
+- A story that had reached the reader before the period can't come again, so it counts for nothing,
+  though posts of it still use up the limit. Any other comes with its first post in the period.
+- Only stories first posted during the period earn coverage. An older one that the reader didn't have
+  still counts in the comparison and for redundancy.
 - Accounts that always tie are each redundant, though dropping them all would lose stories.
 - Any account but the reader's may be suggested. One that doesn't fit the limit is passed over, and
   the list ends when none that fits adds anything, or at 1,000 accounts.

@@ -58,14 +58,15 @@ take the server library's word for sign-in, members, tables and indexes.
 **The advice,** from the stored rows to the record that's sent as the reply:
 - It's worked out from just the stories that were posted or reposted in the period, each once, with
   all of their posts so far by members who haven't left, and from the reader's own follows, pins and
-  preferences. The period starts at a UTC midnight, 30 days before today.
+  preferences. A story counts as one that the reader already had just if their timeline had it before
+  the period. The period starts at a UTC midnight, 30 days before today.
 - (1) A list's coverage is the sum of what its stories earn, and a new story on topic earns what its
   earliest carry on the list is worth. Coming sooner never earns less. That goes for both totals
   and for each `gain`, and the gains add up to the suggested total.
 - (2) Each follow gets a verdict, with exact counts of the stories that dropping it alone would have
   lost or delayed in the period, and it's redundant exactly when both are 0. Whatever a redundant
-  account carried in the period had already come from the list, or came from another account on it
-  at the same moment.
+  account carried in the period was in the reader's timeline before the period, or another account on
+  the list carried it in the period too, and no later.
 - (3) The suggested list starts with every pinned account.
 - (4) On each day, the suggested accounts' posts add up to no more than the limit, or than the pinned
   accounts' own if that's more. `over_limit` is true exactly when some day is over.
@@ -73,8 +74,8 @@ take the server library's word for sign-in, members, tables and indexes.
   some coverage. No other such account would have added more per post, and ties go as NOTES.md says.
   The list ends just when there's none left, or at 1,000 accounts.
 - Given two lists, the comparison has every story that either would have brought in the period, with
-  its earliest carry on each. "Earlier", "later", "never", "new" and "same" are each said only when
-  true.
+  its earliest carry in the period on each. "Earlier", "later", "never", "new" and "same" are each
+  said only when true.
 
 These stop short in a few places, which are only tested: that each handler passes in today's period
 and sends that record as JSON; that no two members have one name, and no follow is listed twice or
@@ -104,6 +105,7 @@ crashes, disk faults and requests at the same time.
 
 src/model.tests plays random months through the real server, in which members post, follow, pin,
 unfollow and leave. It checks the timelines and all three kinds of advice against a plain model.
+src/twins.tests checks the advice against the real timelines of readers who had the other lists.
 
 ## Size
 All rows are kept in memory and none expire, so the server refuses new ones with 507 as it nears its

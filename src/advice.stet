@@ -42,10 +42,8 @@ type Month {
 
 fn Month.load(state: State, directory: Members, viewer: Viewer, period: Period) -> Month {
   claim if succeeds {
-    result.period == period
-      and History { state, directory, period, wanted: Set.of(result.wanted.topics) }.has_stories(
-        result.stories
-      )
+    stored = History { state, directory, viewer, period, wanted: Set.of(result.wanted.topics) }
+    result.period == period and stored.has_stories(result.stories)
   }
 
   claim if succeeds {
@@ -59,7 +57,7 @@ fn Month.load(state: State, directory: Members, viewer: Viewer, period: Period) 
   wanted = preferences.of(state, viewer)
   Month {
     period,
-    stories: History { state, directory, period, wanted: Set.of(wanted.topics) }.stories(),
+    stories: History { state, directory, viewer, period, wanted: Set.of(wanted.topics) }.stories(),
     reader: error.found(directory.get(viewer.id())).name,
     wanted,
     follows: follows.of(state, directory, viewer),

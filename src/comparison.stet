@@ -15,9 +15,9 @@ pub fn rows(
   // Each row has its story's earliest carry on each list, and the outcome of those two times.
   claim every row in result {
     stories.has(row.story)
-      and is_first_on(current, row.story, row.current)
-      and is_first_on(suggested, row.story, row.suggested)
-      and replay.outcome(row.current?.at, row.suggested?.at, start) == row.outcome
+      and is_first_on(current, row.story, row.current, start)
+      and is_first_on(suggested, row.story, row.suggested, start)
+      and replay.outcome(row.current?.at, row.suggested?.at) == row.outcome
   }
 
   // No story is left out that either list would have brought during the period.
@@ -29,21 +29,23 @@ pub fn rows(
 
   var found = List<Row>()
   for story in stories {
-    (before, after) = (story.first_carry(current), story.first_carry(suggested))
-    outcome = replay.outcome(before?.at, after?.at, start) else continue
+    (before, after) = (story.first_carry(current, start), story.first_carry(suggested, start))
+    outcome = replay.outcome(before?.at, after?.at) else continue
     found.push(Row { story, outcome, current: before, suggested: after })
   }
 
   found
 }
 
-spec fn is_first_on(list: Set<Text>, story: Story, first: Carry?) -> Bool {
-  carry = first else return every other in story.carries { not list.has(other.account) }
-  story.carries.has(carry) and list.has(carry.account) and every other in story.carries {
-    if list.has(other.account) { other.at >= carry.at }
-  }
+spec fn is_first_on(list: Set<Text>, story: Story, first: Carry?, start: Moment) -> Bool {
+  carry = first else return not comes_in_period(story, list, start)
+  story.carries.has(carry)
+    and story.can_come_by(carry, list, start)
+    and every other in story.carries {
+      if story.can_come_by(other, list, start) { other.at >= carry.at }
+    }
 }
 
 spec fn comes_in_period(story: Story, list: Set<Text>, start: Moment) -> Bool {
-  any carry in story.carries { is_first_on(list, story, carry) and carry.at >= start }
+  any carry in story.carries { story.can_come_by(carry, list, start) }
 }

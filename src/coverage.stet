@@ -32,10 +32,12 @@ pub proof fn sooner_is_never_worth_less(sooner: Duration, later: Duration) {
 }
 
 // Returns when the story was first posted, or none if it earns no points. Those that do are on
-// topic and new, which means that nobody had posted them before the period.
+// topic and new, which means that nobody had posted them before the period. Those who did may have
+// left since, so the reader's own timeline counts too.
 pub fn scored_from(story: Story, start: Moment) -> Moment? {
   claim (result is not none)
     == (story.is_on_topic
+      and not story.had_arrived
       and not story.carries.is_empty()
       and every carry in story.carries { carry.at >= start })
   claim if result is some(broke) {
@@ -44,7 +46,7 @@ pub fn scored_from(story: Story, start: Moment) -> Moment? {
   }
 
   first = try story.carries.min_by(carry => carry.at)
-  if story.is_on_topic and first.at >= start { first.at } else { none }
+  if story.is_on_topic and not story.had_arrived and first.at >= start { first.at } else { none }
 }
 
 // What a story earns under a list. The claims about totals and suggestions are all in its terms.
@@ -103,7 +105,7 @@ fn story_points(story: Story, list: Set<Text>, start: Moment) -> Points {
   claim result == earned(story, list.keys(), start)
 
   broke = scored_from(story, start) else return 0
-  first = story.first_carry(list) else return 0
+  first = story.first_carry(list, start) else return 0
   proof counts_once_at_the_earliest(story, list.keys(), start, first)
   points_after(first.at - broke)
 }

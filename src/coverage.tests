@@ -19,6 +19,7 @@ test "only stories that are new and on topic count" {
     story([("ann", 3)]),
     story([("ann", 1)], is_on_topic: false),
     story([("ann", 1), ("bo", -1)]),
+    story([("ann", 1)], had_arrived: true),
   ]
 
   expect total(stories, list_of("ann"), start) == 2_000

@@ -1,5 +1,6 @@
 // Reads a period's stories out of the store, in the form that they're replayed in.
 import server/members { Members }
+import ./access { Viewer }
 import ./period { Period }
 import ./replay { Carry, Story }
 import ./state { Post, State }
@@ -7,7 +8,13 @@ import ./topics { Topic }
 
 // The stored posts, as one reader sees them in one period. A story has all the topics that anyone
 // has posted it with, and with no topics wanted, every story is on topic.
-pub data History { state: read State, directory: read Members, period: Period, wanted: Set<Topic> }
+pub data History {
+  state: read State,
+  directory: read Members,
+  viewer: read Viewer,
+  period: Period,
+  wanted: Set<Topic>,
+}
 
 // Returns every story that was carried during the period, newest first.
 pub fn History.stories(self) -> List<Story> {
@@ -54,7 +61,10 @@ fn History.read_story(self, id: Text, edit names: Names) -> Story {
   claim @has_names(names)
   claim result.id == id and @has_story(result)
 
-  var story = Story { id, is_on_topic: @wanted.is_empty(), carries: [] }
+  had_arrived = @state.arrivals.get((@viewer.id(), id)) is some(stored)
+    and @viewer.open(stored).at < @period.start
+
+  var story = Story { id, is_on_topic: @wanted.is_empty(), had_arrived, carries: [] }
   for row in @state.posts.all().under(id) {
     invariant @has_names(names) and story.id == id and @has_read(story, _rest.rows_left())
 
@@ -116,6 +126,14 @@ spec fn History.has_read(self, story: Story, unread: Posts) -> Bool {
     and misses_none
     and repeats_none
     and story.is_on_topic == (@wanted.is_empty() or has_wanted_topic)
+    and story.had_arrived == @was_in_timeline(story.id)
+}
+
+// Whether the story had reached the reader when the period started.
+spec fn History.was_in_timeline(self, story: Text) -> Bool {
+  @state.arrivals.row((@viewer.id(), story)) is some(stored)
+    and @viewer.sees(stored) is some(arrival)
+    and arrival.at < @period.start
 }
 
 // A post counts unless it's from after the period, or its member has left.

@@ -66,12 +66,16 @@ fn World.replace_member(edit self, name: Str) {
   }
 }
 
-// The posts were made one at a time, so no two have the same time.
-fn World.first_post(self, page: Int, list: [Text]) -> read Post? {
-  @posts.first_where(post => post.page == page and list.has(post.account))
+// Returns the post that would have brought the page in the period. The posts were made one at a
+// time, so no two have the same time.
+fn World.first_post(self, page: Int, list: [Text], reader: Reader) -> read Post? {
+  if reader.timeline.any(arrival => arrival.page == page and arrival.at < @start) { return none }
+  @posts.first_where(post => post.page == page and post.at >= @start and list.has(post.account))
 }
 
-fn World.arrival(self, page: Int, list: [Text]) -> Int? { @first_post(page, list)?.at }
+fn World.arrival(self, page: Int, list: [Text], reader: Reader) -> Int? {
+  @first_post(page, list, reader)?.at
+}
 
 fn World.is_on_topic(self, page: Int, reader: Reader) -> Bool {
   reader.topics.is_empty()
@@ -82,8 +86,8 @@ fn World.is_on_topic(self, page: Int, reader: Reader) -> Bool {
 fn World.points(self, list: [Text], reader: Reader) -> List<Int> {
   var points = List<Int>()
   for page in 0..page_count {
-    at = @arrival(page, list) else continue
-    broke = @arrival(page, names) else continue
+    at = @arrival(page, list, reader) else continue
+    broke = @posts.first_where(post => post.page == page)?.at else continue
     if broke >= @start and @is_on_topic(page, reader) {
       points.push(1_000 * 21_600_000 / (21_600_000 + at - broke))
     }
@@ -121,9 +125,9 @@ fn World.suggest(self, reader: Reader) -> List<Text> {
 }
 
 // Returns "" if the story is in neither list's timeline for the period.
-fn World.outcome(self, page: Int, before: [Text], after: [Text]) -> Text {
-  (was, now) = (@arrival(page, before), @arrival(page, after))
-  if (was else 0) < @start and (now else 0) < @start { return "" }
+fn World.outcome(self, page: Int, reader: Reader, after: [Text]) -> Text {
+  (was, now) = (@arrival(page, reader.follows, reader), @arrival(page, after, reader))
+  if was is none and now is none { return "" }
   was_at = was else return "new"
   now_at = now else return "never"
   if now_at < was_at { "earlier" } else if now_at > was_at { "later" } else { "same" }
@@ -292,8 +296,8 @@ fn check_redundancy(world: World, reader: Reader, client: TestClient) {
   verdicts = reader.follows.map(account => {
     rest = reader.follows.filter(other => other != account)
     pages = world.story_ids.keys()
-    lost = pages.filter(page => world.outcome(page, reader.follows, rest) == "never")
-    delayed = pages.filter(page => world.outcome(page, reader.follows, rest) == "later")
+    lost = pages.filter(page => world.outcome(page, reader, rest) == "never")
+    delayed = pages.filter(page => world.outcome(page, reader, rest) == "later")
     Verdict {
       account,
       pinned: reader.pins.has(account),
@@ -318,8 +322,8 @@ data Compared is Json {
   suggested: Delivery?,
 }
 
-fn World.delivery(self, page: Int, list: [Text]) -> Delivery? {
-  post = try @first_post(page, list)
+fn World.delivery(self, page: Int, list: [Text], reader: Reader) -> Delivery? {
+  post = try @first_post(page, list, reader)
   Delivery { at: Moment.from_ms(post.at), via: post.account }
 }
 
@@ -329,9 +333,9 @@ fn World.compare(self, reader: Reader, list: [Text]) -> List<Compared> {
     story: @story_ids[page],
     link: "https://example.com/{page}",
     on_topic: @is_on_topic(page, reader),
-    outcome: @outcome(page, reader.follows, list),
-    current: @delivery(page, reader.follows),
-    suggested: @delivery(page, list),
+    outcome: @outcome(page, reader, list),
+    current: @delivery(page, reader.follows, reader),
+    suggested: @delivery(page, list, reader),
   })
 
   rows.filter(row => row.outcome != "")

@@ -27,8 +27,8 @@ pub fn verdicts(
 
   claim every verdict in result { verdict.is_accurate(stories, list, start) }
 
-  // Whatever a redundant account carried in the period, the list had already brought, or another
-  // account on it brought at that same moment.
+  // Whatever a redundant account carried in the period, the reader had from before it, or another
+  // account on the list carried in the period too, and no later.
   claim every verdict in result {
     if verdict.redundant {
       every story in stories { is_covered_without(verdict.account, story, list, start) }
@@ -76,9 +76,9 @@ fn sole_source(story: Story, list: Set<Text>, start: Moment) -> (Text, Bool)? {
       and (result == (account, false)) == is_delayed_without(account, story, list, start)
   }
 
-  first = try story.first_carry(list)
-  runner_up = story.first_carry(list, dropped: first.account)
-  match try replay.outcome(first.at, runner_up?.at, start) {
+  first = try story.first_carry(list, start)
+  runner_up = story.first_carry(list, start, dropped: first.account)
+  match try replay.outcome(first.at, runner_up?.at) {
     :never => (first.account, true)
     :later => (first.account, false)
     :earlier | :new | :same => none
@@ -86,11 +86,10 @@ fn sole_source(story: Story, list: Set<Text>, start: Moment) -> (Text, Bool)? {
 }
 
 spec fn is_covered_without(account: Str, story: Story, list: Set<Text>, start: Moment) -> Bool {
-  every carry in story.carries {
+  story.had_arrived or every carry in story.carries {
     if carry.account == account and carry.at >= start {
       any other in story.carries {
-        list.has(other.account)
-          and (other.at < carry.at or (other.at == carry.at and other.account != account))
+        other.account != account and list.has(other.account) and start <= other.at <= carry.at
       }
     }
   }
@@ -118,26 +117,28 @@ spec fn is_loss_of(
     })
 }
 
-// The story came during the period, and no other account on the list carried it.
 spec fn is_lost_without(account: Str, story: Story, list: Set<Text>, start: Moment) -> Bool {
-  was_alone_first(account, story, list) and every carry in story.carries {
-    if list.has(carry.account) { carry.account == account and carry.at >= start }
+  was_alone_first(account, story, list, start) and not comes_without(account, story, list, start)
+}
+
+spec fn is_delayed_without(account: Str, story: Story, list: Set<Text>, start: Moment) -> Bool {
+  was_alone_first(account, story, list, start) and comes_without(account, story, list, start)
+}
+
+spec fn comes_without(account: Str, story: Story, list: Set<Text>, start: Moment) -> Bool {
+  any other in story.carries {
+    other.account != account and story.can_come_by(other, list, start)
   }
 }
 
-// Other accounts on the list would have brought it later, and not before the period.
-spec fn is_delayed_without(account: Str, story: Story, list: Set<Text>, start: Moment) -> Bool {
-  was_alone_first(account, story, list)
-    and (any other in story.carries { other.account != account and list.has(other.account) })
-    and every other in story.carries {
-      if other.account != account and list.has(other.account) { other.at >= start }
-    }
-}
-
-spec fn was_alone_first(account: Str, story: Story, list: Set<Text>) -> Bool {
-  list.has(account) and any carry in story.carries {
-    carry.account == account and every other in story.carries {
-      if other.account != account and list.has(other.account) { other.at > carry.at }
-    }
+spec fn was_alone_first(account: Str, story: Story, list: Set<Text>, start: Moment) -> Bool {
+  any carry in story.carries {
+    carry.account == account
+      and story.can_come_by(carry, list, start)
+      and every other in story.carries {
+        if other.account != account and story.can_come_by(other, list, start) {
+          other.at > carry.at
+        }
+      }
   }
 }

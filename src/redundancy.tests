@@ -29,10 +29,10 @@ test "a story from before the period matters only if it would have come during i
   stories = [story([("ann", -5), ("bo", 1)])]
   expect losses(stories, list_of("ann"), start).is_empty()
   expect losses(stories, list_of("bo"), start).get("bo")?.lost == 1
-  expect losses(stories, list_of("ann bo"), start).keys() == ["ann"]
+  expect losses(stories, list_of("ann bo"), start) == losses(stories, list_of("bo"), start)
 }
 
-test "an account isn't needed for a story that would have come before the period either way" {
-  stories = [story([("ann", -5), ("bo", -1), ("cy", 1)])]
+test "an account isn't needed for a story that the reader had before the period" {
+  stories = [story([("ann", -5), ("bo", -1), ("cy", 1)], had_arrived: true)]
   expect verdicts(stories, list_of("ann bo cy"), list_of(""), start).all(it => it.redundant)
 }

@@ -8,10 +8,11 @@ pub const month = period.last_month(start + 24h * 31 - 1ms)
 pub fn hour(hours: Int) -> Moment { start + 1h * hours }
 
 // Each carry is an account, and the hours since the period started.
-pub fn story(carries: [(Str, Int)], is_on_topic: Bool = true) -> Story {
+pub fn story(carries: [(Str, Int)], is_on_topic: Bool = true, had_arrived: Bool = false) -> Story {
   Story {
     id: "",
     is_on_topic,
+    had_arrived,
     carries: carries.map(((account, hours)) => Carry { account, at: hour(hours) }),
   }
 }
