@@ -31,3 +31,12 @@ test "topics are saved in one spelling, and a blank or unprintable one is refuse
     expect ann.get("/preferences").json_at("topics") == `["law","tax"]`
   })
 }
+
+test "a reader can save the preferences that they were sent" with scenarios {
+  with_server(() => {
+    ann = sign_up("ann")
+    topic = "Maßnahmen zur Straßenreinigung in großen Gemeinden"  // This has 50 characters.
+    _ = ann.put("/preferences", "\{\"topics\":[\"{topic}\"],\"daily_limit\":5}")
+    expect ann.put("/preferences", ann.get("/preferences").body).status() == 204
+  })
+}
