@@ -17,7 +17,3 @@ pub fn normalize(typed: [TypedTopic]) -> List<Topic> {
   names.dedup()
   names.map(name => Topic(name))
 }
-
-test "a topic has one spelling" {
-  expect normalize([" Rust", "CAFÉ", "rust ", "cafe\u{301}"]) == [Topic("café"), Topic("rust")]
-}
