@@ -66,4 +66,5 @@ SPEC.md is a brief. These are the readings that were chosen, for the owner to co
 **Limits**
 - An account may post or repost 200 times in 24 hours (429), follow 1,000 accounts and have 10,000
   followers (409).
-- A topic has 1 to 50 characters. A post may have 10, and a reader 100. A daily limit is 1 to 10,000.
+- A topic has 1 to 50 characters, both as it's typed and as it's saved, where ß is ss. A post may have
+  10, and a reader 100. A daily limit is 1 to 10,000.

@@ -35,8 +35,11 @@ test "topics are saved in one spelling, and a blank or unprintable one is refuse
 test "a reader can save the preferences that they were sent" with scenarios {
   with_server(() => {
     ann = sign_up("ann")
-    topic = "Maßnahmen zur Straßenreinigung in großen Gemeinden"  // This has 50 characters.
-    _ = ann.put("/preferences", "\{\"topics\":[\"{topic}\"],\"daily_limit\":5}")
-    expect ann.put("/preferences", ann.get("/preferences").body).status() == 204
+    topic = "Maßnahmen zur Straßenreinigung in großen Gemeinden"  // 50 characters, saved as 53
+    for (typed, status) in [(topic, 400), (topic.trim_suffix("den"), 204)] {
+      body = json.object().put("topics", [typed]).put("daily_limit", 5)
+      expect ann.put("/preferences", body.finish()).status() == status
+      expect ann.put("/preferences", ann.get("/preferences").body).status() == 204
+    }
   })
 }
