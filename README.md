@@ -109,7 +109,11 @@ src/twins.tests checks the advice against the real timelines of readers who had 
 
 ## Size
 All rows are kept in memory and none expire, so the server refuses new ones with 507 as it nears its
-memory limit (`STET_MEMORY`). Advice reads the whole month at each request. With 10,000 members and
-half a million posts in the month (slow/largest.sh), the server took 370 MB, and a suggestion took
-under 2 s and 65 MB more. A request may take 256 MB, so expect that to run out at about two million
-posts a month.
+memory limit (`STET_MEMORY`). A post of a new story takes about 600 bytes, and each timeline that a
+story reaches takes about 260 more. So timelines are most of it: if 10,000 members each follow 40
+accounts and post 50 times a month, expect up to 5 GB more each month.
+
+Advice reads the whole month at each request. With a million posts of different stories
+(slow/flood.py), one takes about 2 s, and up to 500 MB while it runs. Only the process's limit caps
+that, and advice gets 503 when there's no room, so set it to well over twice what the rows take.
+slow/largest.sh has the most follows and followers that are allowed.

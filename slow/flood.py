@@ -1,5 +1,5 @@
 #!/usr/bin/env python3
-"""Checks that strangers' posts, however many the store holds, don't cost a reader their advice.
+"""Checks that a million posts by strangers don't cost a reader their advice.
 
 Start it in an empty folder, with the program's path in PROGRAM and a free port in PORT.
 """

@@ -1,6 +1,7 @@
 // The routes that replay last month to tell a reader who is worth following.
 import error
 import json { Json }
+import system
 import server/http { Request, SignedIn }
 import server/members { Members }
 import server/verbs { Verbs }
@@ -22,8 +23,10 @@ import ./topics { Topic }
 
 pub fn add_routes(edit router: http.Router<Text>) {
   // Each of these reads the whole month. On a large site that's past a request's usual CPU time, so
-  // they go on behind other work, and each reader may have only a few under way.
-  router.with(http.Options { slow: :finish }, group => {
+  // they go on behind other work, and each reader may have only a few under way. Their memory
+  // grows with everyone's posts, so only the process's limit applies: with a fixed one, enough
+  // posts by strangers would end every reader's advice.
+  router.with(http.Options { slow: :finish, memory: system.no_limit }, group => {
     group.read("GET /redundancy", show_redundancy)
     group.read("GET /suggestion", show_suggestion)
     group.read("GET /comparison", show_comparison)
