@@ -92,11 +92,13 @@ and stories; and the comparison's choice of lists, filters, counts, pages and re
 
 A server that refused every write would keep those too. That valid ones are accepted is only tested.
 
-**Privacy** (7). The contents of a member's preferences, pins and timeline entries can only be read
-in a request that they signed in to. The follows, preferences and timeline entries that are looked up
-for a reader are their own. But any code can read the tables' keys and indexes, or test an exact
-guess at a row, so it's only tested that no reply gives away another member's by a count, an order or
-a refusal. That test doesn't cover timing, or the limit on followers (see NOTES.md).
+**Privacy** (7). A member's preferences, their pins and the `via` of their timeline's entries can only
+be read in a request that they signed in to, and only a timeline's rows can be copied to an index. The
+follows, preferences and timeline entries that are looked up for a reader are their own. But whom they
+follow, which stories reached them and when are in the tables' keys and indexes, which any code can
+read, and any code can test an exact guess at a row. So it's only tested that no reply gives those
+away, whether outright or by a count, an order or a refusal. That test doesn't cover timing, or the
+limit on followers (see NOTES.md).
 
 ## What's only tested
 Besides the above: recognizing a link or a topic, that a timeline's pages leave nothing out, the

@@ -23,6 +23,9 @@ import ./timeline
 // those in access.stet. It doesn't hide a row's key, so a route has to narrow each walk itself.
 claim never uses private_rows.read_as except [access.viewer_for]
 
+// Any code can search an index, so what's copied into one is no longer private.
+claim never uses private_rows.Private.read_for_index except [state.ArrivalIndexes.add_keys]
+
 fn add_routes(edit router: http.Router<Text>) {
   accounts.add_routes(edit router)
   advice.add_routes(edit router)
