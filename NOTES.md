@@ -3,6 +3,25 @@
 ## Open questions
 SPEC.md is a brief. These are the readings that were chosen, for the owner to confirm.
 
+- **How long is a timeline kept, and may anyone join?** Forever, and yes. So the store only grows, and
+  strangers can fill it: 300 accounts from one address, all following each other, filled a 1 GB server
+  in a minute, within every quota. Then nobody can post, and there's no operator's route to remove
+  them. The alternatives are invitations, dropping old arrivals (against rule 6), or a table on disk.
+- **May a reader ask for advice as often as they like?** Yes, with a few requests at once. In a month
+  of a million posts, ten accounts that keep asking make others wait 20 s or get 429, though timelines
+  and writes go on. A rate limit or a cache would stop that, at the cost of refusals or stale advice.
+- **Is a follow judged by today's list, or by the follows of the time?** By today's, as if it had been
+  followed all month. So an account that really brought a story first can be called redundant because
+  of one that was followed later.
+- **Should a story that I posted first count for those who repeat it?** It does, if I posted it in the
+  period. So an account that only reposts my links isn't redundant, and may be suggested.
+- **Are a post's link and topics trusted?** Yes. Anyone can give any story a topic, and an account that
+  posts made-up links on my topics is first with all of them, so it ranks at the top.
+- **Are `%c3%a9` and `%C3%A9` one story? Are `#gid=1` and `#gid=2` two?** No to both, so one page can
+  count twice, and two sheets of a spreadsheet once. A change would have to merge or split old stories.
+- **Is the machine's clock trusted?** Yes. If it's set back by over a minute, a repost can get an
+  earlier time than its post, and the first poster can be called redundant. Keeping times in order
+  would instead make a clock that was once fast spoil later posts' times.
 - **Is the daily limit a cap or an average?** A cap, on posts and reposts of any topic: the suggested
   list has to fit it on every UTC day of the period. So one busy day can rule an account out.
 - **What if the pinned accounts alone go over the limit?** They're kept and the reply says so. No
@@ -18,6 +37,7 @@ SPEC.md is a brief. These are the readings that were chosen, for the owner to co
   deletes their posts and their timeline, and everyone's advice is then worked out without them.
 - **May the limit on followers be seen?** It can be. A refusal shows that an account has 10,000
   followers, so someone who controls all the rest can tell when one more comes or goes, though not who.
+  A full account may still be suggested, though the reader can't follow it.
 
 ## Rules that must always hold
 1. A story counts once toward my coverage, at the earliest time that an account on the list carried it.
@@ -31,10 +51,10 @@ SPEC.md is a brief. These are the readings that were chosen, for the owner to co
 
 ## Other rules that a user would notice
 **Stories and topics**
-- Two links are one story if they differ only in the case of the scheme or host, a default port, `.`
-  and `..` in the path, tracking parameters (`utm_*`, `fbclid`, `gclid`, `mc_cid`, `mc_eid`, `msclkid`)
-  or a fragment. A fragment that has a `/` or starts with `!` is kept. `http` and `https`, `www.` and
-  a final `/` make different stories.
+- Two links are one story if they differ only in the case of the scheme or host, a dot after the host,
+  a default port, `.` and `..` in the path, a spare `?` or `&`, tracking parameters (`utm_*`, `fbclid`,
+  `gclid`, `mc_cid`, `mc_eid`, `msclkid`) or a fragment. A fragment that has a `/` or starts with `!`
+  is kept. `http` and `https`, `www.` and a final `/` make different stories.
 - A link is http or https, with an ASCII host, no user name or password, and at most 4,000 bytes.
 - Posting a link that's already a story is a repost with topics. An account carries a story once, and
   a second try gets 409. A post can't be edited or deleted.

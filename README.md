@@ -53,7 +53,8 @@ repeats an `idempotency-key` header gets the first reply.
 
 ## What's proved
 The numbers are those of the rules in NOTES.md. The proofs are about calls that return, and they
-take the server library's word for sign-in, members, tables and indexes.
+take the server library's word for sign-in, members, tables and indexes, and the clock's for the
+order of posts.
 
 **The advice,** from the stored rows to the record that's sent as the reply:
 - It's worked out from just the stories that were posted or reposted in the period, each once, with
@@ -79,8 +80,9 @@ take the server library's word for sign-in, members, tables and indexes.
 
 These stop short in a few places, which are only tested: that each handler passes in today's period
 and sends that record as JSON; that no two members have one name, and no follow is listed twice or
-is the reader's own; a reply's `pinned`, `followed`, `posts`, `busiest_day` and its totals of accounts
-and stories; and the comparison's choice of lists, filters, counts, pages and reply.
+is the reader's own; a reply's `period`, `topics`, `daily_limit`, `pinned`, `followed`, `posts`,
+`busiest_day` and its totals of accounts and stories; and the comparison's choice of lists, filters,
+counts, pages and reply.
 
 **Every change to the store,** by any route or job. Each is also checked as it's saved.
 - (6) A post or an arrival has the time that it was saved, is never edited, and is deleted only once
