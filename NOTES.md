@@ -3,41 +3,11 @@
 ## Open questions
 SPEC.md is a brief. These are the readings that were chosen, for the owner to confirm.
 
-- **How long is a timeline kept, and may anyone join?** Forever, and yes. So the store only grows, and
-  strangers can fill it: 300 accounts from one address, all following each other, filled a 1 GB server
-  in a minute, within every quota. Then nobody can post, and there's no operator's route to remove
-  them. The alternatives are invitations, dropping old arrivals (against rule 6), or a table on disk.
-- **May a reader ask for advice as often as they like?** Yes, with a few requests at once. In a month
-  of a million posts, ten accounts that keep asking make others wait 20 s or get 429, though timelines
-  and writes go on. A rate limit or a cache would stop that, at the cost of refusals or stale advice.
-- **Is a follow judged by today's list, or by the follows of the time?** By today's, as if it had been
-  followed all month. So an account that really brought a story first can be called redundant because
-  of one that was followed later.
+- **May anyone join?** Yes, so strangers can fill the store: 300 accounts from one address, all following
+  each other, filled a 1 GB server in a minute, within every quota. Then nobody can post.
 - **Should a story that I posted first count for those who repeat it?** It does, if I posted it in the
   period. So an account that only reposts my links isn't redundant, and may be suggested.
-- **Are a post's link and topics trusted?** Yes. Anyone can give any story a topic, and an account that
-  posts made-up links on my topics is first with all of them, so it ranks at the top.
-- **Are `%c3%a9` and `%C3%A9` one story? Are `#gid=1` and `#gid=2` two?** No to both, so one page can
-  count twice, and two sheets of a spreadsheet once. A change would have to merge or split old stories.
-- **Is the machine's clock trusted?** Yes. If it's set back by over a minute, a repost can get an
-  earlier time than its post, and the first poster can be called redundant. Keeping times in order
-  would instead make a clock that was once fast spoil later posts' times.
-- **Is the daily limit a cap or an average?** A cap, on posts and reposts of any topic: the suggested
-  list has to fit it on every UTC day of the period. So one busy day can rule an account out.
-- **What if the pinned accounts alone go over the limit?** They're kept and the reply says so. No
-  account is added that posted on a day that they filled.
-- **Does "lost or delayed nothing" mean nothing on the reader's topics?** No, nothing at all. An
-  account that only brings stories on other topics isn't called redundant.
-- **What is "last month"?** Today so far and the 30 UTC days before it, not the last calendar month.
-- **How much is "timely" worth?** A story is worth 1,000 points if it comes as soon as anyone posts
-  it, and 1,000 × 6 h / (6 h + delay), rounded down, if it comes later.
-- **When has a story "reached" an account?** When the account, or one that it followed at that time,
-  first posted or reposted it. An account "carries" a story only by posting or reposting it.
-- **Should a member's posts outlast their account?** No. Leaving is the one exception to rule 6: it
-  deletes their posts and their timeline, and everyone's advice is then worked out without them.
-- **May the limit on followers be seen?** It can be. A refusal shows that an account has 10,000
-  followers, so someone who controls all the rest can tell when one more comes or goes, though not who.
-  A full account may still be suggested, though the reader can't follow it.
+- **Are `%c3%a9` and `%C3%A9` one story?** No, so one page can count twice.
 
 ## Rules that must always hold
 1. A story counts once toward my coverage, at the earliest time that an account on the list carried it.
@@ -45,7 +15,8 @@ SPEC.md is a brief. These are the readings that were chosen, for the owner to co
 3. An account that I pinned is always on my suggested list.
 4. A suggestion never takes a day over my limit. Only my own pins can.
 5. Each account that's suggested is the one that added the most new, timely coverage per post.
-6. The time that a story first reached me, or that someone carried it, is never rewritten or lost.
+6. The time that a story first reached me, or that someone carried it, is never rewritten or lost,
+   except that a member's own posts and timeline go when they leave.
 7. Nobody else can read or change my topics, follows, pins or timeline, or post in my name.
 8. A post reaches everyone who follows its account at that moment, unless the story had already.
 
@@ -54,21 +25,32 @@ SPEC.md is a brief. These are the readings that were chosen, for the owner to co
 - Two links are one story if they differ only in the case of the scheme or host, a dot after the host,
   a default port, `.` and `..` in the path, a spare `?` or `&`, tracking parameters (`utm_*`, `fbclid`,
   `gclid`, `mc_cid`, `mc_eid`, `msclkid`) or a fragment. A fragment that has a `/` or starts with `!`
-  is kept. `http` and `https`, `www.` and a final `/` make different stories.
+  is kept, so `#gid=1` and `#gid=2` are one story. `http` and `https`, `www.` and a final `/` make
+  different stories.
 - A link is http or https, with an ASCII host, no user name or password, and at most 4,000 bytes.
 - Posting a link that's already a story is a repost with topics. An account carries a story once, and
   a second try gets 409. A post can't be edited or deleted.
 - A story has every topic that anyone posted it with. Topics ignore case and surrounding spaces.
+- A post's link and topics are trusted. Anyone can give any story a topic, and an account that posts
+  made-up links on a reader's topics is first with all of them.
 - A reader with no topics wants every story. A new reader has none, and a daily limit of 20.
 
 **Follows and the timeline**
 - Any member may see an account's posts and follow it. Nobody can follow themselves.
 - Only a follow can be pinned, and unfollowing unpins it. A pinned account may still be called redundant.
-- Following brings no earlier posts, and unfollowing takes none away.
+- An account carries a story only by posting or reposting it. A story reaches a member when they, or
+  an account that they follow at that time, first carry it.
+- Following brings no earlier posts, and unfollowing takes none away. A timeline is kept forever.
+- Times are the machine's. If its clock is set back by over a minute, a repost can get an earlier time
+  than its post, and the first poster can be called redundant.
 - When a member leaves, their posts, follows, preferences and timeline are deleted. The links that
-  they shared stay as stories and in others' timelines, with no `via`.
+  they shared stay as stories and in others' timelines, with no `via`. Everyone's advice is then
+  worked out without them.
 
 **Advice**
+- The period, or "last month", is today so far and the 30 UTC days before it.
+- A follow is judged by today's list, as if that had been followed all month. So an account that really
+  brought a story first can be called redundant because of one that was followed later.
 - Both lists are replayed as if the reader had switched to them as the period started, without the
   reader's own posts since. So the comparison differs from the timeline that was recorded if they
   posted or changed their follows during the period, or an account that they followed has left.
@@ -76,15 +58,24 @@ SPEC.md is a brief. These are the readings that were chosen, for the owner to co
   though posts of it still use up the limit. Any other comes with its first post in the period.
 - Only stories first posted during the period earn coverage. An older one that the reader didn't have
   still counts in the comparison and for redundancy.
+- A story is worth 1,000 points if it comes as soon as anyone posts it, and 1,000 × 6 h / (6 h + delay),
+  rounded down, if it comes later.
+- Redundancy is about every topic, so an account that only brings stories on others isn't redundant.
 - Accounts that always tie are each redundant, though dropping them all would lose stories.
-- Any account but the reader's may be suggested. One that doesn't fit the limit is passed over, and
-  the list ends when none that fits adds anything, or at 1,000 accounts.
+- The daily limit is a cap on posts and reposts of any topic, which the suggested list has to fit on
+  every UTC day of the period. If the pins alone go over it, they're kept, the reply says so, and no
+  account is added that posted on a day that they filled.
+- Any account but the reader's may be suggested, even one that has no room for another follower. One
+  that doesn't fit the limit is passed over, and the list ends when none that fits adds anything, or at
+  1,000 accounts.
 - A tie in coverage per post goes to the larger gain, then to a current follow, then to the first name.
 - A suggestion changes no follows. Each page of a comparison is worked out afresh, and names the lists
   that it used. Its `counts` follow `on_topic`, and not `outcome` or the page.
 
 **Limits**
 - An account may post or repost 200 times in 24 hours (429), follow 1,000 accounts and have 10,000
-  followers (409).
+  followers (409). That last refusal shows that an account is full, though not who follows it.
+- A reader may ask for advice as often as they like, with a few requests at once, and it's never
+  cached. On a large site, a few who keep asking can make others wait for theirs or get 429.
 - A topic has 1 to 50 characters, both as it's typed and as it's saved, where ß is ss. A post may have
   10, and a reader 100. A daily limit is 1 to 10,000.
