@@ -1,4 +1,4 @@
-import server/scenarios { TestClient, day, move_clock, wait }
+import server/scenarios { Reply, TestClient, day, move_clock, wait }
 import ./helpers { log_in, pin, post_link, sign_up, start_following, with_server }
 
 // Ann reads about law, and follows Echo, Gossip and Slow. Scout is first with every story on law,
@@ -168,5 +168,80 @@ test "a story that the reader had before the period earns nothing, though its fi
     reader = log_in("ann")
     expect redundant_follows(reader) == ["cy"]
     expect suggested_accounts(reader) == [] and compared(reader, "limit=50") == []
+  })
+}
+
+fn verdict_on(reader: TestClient, account: Str) -> Text {
+  report = json.decode<RedundancyResponse>(reader.get("/redundancy").body)
+  verdict = report.follows.first_where(it => it.account == account) else panic("not followed")
+  "lost {verdict.lost}, delayed {verdict.delayed}"
+}
+
+// Returns a post as the comparison would show it.
+fn delivery_by(account: Str, post: Reply) -> Text {
+  json.object().put("at", post.text_at("at")).put("via", account).finish()
+}
+
+fn repost(person: TestClient, post: Reply) {
+  expect person.post("/stories/{post.text_at("story")}/reposts", "").status() == 201
+}
+
+test "an account that only repeats the reader's own links gets no credit" with scenarios {
+  with_server(() => {
+    (ann, fan) = (sign_up("ann"), sign_up("fan"))
+    start_following(ann, "fan")
+    own = post_link(ann, "a")
+    move_clock(1h)
+    repost(fan, own)
+
+    expect redundant_follows(ann) == ["fan"] and verdict_on(ann, "fan") == "lost 0, delayed 0"
+    expect suggested_accounts(ann) == []
+    expect ann.get("/suggestion").json_at("current")
+      == `{"accounts":1,"posts":1,"busiest_day":1,"stories":0,"coverage":0}`
+
+    expect compared(ann, "limit=50") == ["a same"]
+    for side in ["current", "suggested"] {
+      expect ann.get("/comparison").json_at("stories.0.{side}") == delivery_by("ann", own)
+    }
+
+    _ = post_link(ann, "b")
+    expect ann.get("/comparison").int_at("counts.same") == 2
+  })
+}
+
+test "an account that was earlier than the reader's own find gets credit for being sooner"
+    with scenarios {
+  with_server(() => {
+    (ann, fan, scout) = (sign_up("ann"), sign_up("fan"), sign_up("scout"))
+    start_following(ann, "fan")
+    first = post_link(scout, "a")
+    move_clock(2h)
+    own = post_link(ann, "a")
+    move_clock(1h)
+    _ = post_link(fan, "a")
+
+    advice = ann.get("/suggestion")
+    expect suggested_accounts(ann) == ["scout"] and advice.int_at("accounts.0.gain") == 1_000
+    expect advice.int_at("current.coverage") == 0
+
+    expect compared(ann, "limit=50") == ["a earlier"]
+    expect ann.get("/comparison").json_at("stories.0.current") == delivery_by("ann", own)
+    expect ann.get("/comparison").json_at("stories.0.suggested") == delivery_by("scout", first)
+
+    start_following(ann, "scout")
+    expect verdict_on(ann, "scout") == "lost 0, delayed 1" and redundant_follows(ann) == ["fan"]
+  })
+}
+
+test "reposting what an account brought takes nothing from that account" with scenarios {
+  with_server(() => {
+    (ann, bo) = (sign_up("ann"), sign_up("bo"))
+    start_following(ann, "bo")
+    first = post_link(bo, "a")
+    move_clock(1h)
+    repost(ann, first)
+
+    expect verdict_on(ann, "bo") == "lost 1, delayed 0"
+    expect ann.get("/suggestion").int_at("current.coverage") == 1_000
   })
 }
