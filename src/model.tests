@@ -67,10 +67,16 @@ fn World.replace_member(edit self, name: Str) {
 }
 
 // Returns the post that would have brought the page in the period. The posts were made one at a
-// time, so no two have the same time.
+// time, so no two have the same time. If the page first reached the reader by their own post, then
+// that post is on every list.
 fn World.first_post(self, page: Int, list: [Text], reader: Reader) -> read Post? {
   if reader.timeline.any(arrival => arrival.page == page and arrival.at < @start) { return none }
-  @posts.first_where(post => post.page == page and post.at >= @start and list.has(post.account))
+  is_find = reader.timeline.any(arrival => arrival.page == page and arrival.via == reader.name)
+  @posts.first_where(post => {
+    post.page == page
+      and post.at >= @start
+      and (list.has(post.account) or (is_find and post.account == reader.name))
+  })
 }
 
 fn World.arrival(self, page: Int, list: [Text], reader: Reader) -> Int? {
@@ -86,9 +92,9 @@ fn World.is_on_topic(self, page: Int, reader: Reader) -> Bool {
 fn World.points(self, list: [Text], reader: Reader) -> List<Int> {
   var points = List<Int>()
   for page in 0..page_count {
-    at = @arrival(page, list, reader) else continue
+    Post { account, at, .. } = @first_post(page, list, reader) else continue
     broke = @posts.first_where(post => post.page == page)?.at else continue
-    if broke >= @start and @is_on_topic(page, reader) {
+    if account != reader.name and broke >= @start and @is_on_topic(page, reader) {
       points.push(1_000 * 21_600_000 / (21_600_000 + at - broke))
     }
   }
@@ -363,6 +369,20 @@ fn check_comparison(world: World, reader: Reader, client: TestClient, edit rng: 
   }
 }
 
+// This asks the model nothing. Whatever the reader's timeline shows that they found in the period,
+// the comparison has under both lists, from them or from someone who was sooner.
+fn check_finds(reader: Reader, client: TestClient, start: Moment) {
+  rows = all_pages<Compared>(client, "/comparison?", 50)
+  for entry in all_pages<TimelineEntry>(client, "/timeline?", 50) {
+    if entry.via != reader.name or entry.at < start { continue }
+    row = rows.first_where(it => it.story == entry.story) else panic("a find isn't listed")
+    for side in [row.current, row.suggested] {
+      expect side is some(came)
+        and (came.at < entry.at or came == Delivery { at: entry.at, via: reader.name })
+    }
+  }
+}
+
 test "the server's timelines and advice agree with a plain model" with scenarios {
   set_time_limit(120s)
   var rng = random.new(each(0..80))
@@ -371,6 +391,7 @@ test "the server's timelines and advice agree with a plain model" with scenarios
     for reader in world.readers {
       client = log_in(reader.name)
       check_timeline(world, reader, client)
+      check_finds(reader, client, Moment.from_ms(world.start))
       check_suggestion(world, reader, client)
       check_redundancy(world, reader, client)
       check_comparison(world, reader, client, edit rng)
