@@ -5,12 +5,11 @@ SPEC.md is a brief. These are the readings that were chosen, for the owner to co
 
 - **May anyone join?** Yes, so strangers can fill the store: 300 accounts from one address, all following
   each other, filled a 1 GB server in a minute, within every quota. Then nobody can post.
-- **Should a story that I posted first count for those who repeat it?** It does, if I posted it in the
-  period. So an account that only reposts my links isn't redundant, and may be suggested.
 - **Are `%c3%a9` and `%C3%A9` one story?** No, so one page can count twice.
 
 ## Rules that must always hold
-1. A story counts once toward my coverage, at the earliest time that an account on the list carried it.
+1. A story counts once toward my coverage, at the earliest time that an account on the list carried it,
+   unless I had found it by then (rule 9).
 2. I'm never told that an account is redundant if dropping it alone would have lost or delayed a story.
 3. An account that I pinned is always on my suggested list.
 4. A suggestion never takes a day over my limit. Only my own pins can.
@@ -19,6 +18,7 @@ SPEC.md is a brief. These are the readings that were chosen, for the owner to co
    except that a member's own posts and timeline go when they leave.
 7. Nobody else can read or change my topics, follows, pins or timeline, or post in my name.
 8. A post reaches everyone who follows its account at that moment, unless the story had already.
+9. A post that comes after I found a story myself never counts for its account in my advice.
 
 ## Other rules that a user would notice
 **Stories and topics**
@@ -51,9 +51,17 @@ SPEC.md is a brief. These are the readings that were chosen, for the owner to co
 - The period, or "last month", is today so far and the 30 UTC days before it.
 - A follow is judged by today's list, as if that had been followed all month. So an account that really
   brought a story first can be called redundant because of one that was followed later.
-- Both lists are replayed as if the reader had switched to them as the period started, without the
-  reader's own posts since. So the comparison differs from the timeline that was recorded if they
-  posted or changed their follows during the period, or an account that they followed has left.
+- Both lists are replayed as if the reader had switched to them as the period started. So the
+  comparison differs from the timeline that was recorded if they changed their follows during the
+  period, or an account that they followed has left.
+- A story is the reader's *find* if it first reached their timeline during the period, by their own
+  post or repost. Under every list they have it from then, and another account can bring it only by a
+  post that's strictly earlier. Any other post of it earns nothing and doesn't keep its account from
+  being redundant, though it uses up the limit.
+- So dropping an account can delay a find, but never lose it. The comparison lists every find, as
+  `same`, `earlier` or `later`, and `via` the reader on a list that has no earlier post of it.
+- The reader's post of a story that had already reached them counts for nothing. No post of their own
+  adds to a list's `posts`, `busiest_day`, `stories` or `coverage`.
 - A story that had reached the reader before the period can't come again, so it counts for nothing,
   though posts of it still use up the limit. Any other comes with its first post in the period.
 - Only stories first posted during the period earn coverage. An older one that the reader didn't have

@@ -60,14 +60,16 @@ order of posts.
 - It's worked out from just the stories that were posted or reposted in the period, each once, with
   all of their posts so far by members who haven't left, and from the reader's own follows, pins and
   preferences. A story counts as one that the reader already had just if their timeline had it before
-  the period. The period starts at a UTC midnight, 30 days before today.
+  the period, and as their own find just if it came there by their own post during the period. The
+  period starts at a UTC midnight, 30 days before today.
 - (1) A list's coverage is the sum of what its stories earn, and a new story on topic earns what its
-  earliest carry on the list is worth. Coming sooner never earns less. That goes for both totals
-  and for each `gain`, and the gains add up to the suggested total.
+  earliest carry on the list is worth, unless the reader had found it by then. Coming sooner never
+  earns less. That goes for both totals and for each `gain`, and the gains add up to the suggested
+  total.
 - (2) Each follow gets a verdict, with exact counts of the stories that dropping it alone would have
   lost or delayed in the period, and it's redundant exactly when both are 0. Whatever a redundant
-  account carried in the period was in the reader's timeline before the period, or another account on
-  the list carried it in the period too, and no later.
+  account carried in the period was in the reader's timeline before the period, or they had found it by
+  then, or another account on the list carried it in the period too, and no later.
 - (3) The suggested list starts with every pinned account.
 - (4) On each day, the suggested accounts' posts add up to no more than the limit, or than the pinned
   accounts' own if that's more. `over_limit` is true exactly when some day is over.
@@ -75,8 +77,9 @@ order of posts.
   some coverage. No other such account would have added more per post, and ties go as NOTES.md says.
   The list ends just when there's none left, or at 1,000 accounts.
 - Given two lists, the comparison has every story that either would have brought in the period, with
-  its earliest carry in the period on each. "Earlier", "later", "never", "new" and "same" are each
-  said only when true.
+  its earliest carry in the period on each. A find is there under both lists, by the reader's own post
+  or a strictly earlier one. "Earlier", "later", "never", "new" and "same" are each said only when
+  true.
 
 These stop short in a few places, which are only tested: that each handler passes in today's period
 and sends that record as JSON; that no two members have one name, and no follow is listed twice or

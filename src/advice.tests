@@ -90,7 +90,7 @@ test "with no topics every story counts, and a reader isn't told to follow thems
     with scenarios {
   with_server(() => {
     _ = set_up_office()
-    expect suggested_accounts(log_in("scout")) == ["gossip", "slow"]
+    expect suggested_accounts(log_in("scout")) == ["gossip"]  // Slow only repeats Scout's finds.
   })
 }
 

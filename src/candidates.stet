@@ -78,7 +78,7 @@ fn add_story(edit candidates: Map<Text, Candidate>, position: Size, story: Story
         offers_of(candidates, account),
         position,
         if scored_from is some(broke) {
-          coverage.best_worth(story.carries[..done], [account], broke)
+          coverage.best_worth(story.carries[..done], [account], broke, story.find)
         } else {
           0
         },
@@ -88,7 +88,7 @@ fn add_story(edit candidates: Map<Text, Candidate>, position: Size, story: Story
     day = period.day_of(carry.at) else continue
     edit candidate = candidates.get_or_insert(carry.account, Candidate {})
     candidate.posts[day] += 1
-    if scored_from is some(broke) {
+    if scored_from is some(broke) and not story.was_found_by(carry.at) {
       candidate.offer(position, coverage.points_after(carry.at - broke))
     }
   }

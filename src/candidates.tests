@@ -1,4 +1,4 @@
-import ./samples { month, story }
+import ./samples { find_at, month, story }
 
 test "every post in the period costs, and only new stories on topic are offered" {
   stories = [
@@ -18,4 +18,13 @@ test "an account that carried a story twice would offer it once, at the earlier 
   stories = [story([("ann", 6), ("bo", 0), ("ann", 24), ("bo", 6)])]
   found = gather(stories, month).by_account
   expect found["ann"].offers == [Offer { story: 0, points: 500 }] and found["ann"].posts.sum() == 2
+}
+
+test "a post of the reader's find costs a post, and is offered only if it was strictly sooner" {
+  stories = [find_at(7, [("first", 0), ("scout", 6), ("tie", 7), ("fan", 8)])]
+  found = gather(stories, month).by_account
+  expect found["scout"].offers == [Offer { story: 0, points: 500 }]
+  for late in ["tie", "fan"] {
+    expect found[late].offers == [] and found[late].posts[0] == 1
+  }
 }

@@ -12,7 +12,8 @@ pub fn rows(
 ) -> List<Row> {
   from stories
 
-  // Each row has its story's earliest carry on each list, and the outcome of those two times.
+  // Each row has its story's earliest carry on each list, or else the reader's own find, and the
+  // outcome of those two times.
   claim every row in result {
     stories.has(row.story)
       and is_first_on(current, row.story, row.current, start)
@@ -27,9 +28,24 @@ pub fn rows(
     }
   }
 
+  // Nor is any that the reader found. They have it under both lists, and no later than they did.
+  claim every story in stories {
+    if story.find is not none {
+      any row in result { row.story == story }
+    }
+  }
+
+  claim every row in result {
+    if row.story.find is some(own) {
+      row.outcome is :same | :earlier | :later
+        and (row.current is some(came) and (came == own or came.at < own.at))
+        and (row.suggested is some(would) and (would == own or would.at < own.at))
+    }
+  }
+
   var found = List<Row>()
   for story in stories {
-    (before, after) = (story.first_carry(current, start), story.first_carry(suggested, start))
+    (before, after) = (story.arrival(current, start), story.arrival(suggested, start))
     outcome = replay.outcome(before?.at, after?.at) else continue
     found.push(Row { story, outcome, current: before, suggested: after })
   }
@@ -38,7 +54,8 @@ pub fn rows(
 }
 
 spec fn is_first_on(list: Set<Text>, story: Story, first: Carry?, start: Moment) -> Bool {
-  carry = first else return not comes_in_period(story, list, start)
+  if not comes_in_period(story, list, start) { return first == story.find }
+  carry = first else return false
   story.carries.has(carry)
     and story.can_come_by(carry, list, start)
     and every other in story.carries {

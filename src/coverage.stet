@@ -52,25 +52,31 @@ pub fn scored_from(story: Story, start: Moment) -> Moment? {
 // What a story earns under a list. The claims about totals and suggestions are all in its terms.
 pub spec fn earned(story: Story, list: [Text], start: Moment) -> Int {
   broke = scored_from(story, start) else return 0
-  best_worth(story.carries, list, broke)
+  best_worth(story.carries, list, broke, story.find)
 }
 
-pub spec fn best_worth(carries: [Carry], list: [Text], broke: Moment) -> Int {
+// Whether the carry is on the list, and wasn't too late to earn anything.
+pub spec fn counts(carry: Carry, list: [Text], find: Carry?) -> Bool {
+  list.has(carry.account) and replay.precedes(carry, find)
+}
+
+pub spec fn best_worth(carries: [Carry], list: [Text], broke: Moment, find: Carry?) -> Int {
   claim 0 <= result <= 1_000
   claim every carry in carries {
-    if list.has(carry.account) { worth(carry.at - broke) <= result }
+    if counts(carry, list, find) { worth(carry.at - broke) <= result }
   }
 
   claim result == 0 or any carry in carries {
-    list.has(carry.account) and worth(carry.at - broke) == result
+    counts(carry, list, find) and worth(carry.at - broke) == result
   }
 
   last = carries.last() else return 0
-  earlier = best_worth(carries[..carries.size - 1], list, broke)
-  if list.has(last.account) { max(earlier, worth(last.at - broke)) } else { earlier }
+  earlier = best_worth(carries[..carries.size - 1], list, broke, find)
+  if counts(last, list, find) { max(earlier, worth(last.at - broke)) } else { earlier }
 }
 
-// However many accounts on a list carry a story, it earns what the earliest one's carry is worth.
+// However many accounts on a list carry a story, it earns what the earliest one's carry is worth,
+// unless the reader had found it by then.
 pub proof fn counts_once_at_the_earliest(story: Story, list: [Text], start: Moment, first: Carry) {
   require story.carries.has(first) and list.has(first.account)
   require every other in story.carries {
@@ -78,7 +84,11 @@ pub proof fn counts_once_at_the_earliest(story: Story, list: [Text], start: Mome
   }
 
   claim earned(story, list, start)
-    == if scored_from(story, start) is some(broke) { worth(first.at - broke) } else { 0 }
+    == if scored_from(story, start) is some(broke) and replay.precedes(first, story.find) {
+      worth(first.at - broke)
+    } else {
+      0
+    }
 
   if scored_from(story, start) is some(broke) {
     // The best carry is the earliest, since a later one is never worth more.

@@ -3,7 +3,7 @@ import server/members { Members }
 import ./access { Viewer }
 import ./period { Period }
 import ./replay { Carry, Story }
-import ./state { Post, State }
+import ./state { Arrival, Post, State }
 import ./topics { Topic }
 
 // The stored posts, as one reader sees them in one period. A story has all the topics that anyone
@@ -61,10 +61,7 @@ fn History.read_story(self, id: Text, edit names: Names) -> Story {
   claim @has_names(names)
   claim result.id == id and @has_story(result)
 
-  had_arrived = @state.arrivals.get((@viewer.id(), id)) is some(stored)
-    and @viewer.open(stored).at < @period.start
-
-  var story = Story { id, is_on_topic: @wanted.is_empty(), had_arrived, carries: [] }
+  var story = @story_in_timeline(id)
   for row in @state.posts.all().under(id) {
     invariant @has_names(names) and story.id == id and @has_read(story, _rest.rows_left())
 
@@ -75,6 +72,27 @@ fn History.read_story(self, id: Text, edit names: Names) -> Story {
     name = names.get_or_insert_by(account, () => @directory.get(account)?.name) else continue
     story.carries.push(Carry { account: name, at: post.at })
     if post.topics.any(topic => @wanted.has(topic)) { story.is_on_topic = true }
+  }
+
+  story
+}
+
+// Returns the story as the reader's own timeline has it, with none of its posts yet.
+fn History.story_in_timeline(self, id: Text) -> Story {
+  var story = Story {
+    id,
+    is_on_topic: @wanted.is_empty(),
+    had_arrived: false,
+    find: none,
+    carries: [],
+  }
+
+  stored = @state.arrivals.get((@viewer.id(), id)) else return story
+  Arrival { at, via } = @viewer.open(stored)
+  if at < @period.start {
+    story.had_arrived = true
+  } else if via == @viewer.id() and at <= @period.end {
+    story.find = @directory.get(via).map(reader => Carry { account: reader.name, at })
   }
 
   story
@@ -127,6 +145,7 @@ spec fn History.has_read(self, story: Story, unread: Posts) -> Bool {
     and repeats_none
     and story.is_on_topic == (@wanted.is_empty() or has_wanted_topic)
     and story.had_arrived == @was_in_timeline(story.id)
+    and story.find == @find_of(story.id)
 }
 
 // Whether the story had reached the reader when the period started.
@@ -134,6 +153,16 @@ spec fn History.was_in_timeline(self, story: Text) -> Bool {
   @state.arrivals.row((@viewer.id(), story)) is some(stored)
     and @viewer.sees(stored) is some(arrival)
     and arrival.at < @period.start
+}
+
+// The reader's own post, if their timeline says that the story came by it during the period.
+spec fn History.find_of(self, story: Text) -> Carry? {
+  arrival = try @viewer.sees(try @state.arrivals.row((@viewer.id(), story)))
+  if arrival.via == @viewer.id() and @period.start <= arrival.at <= @period.end {
+    Carry { account: (try @directory.get(@viewer.id())).name, at: arrival.at }
+  } else {
+    none
+  }
 }
 
 // A post counts unless it's from after the period, or its member has left.

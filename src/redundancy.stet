@@ -27,8 +27,8 @@ pub fn verdicts(
 
   claim every verdict in result { verdict.is_accurate(stories, list, start) }
 
-  // Whatever a redundant account carried in the period, the reader had from before it, or another
-  // account on the list carried in the period too, and no later.
+  // Whatever a redundant account carried in the period, the reader had from before it or had found
+  // by then, or another account on the list carried in the period too, and no later.
   claim every verdict in result {
     if verdict.redundant {
       every story in stories { is_covered_without(verdict.account, story, list, start) }
@@ -77,7 +77,7 @@ fn sole_source(story: Story, list: Set<Text>, start: Moment) -> (Text, Bool)? {
   }
 
   first = try story.first_carry(list, start)
-  runner_up = story.first_carry(list, start, dropped: first.account)
+  runner_up = story.arrival(list, start, dropped: first.account)
   match try replay.outcome(first.at, runner_up?.at) {
     :never => (first.account, true)
     :later => (first.account, false)
@@ -87,7 +87,7 @@ fn sole_source(story: Story, list: Set<Text>, start: Moment) -> (Text, Bool)? {
 
 spec fn is_covered_without(account: Str, story: Story, list: Set<Text>, start: Moment) -> Bool {
   story.had_arrived or every carry in story.carries {
-    if carry.account == account and carry.at >= start {
+    if carry.account == account and carry.at >= start and replay.precedes(carry, story.find) {
       any other in story.carries {
         other.account != account and list.has(other.account) and start <= other.at <= carry.at
       }
@@ -126,7 +126,7 @@ spec fn is_delayed_without(account: Str, story: Story, list: Set<Text>, start: M
 }
 
 spec fn comes_without(account: Str, story: Story, list: Set<Text>, start: Moment) -> Bool {
-  any other in story.carries {
+  story.find is not none or any other in story.carries {
     other.account != account and story.can_come_by(other, list, start)
   }
 }

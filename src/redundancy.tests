@@ -1,4 +1,4 @@
-import ./samples { hour, list_of, start, story }
+import ./samples { find_at, hour, list_of, start, story }
 
 test "an account is needed for the stories that it brings alone or first" {
   stories = [
@@ -35,4 +35,10 @@ test "a story from before the period matters only if it would have come during i
 test "an account isn't needed for a story that the reader had before the period" {
   stories = [story([("ann", -5), ("bo", -1), ("cy", 1)], had_arrived: true)]
   expect verdicts(stories, list_of("ann bo cy"), list_of(""), start).all(it => it.redundant)
+}
+
+test "dropping an account can delay the reader's find, but never lose it" {
+  stories = [find_at(2, [("scout", 1), ("tie", 2), ("fan", 3)])]
+  expect losses(stories, list_of("scout"), start)["scout"] == Loss { delayed: 1, on_topic: 1 }
+  expect losses(stories, list_of("tie fan"), start).is_empty()
 }

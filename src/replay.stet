@@ -8,7 +8,15 @@ pub data Carry { account: Text, at: Moment }
 // A story that was carried during the period. `carries` are in no order, and include any from
 // before the period, which show that it isn't new. They don't show that the reader got it: only
 // `had_arrived` does, which is whether it was in their timeline when the period started.
-pub data Story { id: Text, is_on_topic: Bool, had_arrived: Bool, carries: List<Carry> }
+//
+// `find` is the reader's own post, if that's how the story first reached them, during the period.
+pub data Story {
+  id: Text,
+  is_on_topic: Bool,
+  had_arrived: Bool,
+  find: Carry?,
+  carries: List<Carry>,
+}
 
 pub spec fn Story.ends_by(self, end: Moment) -> Bool {
   every carry in @carries { carry.at <= end }
@@ -17,11 +25,18 @@ pub spec fn Story.ends_by(self, end: Moment) -> Bool {
 // Whether the carry could have brought the story under this list. Following brings no earlier
 // posts, and a story arrives only once.
 pub spec fn Story.can_come_by(self, carry: Carry, list: Set<Text>, start: Moment) -> Bool {
-  not @had_arrived and carry.at >= start and list.has(carry.account)
+  not @had_arrived and carry.at >= start and list.has(carry.account) and precedes(carry, @find)
 }
 
-// Returns the carry that would have brought the story during the period, if `dropped` were left off
-// the list.
+// Whether the carry was strictly before the reader's own find, if there is one.
+pub spec fn precedes(carry: Carry, find: Carry?) -> Bool {
+  if find is some(own) { carry.at < own.at } else { true }
+}
+
+pub fn Story.was_found_by(self, at: Moment) -> Bool { @find is some(own) and own.at <= at }
+
+// Returns the carry by which the list would have brought the story during the period, if `dropped`
+// were left off it. With none, the reader still has their own find.
 pub fn Story.first_carry(
   self,
   list: Set<Text>,
@@ -43,11 +58,18 @@ pub fn Story.first_carry(
   var earliest: Size? = none
   for index, carry in @carries {
     if carry.at < start or carry.account == dropped or not list.has(carry.account) { continue }
+    if @was_found_by(carry.at) { continue }
     if earliest is some(best) and @carries[best].at <= carry.at { continue }
     earliest = index
   }
 
   @carries[try earliest]
+}
+
+// Returns the post by which the story would have reached the reader during the period, whether it's
+// from the list or their own.
+pub fn Story.arrival(self, list: Set<Text>, start: Moment, dropped: Str? = none) -> read Carry? {
+  @first_carry(list, start, dropped) else @find
 }
 
 // How a story would have come if the reader had changed their list.

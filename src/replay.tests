@@ -1,4 +1,4 @@
-import ./samples { hour, list_of, start, story }
+import ./samples { find_at, hour, list_of, start, story }
 
 test "a story comes with its earliest carry on the list, whatever their order" {
   news = story([("ann", 5), ("bo", 1), ("cy", 3)])
@@ -21,3 +21,10 @@ expect outcome(hour(0), hour(0)) == :same
 expect outcome(hour(0), none) == :never
 expect outcome(none, hour(0)) == :new
 expect outcome(none, none) is none
+
+test "a find comes by the reader's own post, unless the list had it strictly sooner" {
+  news = find_at(2, [("old", -1), ("scout", 1), ("tie", 2), ("fan", 3)])
+  expect news.arrival(list_of("old tie fan"), start) == Carry { account: "me", at: hour(2) }
+  expect news.arrival(list_of("scout fan"), start) == Carry { account: "scout", at: hour(1) }
+  expect news.arrival(list_of("scout fan"), start, "scout") == news.find
+}

@@ -13,8 +13,17 @@ pub fn story(carries: [(Str, Int)], is_on_topic: Bool = true, had_arrived: Bool 
     id: "",
     is_on_topic,
     had_arrived,
+    find: none,
     carries: carries.map(((account, hours)) => Carry { account, at: hour(hours) }),
   }
+}
+
+// The reader, "me", found this story themselves at that hour.
+pub fn find_at(hours: Int, others: [(Str, Int)]) -> Story {
+  own = Carry { account: "me", at: hour(hours) }
+  var found = Story { ..story(others), find: own }
+  found.carries.push(own)
+  found
 }
 
 pub fn list_of(names: Str) -> Set<Text> { Set.of(names.words().map(name => Text(name))) }
