@@ -76,6 +76,8 @@ order of posts.
 - (5) Each account after the pins isn't the reader's or already on the list, fits the limit, and adds
   some coverage. No other such account would have added more per post, and ties go as NOTES.md says.
   The list ends just when there's none left, or at 1,000 accounts.
+- (9) An account that only posted the reader's finds, and never before they did, is redundant and
+  gains nothing. No find is counted as lost.
 - Given two lists, the comparison has every story that either would have brought in the period, with
   its earliest carry in the period on each. A find is there under both lists, by the reader's own post
   or a strictly earlier one. "Earlier", "later", "never", "new" and "same" are each said only when

@@ -35,6 +35,13 @@ pub fn verdicts(
     }
   }
 
+  // Repeating the reader's own finds keeps nobody on the list, and no find is ever lost.
+  claim every verdict in result {
+    if replay.only_repeats_reader(verdict.account, stories) { verdict.redundant }
+  }
+
+  claim every verdict in result { verdict.lost <= stories.count(story => story.find is none) }
+
   by_account = losses(stories, list, start)
   list.keys().map(account => {
     loss = by_account.get(account) else Loss {}

@@ -33,6 +33,15 @@ pub spec fn precedes(carry: Carry, find: Carry?) -> Bool {
   if find is some(own) { carry.at < own.at } else { true }
 }
 
+// Whether all that the account carried were the reader's finds, and never sooner than they did.
+pub spec fn only_repeats_reader(account: Text, stories: [Story]) -> Bool {
+  every story in stories {
+    every carry in story.carries {
+      if carry.account == account { story.find is some(own) and own.at <= carry.at }
+    }
+  }
+}
+
 pub fn Story.was_found_by(self, at: Moment) -> Bool { @find is some(own) and own.at <= at }
 
 // Returns the carry by which the list would have brought the story during the period, if `dropped`

@@ -42,6 +42,11 @@ pub fn suggest(among: Candidates, wishes: Wishes) -> List<Pick> {
       <= max(wishes.daily_limit, among.posts_on(day, wishes.pinned))
   }
 
+  // An account gains nothing by repeating the reader's own finds.
+  claim every pick in result {
+    if replay.only_repeats_reader(pick.account, among.stories) { pick.gain == 0 }
+  }
+
   var draft = Draft { picks: [], posts: [0; day_count], points: List.filled(among.stories.size, 0) }
   proof empty_list_earns_nothing(among.stories, among.period.start)
   for done, account in wishes.pinned {
@@ -74,6 +79,12 @@ pub fn suggest(among: Candidates, wishes: Wishes) -> List<Pick> {
     not names_of(draft.picks)[..i].has(draft.picks[i].account)
   } by {
     best_is_new(draft.picks[i].account, names_of(draft.picks)[..i], among, wishes)
+  }
+
+  prove every i, pick in draft.picks {
+    if replay.only_repeats_reader(pick.account, among.stories) { pick.gain == 0 }
+  } by {
+    repeats_gain_nothing(pick, names_of(draft.picks)[..i], among)
   }
 
   draft.picks

@@ -155,3 +155,9 @@ proof fn best_is_new(account: Text, list: [Text], among: Candidates, wishes: Wis
     coverage.only_members_matter(among.stories, list, list + [account], among.period.start)
   }
 }
+
+proof fn repeats_gain_nothing(pick: Pick, earlier: [Text], among: Candidates) {
+  require is_accurate(pick, earlier, among)
+
+  claim if replay.only_repeats_reader(pick.account, among.stories) { pick.gain == 0 }
+}
