@@ -1,6 +1,7 @@
 import tasks
 import server/scenarios { day, stored_rows, wait }
 import ./helpers { post_link, sign_up, with_server }
+import ./main
 
 test "a link is one story, whoever posts or reposts it and however it's spelled" with scenarios {
   with_server(() => {
@@ -77,5 +78,61 @@ test "a member's posts go when they leave" with scenarios {
 test "an account whose name has an @ can be found" with scenarios {
   with_server(() => {
     expect sign_up("ann@work").get("/accounts/ann@work/posts").status() == 200
+  })
+}
+
+// A different member posts each spelling, and all get one story, whose link ends in `page`.
+fn expect_one_story(page: Str, spellings: [Str]) {
+  replies = spellings.map(typed => post_link(sign_up("m{stored_rows("posts").size}"), typed))
+  for reply in replies {
+    expect reply.text_at("link") == "https://example.com/{page}"
+    expect reply.text_at("story") == replies[0].text_at("story")
+  }
+}
+
+test "a page is one story, however its escapes are spelled" with scenarios {
+  with_server(() => {
+    expect_one_story("wiki/Z%C3%BCrich", ["wiki/Z%c3%bcrich", "wiki/Zürich", "wiki/Z%C3%BCrich"])
+    expect_one_story("~x", ["%7ex", "%7Ex", "~x"])
+    expect_one_story("a%2Fb", ["a%2fb", "a%2Fb"])
+    expect_one_story("a/b", ["a/b"])
+    expect_one_story("q", ["q?%75tm_source=x", "q"])
+    expect stored_rows("stories").size == 5
+
+    ann = sign_up("ann")
+    expect post_link(ann, "~x").status() == 201 and post_link(ann, "%7Ex").status() == 409
+  })
+}
+
+test "a link to highlighted words is the story of their page" with scenarios {
+  with_server(() => {
+    expect_one_story("r", ["r#:~:text=and/or", "r"])
+    expect_one_story("app#/inbox", ["app#/inbox:~:text=x", "app#/inbox"])
+    expect_one_story("app", ["app"])
+    expect_one_story("s", ["s#gid=1", "s#gid=2"])
+    expect stored_rows("stories").size == 4
+  })
+}
+
+// A release that told escapes apart saved this. Bo posted /%7ex, and then Cy posted /~x.
+const old_data = embed "../test/two_spellings/"
+const bo_story = "0664a2a61c48d858af0986f1b0190e90"
+const cy_story = "0664a2a61d4aa80386a8180b5df63980"
+
+fn story_and_link(reply: scenarios.Reply, at: Str = "") -> Text {
+  "{reply.text_at("{at}story")} {reply.text_at("{at}link").trim_prefix("https://example.com")}"
+}
+
+test "two stored stories of one page stay apart, and a new link joins the older" with scenarios {
+  paths = old_data.map(((name, _)) => "data/{name}")
+  files = List.filled_by(paths.size, i => (paths[i][..], old_data[i].1[..]))
+  scenarios.run(main.main, files: files, () => {
+    di = sign_up("di")
+    expect story_and_link(post_link(di, "~x")) == "{bo_story} /%7ex"
+    expect story_and_link(di.get("/accounts/bo/posts"), "posts.0.") == "{bo_story} /%7ex"
+    expect story_and_link(di.get("/accounts/cy/posts"), "posts.0.") == "{cy_story} /~x"
+
+    expect story_and_link(di.post("/stories/{cy_story}/reposts", "")) == "{cy_story} /~x"
+    expect stored_rows("stories").size == 2
   })
 }
