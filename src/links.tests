@@ -1,3 +1,5 @@
+import random
+
 test "spellings of one page are one link" {
   typed = each(
     "https://example.com/a?id=1",
@@ -49,4 +51,60 @@ test "a link may be 4,000 bytes" {
 test "a normalized link stays as it is" (rest: Text) {
   start = each("http://", "https://example.com/", "https://example.com/?", "https://example.com/#")
   if normalize("{start}{rest}") is some(link) { expect normalize(Text(link)) == link }
+}
+
+const unreserved = "ABCDEFGHIJKLMNOPQRSTUVWXYZabcdefghijklmnopqrstuvwxyz0123456789-._~"
+
+test "every escape has one spelling, and only an unreserved character's is plain" {
+  (start, byte) = (each("/x", "/?x", "/#/x"), u8(each(0..256)))
+  (high, low) = ((byte / 16).hex(1), (byte % 16).hex(1))
+  escape = "%{each(high, high.upper_ascii())}{each(low, low.upper_ascii())}"
+  saved = if unreserved.bytes.has(byte) { "{Char(byte)}" } else { escape.upper_ascii() }
+  expect normalize("https://example.com{start}{escape}")
+    == Link("https://example.com{start}{saved}")
+}
+
+// Whatever a rule about links looks for, and a % that's no escape.
+const pieces: List<Text> = [
+  "/", "/", "?", "&", "=", "#", "#/", "!", ":", "~", ":~:", ".", "..", "utm_", "gclid", "a", "4",
+  "1", "%", "%2F", "%3A", "%25", "%C3%BC", "%7E",
+]
+
+// Changes the case of some escapes' digits, and escapes some unreserved characters.
+fn respelled_at_random(text: Str, edit rng: random.Rng) -> Text {
+  var typed = "", digits_left = 0
+  for at, byte in text.bytes {
+    spelling = if digits_left > 0 {
+      digits_left -= 1
+      "{Char(byte)}"
+    } else if unreserved.bytes.has(byte) and rng.below(2) == 0 {
+      "%{byte.hex(2)}"
+    } else {
+      if byte == '%' and text.slice(at + 1, at + 3)?.parse_digits(16) is not none {
+        digits_left = 2
+      }
+
+      typed.add("{Char(byte)}")
+      continue
+    }
+
+    typed.add(if rng.below(2) == 0 { spelling.lower_ascii() } else { spelling.upper_ascii() })
+  }
+
+  typed
+}
+
+test "no way of spelling a link, and no highlight, makes it another" {
+  var rng = random.new(1)
+  for _ in 0..20_000 {
+    page = List.filled_by(rng.below(10), _ => pieces[rng.below(pieces.size)]).join("")
+    link = normalize("https://example.com/{page}") else panic("{page} is refused")
+    expect normalize(Text(link)) == link
+
+    // A fragment that ends in `:~` would start the highlight sooner.
+    may_highlight = not page.ends_with(":~") and not page.ends_with(":%7E")
+    highlight = if page.has('#') { ":~:text=a/b" } else { "#:~:text=a/b" }
+    typed = if may_highlight and rng.below(2) == 0 { page + highlight } else { page }
+    expect normalize("https://example.com/{respelled_at_random(typed, edit rng)}") == link
+  }
 }
