@@ -5,7 +5,6 @@ SPEC.md is a brief. These are the readings that were chosen, for the owner to co
 
 - **May anyone join?** Yes, so strangers can fill the store: 300 accounts from one address, all following
   each other, filled a 1 GB server in a minute, within every quota. Then nobody can post.
-- **Are `%c3%a9` and `%C3%A9` one story?** No, so one page can count twice.
 
 ## Rules that must always hold
 1. A story counts once toward my coverage, at the earliest time that an account on the list carried it,
@@ -19,6 +18,7 @@ SPEC.md is a brief. These are the readings that were chosen, for the owner to co
 7. Nobody else can read or change my topics, follows, pins or timeline, or post in my name.
 8. A post reaches everyone who follows its account at that moment, unless the story had already.
 9. A post that comes after I found a story myself never counts for its account in my advice.
+10. Two links that differ only in the spellings below never make a new, second story.
 
 ## Other rules that a user would notice
 **Stories and topics**
@@ -27,6 +27,14 @@ SPEC.md is a brief. These are the readings that were chosen, for the owner to co
   `gclid`, `mc_cid`, `mc_eid`, `msclkid`) or a fragment. A fragment that has a `/` or starts with `!`
   is kept, so `#gid=1` and `#gid=2` are one story. `http` and `https`, `www.` and a final `/` make
   different stories.
+- A fragment ends at its first `:~:`, and what's left is kept or dropped by that rule.
+- In the path, the query and the fragment, an escape of an ASCII letter, a digit, `-`, `.`, `_` or `~`
+  is that character, and a new story's link has it plain. Any other stays an escape, in upper case, so
+  `%2f` is `%2F` and isn't `/`. A query's `%` that starts no escape is written `%25` if it would
+  otherwise start one, so `?%%341` is `?%2541`, and not `?A`.
+- Stored stories keep their ids, links and posts, and are never merged, so two old ones may be the same
+  page. A newly posted link joins the oldest that it matches, even if its poster has carried the other.
+  A repost goes to the story that it names.
 - A link is http or https, with an ASCII host, no user name or password, and at most 4,000 bytes.
 - Posting a link that's already a story is a repost with topics. An account carries a story once, and
   a second try gets 409. A post can't be edited or deleted.

@@ -96,6 +96,8 @@ counts, pages and reply.
   than to end the follows of an account that has left.
 - (8) When a post is saved, its story has reached its account and every follower. It reaches nobody
   else, and arrives in no other way.
+- (10) A story is added only if no other has the same link, once both are spelled by today's rules.
+  That spelling is only tested, and so is choosing the oldest of several stored stories that match.
 
 A server that refused every write would keep those too. That valid ones are accepted is only tested.
 

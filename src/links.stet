@@ -3,7 +3,7 @@
 // to choose the page.
 import url
 
-// An http or https address, as `normalize` spells it.
+// An http or https address, as `normalize` spelled it when it was saved.
 pub type Link = distinct Text where it.size <= 4_000
 
 // Returns none unless the text is a whole http or https address, with no user name or password.
@@ -16,12 +16,63 @@ pub fn normalize(typed: Str) -> Link? {
 
   var link = "{scheme}://{try parts.normalized_host()}"
   if parts.port is some(port) and port != default_port { link.add(":{port}") }
-  link.add(if parts.path.is_empty() { "/" } else { url.remove_dot_segments(parts.path) })
 
-  params = (parts.query else "").split('&').filter(param => param != "" and not is_tracking(param))
+  // The escapes come first, so that the other rules meet only one spelling.
+  path = respell(parts.path)
+  link.add(if path.is_empty() { "/" } else { url.remove_dot_segments(path) })
+
+  query = respell(parts.query else "")
+  params = query.split('&').filter(param => param != "" and not is_tracking(param))
   if not params.is_empty() { link.add("?{params.join("&")}") }
-  if parts.fragment is some(fragment) and is_page_route(fragment) { link.add("#{fragment}") }
+
+  // What follows `:~:` tells a browser which words to highlight.
+  whole_fragment = respell(parts.fragment else "")
+  fragment = whole_fragment.cut_text(":~:").0
+  if is_page_route(fragment) { link.add("#{fragment}") }
   Link.of(link)
+}
+
+// Returns the text that links are matched by. A stored link keeps the spelling that it was saved
+// with, which may not be today's.
+pub fn Link.page(self) -> Text { Text(normalize(Text(self)) else self) }
+
+// The characters that mean the same whether or not they're escaped.
+const needs_no_escape =
+  ascii_set_where(c => c is 'a'..='z' | 'A'..='Z' | '0'..='9' | '-' | '.' | '_' | '~')
+
+// Writes those characters plain, and every other escape in upper case.
+fn respell(part: Str) -> Text {
+  var spelled = "", rest = part
+  loop {
+    (plain, after_percent) = rest.cut('%')
+    spelled.add(plain)
+    rest = after_percent else return spelled
+    if escaped_byte(rest) is some(byte) {
+      spelled.add(
+        if needs_no_escape.has(byte) { "{Char(byte)}" } else { "%{rest[..2].upper_ascii()}" }
+      )
+      rest = rest[2..]
+    } else {
+      // A query may have a % that starts no escape, and it mustn't start one now: %%341 isn't %41.
+      spelled.add(if starts_with_hex_pair(rest) { "%25" } else { "%" })
+    }
+  }
+}
+
+// Reads the two hex digits that follow an escape's %.
+fn escaped_byte(digits: Str) -> u8? { u8.of(try (try digits.slice(0, 2)).parse_digits(16)) }
+
+// Either digit may be plain or escaped.
+fn starts_with_hex_pair(text: Str) -> Bool {
+  var rest = text
+  for _ in 0..2 {
+    size = if rest.starts_with("%") { 3 } else { 1 }
+    digit = rest.slice(0, size)?.percent_decode() else return false
+    if digit.parse_digits(16) is none { return false }
+    rest = rest[size..]
+  }
+
+  true
 }
 
 table default_port_of(scheme: Str) -> u16? {

@@ -64,6 +64,17 @@ test "every escape has one spelling, and only an unreserved character's is plain
     == Link("https://example.com{start}{saved}")
 }
 
+test "a % that starts no escape doesn't become one" {
+  typed = each("%%341", "%4%31", "%%34%31")
+  expect normalize("https://example.com/?{typed}") == Link("https://example.com/?%2541")
+  expect normalize("https://example.com/?100%&%%34g") == Link("https://example.com/?100%&%4g")
+}
+
+test "a stored link matches by today's rules" {
+  stored = each("/%7ex", "/~x?%75tm_source=mail", "/~x#:~:text=a/b")
+  expect Link("https://example.com{stored}").page() == "https://example.com/~x"
+}
+
 // Whatever a rule about links looks for, and a % that's no escape.
 const pieces: List<Text> = [
   "/", "/", "?", "&", "=", "#", "#/", "!", ":", "~", ":~:", ".", "..", "utm_", "gclid", "a", "4",

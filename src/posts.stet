@@ -50,7 +50,8 @@ fn repost(caller: SignedIn<Text>, request: Request, id: Str) -> Response {
 }
 
 fn find_or_add_story(edit state: State, edit tx: Tx, link: Link) -> Text {
-  if state.stories.find(it => it.link, Text(link)) is some((id, _)) { return id }
+  oldest = state.stories.all_with_key(it => it.page, link.page()).limit(1).keys()
+  if oldest is [id] { return id }
   id = tx.new_id()
   state.stories.insert(id, Story { link })
   id

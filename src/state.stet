@@ -13,10 +13,12 @@ pub type DailyLimit = Int where 1 <= it <= 10_000
 pub data Preferences { topics: List<Topic>, daily_limit: DailyLimit }
 
 pub data Story { link: Link }
-pub data StoryIndexes { link: store.Index<Text> }
+
+// Stories that were saved under earlier rules for links may share a page. A new one can't.
+pub data StoryIndexes { page: store.Index<Text> }
 
 pub StoryIndexes is store.Indexes<Text, Story> {
-  fn add_keys(edit self, _id: Text, story: Story) { @link.add_unique(Text(story.link)) }
+  fn add_keys(edit self, _id: Text, story: Story) { @page.add(story.link.page()) }
 }
 
 // A post or a repost. An account has at most one for each story.
@@ -141,6 +143,14 @@ pub State is saved_state.Stored {
     fixed_stories = stories.all_old_rows(before.stories, _ => false)
     kept_fixed_stories = tx.keeps_rule("a story never changes", fixed_stories)
     proved require kept_fixed_stories
+
+    new_pages = stories.all_changes(before.stories, (_, _, row) => match row {
+      some(story) => stories.count_by(it => it.page, story.link.page()) == 1
+      none => true
+    })
+
+    kept_new_pages = tx.keeps_rule("a new story is the only one of its page", new_pages)
+    proved require kept_new_pages
 
     own_posts = posts.all_changes(before.posts, ((_, account), _, _) => account == tx.user_id)
     kept_own_posts = tx.keeps_rule("a member can change only their own posts", own_posts)

@@ -77,6 +77,15 @@ test "a story never changes" {
   expect not is_allowed("ann", state => state.stories.remove("story"))
 }
 
+test "a new story is the only one of its page" {
+  page = each("story", "%73tory", "story#:~:text=a/b")
+  expect not is_allowed("bo", state => state.stories.put("new", story_at(page)))
+  expect not is_allowed("bo", state => {
+    state.stories.put("one", story_at("~x"))
+    state.stories.put("two", story_at("%7ex"))
+  })
+}
+
 test "a member can change only their own posts" {
   expect is_allowed("bo", state => post_as_bo(edit state))
   expect not is_allowed("bo", state => state.posts.remove(("story", "ann")))
