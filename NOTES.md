@@ -1,10 +1,8 @@
 # Notes
 
 ## Open questions
-SPEC.md is a brief. These are the readings that were chosen, for the owner to confirm.
-
-- **May anyone join?** Yes, so strangers can fill the store: 300 accounts from one address, all following
-  each other, filled a 1 GB server in a minute, within every quota. Then nobody can post.
+- **Should wrong join codes be slowed down?** They aren't, since no limit was asked for. A stranger can
+  guess as fast as the server answers, so the code has to be hard to guess, and not just long.
 
 ## Rules that must always hold
 1. A story counts once toward my coverage, at the earliest time that an account on the list carried it,
@@ -19,8 +17,15 @@ SPEC.md is a brief. These are the readings that were chosen, for the owner to co
 8. A post reaches everyone who follows its account at that moment, unless the story had already.
 9. A post that comes after I found a story myself never counts for its account in my advice.
 10. Two links that differ only in the spellings below never make a new, second story.
+11. While a join code is set, nobody becomes a member without it.
 
 ## Other rules that a user would notice
+**Joining**
+- The join code is checked before anything else in the body. One that isn't text, or a body that can't
+  be read, gets the same 403 as a wrong one. With no code set, a `code` that's sent is ignored.
+- Setting or changing the code removes nobody. Someone who has left needs it to join again.
+- The code is in no reply, log or saved file.
+
 **Stories and topics**
 - Two links are one story if they differ only in the case of the scheme or host, a dot after the host,
   a default port, `.` and `..` in the path, a spare `?` or `&`, tracking parameters (`utm_*`, `fbclid`,

@@ -10,7 +10,17 @@ says how it was read.
     tmp/main
 
 It listens on `HOST` and `PORT` (127.0.0.1:8080), and keeps its data in the folder `DATA` (data/).
-Set `HOSTS` to the names that it's called by. In another shell:
+Set `HOSTS` to the names that it's called by.
+
+**Set `JOIN_CODE` to keep strangers out,** and give it to your colleagues. `POST /join` then needs a
+`code` that's exactly that text, and members never need it again. With fewer than 16 characters, even
+none, the server doesn't start. Guesses aren't limited, so choose a random one.
+
+Without it, anyone who can reach the server may join, read every account's posts, sway the advice
+with their own, and fill the store. 300 accounts that followed each other filled a 1 GB server in a
+minute, within every quota. After that nobody can post (507), and no route removes them.
+
+To try it with no code, in another shell:
 
     join() {
       curl -s 127.0.0.1:8080/join --json "{\"name\": \"$1\", \"password\": \"a long password\"}" |
@@ -35,7 +45,7 @@ Bodies are JSON. All but `/join`, `/login` and `/healthz` need the token.
 
 | Route | What it does |
 |-|-|
-| `POST /join`, `POST /login` | Take `name` and `password`, and return a `token` |
+| `POST /join`, `POST /login` | Take `name` and `password`, and return a `token`. If `JOIN_CODE` is set, joining also takes `code`, and gets 403 `wrong_code` if that's missing or wrong |
 | `POST /logout`, `DELETE /me` | End the session, or delete the account. Ten minutes after login, that needs `password` |
 | `POST /posts` | Posts a `link`, with optional `topics`, and returns its `story` id |
 | `POST /stories/:id/reposts` | Reposts a story |
@@ -100,6 +110,12 @@ counts, pages and reply.
   That spelling is only tested, and so is choosing the oldest of several stored stories that match.
 
 A server that refused every write would keep those too. That valid ones are accepted is only tested.
+
+**Joining** (11). A member is added only by `POST /join`, after that request has passed the check of the
+code. If there's a code, the check passes only when the request's `code` has the same SHA-256 hash.
+The compiler refuses the other library calls that add members, which package.stet lists. Reading
+`JOIN_CODE` and handing it to that check are only tested, as are accepting the right code and keeping
+it out of replies, logs and files.
 
 **Privacy** (7). A member's preferences, their pins and the `via` of their timeline's entries can only
 be read in a request that they signed in to, and only a timeline's rows can be copied to an index. The

@@ -8,3 +8,9 @@ limits src/main.stet
   may edit ($DATA or data) including $MORE_DATA
   // No change is let off the proof of `State.rules`.
   nobody may use saved_state.Tx.skip_proof
+  // Members are added only by `sign_up_by_name`, which main.stet's claim puts behind the join code.
+  nobody may use members.sign_up, members.sign_up_and_log_in, members.add_account
+  nobody may use members.sign_up_with_identity, members.sign_up_as_guest
+  nobody may use members.add_admin_from_env, members.add_admin_from_env_with
+  nobody may use password_reset.invite, password_reset.invite_by_hand
+  only src/join_code may use settings.Secret.expose

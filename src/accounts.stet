@@ -1,9 +1,11 @@
 // Signing up, logging in and leaving.
 import error
+import settings
 import server/account
 import server/http { Anyone, NoLimit, Request, Response, SignedIn }
 import server/members
 import server/verbs { Verbs }
+import ./join_code { JoinCode }
 import ./state { database, State }
 
 pub fn add_routes(edit router: http.Router<Text>) {
@@ -29,6 +31,8 @@ pub fn named(directory: members.Members, name: Str) -> members.Member {
 
 // server/members limits these two itself.
 fn join(_: Anyone<NoLimit>, request: Request) -> Response {
+  // The code comes first, or a 409 would tell a stranger which names are taken.
+  settings.Given<JoinCode>.get().check(request)
   members.sign_up_by_name(request, database)
 }
 

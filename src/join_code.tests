@@ -36,13 +36,20 @@ test "with a join code, only those who know it can join, and members don't need 
   })
 }
 
+// test/empty_join_code.sh has the empty one.
 test "the server doesn't start with a join code of under 16 characters" with scenarios {
-  code = each("", "short", "x".repeat(15), "é".repeat(15))
+  code = each("short", "x".repeat(15), "é".repeat(15))
   scenarios.run(main.main, autostart: false, settings: ["JOIN_CODE={code}", "PORT=8090"], () => {
     server = start_command("")
     expect server.wait_for_exit(10s) == 2 and server.stderr().contains("JOIN_CODE")
-    expect code == "" or not server.stderr().contains(code)
+    expect not server.stderr().contains(code)
   })
+}
+
+test "16 characters are enough, and are counted and matched just as they're written"
+    with scenarios {
+  code = each("x".repeat(16), "é".repeat(16), " fourteen chars ")
+  with_code(code, () => expect join_with("ann", code).status() == 200)
 }
 
 fn with_code(code: Str, scene: fn()) {

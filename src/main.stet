@@ -14,6 +14,7 @@ import ./access
 import ./accounts
 import ./advice
 import ./follows
+import ./join_code
 import ./posts
 import ./preferences
 import ./state { database }
@@ -25,6 +26,12 @@ claim never uses private_rows.read_as except [access.viewer_for]
 
 // Any code can search an index, so what's copied into one is no longer private.
 claim never uses private_rows.Private.read_for_index except [state.ArrivalIndexes.add_keys]
+
+// Nobody becomes a member until their own request has passed the check of the join code.
+// package.stet rules out the library's other ways to add one.
+claim before members.sign_up_by_name(request, _) inside accounts.join {
+  join_code.JoinCode.check(_, request) returned _
+}
 
 fn add_routes(edit router: http.Router<Text>) {
   accounts.add_routes(edit router)
@@ -40,7 +47,8 @@ fn sign_in(request: http.SignInRequest) -> auth.SignIn<Text> {
   members.identify_caller(request, database.members())
 }
 
-// HOSTS lists the names that the server answers to, and DATA is the folder for its data.
+// HOSTS lists the names that the server answers to, and DATA is the folder for its data. If
+// JOIN_CODE is set, it's needed to join.
 fn main() {
   system.private_file_modes()  // so that this machine's other users can't read what it saves
   host = settings.host("HOST") else "127.0.0.1"
@@ -53,7 +61,8 @@ fn main() {
 
   // Check the settings first, since opening the data may upgrade it, and that can't be undone.
   http_config.validate(host)
-  with saved_state.Store = database.open() {
+  code = join_code.from_settings()
+  with saved_state.Store = database.open(), settings.Given = settings.give(code) {
     // Up to four cores serve requests. They share what's provided above, and each has its own
     // copy of anything that's created inside this call.
     cores.each(config.core_count(port), _ => {
