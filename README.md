@@ -57,6 +57,9 @@ Bodies are JSON. All but `/join`, `/login` and `/healthz` need the token.
 | `GET /redundancy` | For each follow, whether it's `redundant`, how many stories dropping it alone would have `lost` or `delayed`, and how many of those are `on_topic` |
 | `GET /comparison` | Last month's stories, with when each would have come under the `current` and `suggested` lists. The `outcome` of switching is `earlier`, `later`, `never`, `new` or `same`. Narrow it by `?outcome=never` or `?on_topic=true` |
 
+A story that first reached you by your own post last month is your *find*. You have it under every
+list, so only an account that posted it before you gets any credit for it.
+
 Posts, the timeline and the comparison come newest first, in pages. Pass `?limit=` (50, up to 200),
 and a page's `next` as `?from=`. A failure is `{"error": code, "message": text}`. A write that
 repeats an `idempotency-key` header gets the first reply.
@@ -95,7 +98,8 @@ order of posts.
 
 These stop short in a few places, which are only tested: that each handler passes in today's period
 and sends that record as JSON; that no two members have one name, and no follow is listed twice or
-is the reader's own; a reply's `period`, `topics`, `daily_limit`, `pinned`, `followed`, `posts`,
+is the reader's own; that every find is among the period's stories, and its time is that of the
+reader's post; a reply's `period`, `topics`, `daily_limit`, `pinned`, `followed`, `posts`,
 `busiest_day` and its totals of accounts and stories; and the comparison's choice of lists, filters,
 counts, pages and reply.
 
@@ -133,6 +137,7 @@ crashes, disk faults and requests at the same time.
 src/model.tests plays random months through the real server, in which members post, follow, pin,
 unfollow and leave. It checks the timelines and all three kinds of advice against a plain model.
 src/twins.tests checks the advice against the real timelines of readers who had the other lists.
+src/links.tests respells links at random, and src/join_code.tests tries to join by every route.
 
 ## Size
 All rows are kept in memory and none expire, so the server refuses new ones with 507 as it nears its
