@@ -29,9 +29,9 @@
 **Stories and topics**
 - Two links are one story if they differ only in the case of the scheme or host, a dot after the host,
   a default port, `.` and `..` in the path, a spare `?` or `&`, tracking parameters (`utm_*`, `fbclid`,
-  `gclid`, `mc_cid`, `mc_eid`, `msclkid`) or a fragment. A fragment that has a `/` or starts with `!`
-  is kept, so `#gid=1` and `#gid=2` are one story. `http` and `https`, `www.` and a final `/` make
-  different stories.
+  `gclid`, `mc_cid`, `mc_eid`, `msclkid`) or a fragment. A fragment is kept only if it has a `/` or
+  starts with `!`, so `#gid=1` and `#gid=2` are one story. `http` and `https`, `www.` and a final `/`
+  make different stories.
 - A fragment ends at its first `:~:`, and what's left is kept or dropped by that rule.
 - In the path, the query and the fragment, an escape of an ASCII letter, a digit, `-`, `.`, `_` or `~`
   is that character, and a new story's link has it plain. Any other stays an escape, in upper case, so
