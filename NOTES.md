@@ -1,8 +1,8 @@
 # Notes
 
 ## Open questions
-- **Should wrong join codes be slowed down?** They aren't, since no limit was asked for. A stranger can
-  guess as fast as the server answers, so the code has to be hard to guess, and not just long.
+- **What should taking my own name off my draft get?** The ticket gives 409 `self_follow` for my own
+  name, and 404 for one that isn't on the draft. It gets 404, as unfollowing myself does.
 
 ## Rules that must always hold
 1. A story counts once toward my coverage, at the earliest time that an account on the list carried it,
@@ -18,13 +18,17 @@
 9. A post that comes after I found a story myself never counts for its account in my advice.
 10. Two links that differ only in the spellings below never make a new, second story.
 11. While a join code is set, nobody becomes a member without it.
+12. A switch happens whole or not at all, even in a crash, and never drops or unpins a pin.
+13. Two switches, with nothing changed between them, leave exactly the follows and pins that I had.
+14. Nobody else can read or change my draft, and until I switch, it changes none of my follows, timeline
+    or other advice.
 
 ## Other rules that a user would notice
 **Joining**
 - The join code is checked before anything else in the body. One that isn't text, or a body that can't
   be read, gets the same 403 as a wrong one. With no code set, a `code` that's sent is ignored.
 - Setting or changing the code removes nobody. Someone who has left needs it to join again.
-- The code is in no reply, log or saved file.
+- The code is in no reply, log or saved file. Wrong codes aren't slowed down.
 
 **Stories and topics**
 - Two links are one story if they differ only in the case of the scheme or host, a dot after the host,
@@ -56,8 +60,8 @@
 - Following brings no earlier posts, and unfollowing takes none away. A timeline is kept forever.
 - Times are the machine's. If its clock is set back by over a minute, a repost can get an earlier time
   than its post, and the first poster can be called redundant.
-- When a member leaves, their posts, follows, preferences and timeline are deleted. The links that
-  they shared stay as stories and in others' timelines, with no `via`. Everyone's advice is then
+- When a member leaves, their posts, follows, preferences, draft and timeline are deleted. The links
+  that they shared stay as stories and in others' timelines, with no `via`. Everyone's advice is then
   worked out without them.
 
 **Advice**
@@ -92,6 +96,22 @@
 - A tie in coverage per post goes to the larger gain, then to a current follow, then to the first name.
 - A suggestion changes no follows. Each page of a comparison is worked out afresh, and names the lists
   that it used. Its `counts` follow `on_topic`, and not `outcome` or the page.
+
+**The draft**
+- A reader's draft is the accounts that they've *listed*, at first none, plus their pins at the moment.
+  Unpinning takes an account off unless it's listed. It may go over the daily limit.
+- Copying the suggestion or the current follows lists their pins too, and so does a switch.
+- A request is refused for its first unknown name, then for the reader's own, and then for listing over
+  1,000. Repeats, and pins that aren't listed, don't count toward that. A refusal changes nothing.
+- A pin can't be taken off, even if it's listed too. A null `accounts` or `from` counts as left out.
+- An account that leaves is off every draft at once, and a newcomer with its name isn't on them.
+- A draft is judged by the rules for advice. `could_add` judges each account alone against the draft,
+  whether or not it fits the limit, and breaks ties as a suggestion does, so it never has more than ten.
+- `list` may only be `draft`. An empty one gets 400, though an empty filter is ignored.
+- A switch makes the follows exactly the draft, and lists the former follows. New follows aren't pinned.
+  It's refused if the draft has over 1,000 accounts, and otherwise if a new follow has no room for a
+  follower. So switching back is refused if a dropped account has filled up meanwhile.
+- The order of names is that of their bytes, as for follows, so `Zed` comes before `ann`.
 
 **Limits**
 - An account may post or repost 200 times in 24 hours (429), follow 1,000 accounts and have 10,000
