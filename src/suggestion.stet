@@ -20,7 +20,7 @@ pub data Pick { account: Text, gain: Int, posts: DailyPosts }
 
 // The list so far, with the posts that it sends each day and the points that it earns for each
 // story.
-type Draft { picks: List<Pick>, posts: DailyPosts, points: List<Points> }
+type Lineup { picks: List<Pick>, posts: DailyPosts, points: List<Points> }
 
 pub fn suggest(among: Candidates, wishes: Wishes) -> List<Pick> {
   claim is_built_greedily(names_of(result), among, wishes)
@@ -47,50 +47,57 @@ pub fn suggest(among: Candidates, wishes: Wishes) -> List<Pick> {
     if replay.only_repeats_reader(pick.account, among.stories) { pick.gain == 0 }
   }
 
-  var draft = Draft { picks: [], posts: [0; day_count], points: List.filled(among.stories.size, 0) }
-  proof empty_list_earns_nothing(among.stories, among.period.start)
-  for done, account in wishes.pinned {
-    invariant draft.is_up_to_date(among) and names_of(draft.picks) == wishes.pinned[..done]
-    invariant every i, pick in draft.picks { is_accurate(pick, names_of(draft.picks)[..i], among) }
-
-    draft.add(account, among)
+  var lineup = Lineup {
+    picks: [],
+    posts: [0; day_count],
+    points: List.filled(among.stories.size, 0),
   }
 
-  while draft.picks.size < wishes.max_accounts {
-    spec list = names_of(draft.picks)
+  proof empty_list_earns_nothing(among.stories, among.period.start)
+  for done, account in wishes.pinned {
+    invariant lineup.is_up_to_date(among) and names_of(lineup.picks) == wishes.pinned[..done]
+    invariant every i, pick in lineup.picks {
+      is_accurate(pick, names_of(lineup.picks)[..i], among)
+    }
 
-    invariant draft.is_up_to_date(among)
+    lineup.add(account, among)
+  }
+
+  while lineup.picks.size < wishes.max_accounts {
+    spec list = names_of(lineup.picks)
+
+    invariant lineup.is_up_to_date(among)
     invariant wishes.pinned.size <= list.size <= max(wishes.max_accounts, wishes.pinned.size)
       and list[..wishes.pinned.size] == wishes.pinned
-    invariant every i, pick in draft.picks { is_accurate(pick, list[..i], among) }
+    invariant every i, pick in lineup.picks { is_accurate(pick, list[..i], among) }
     invariant every i in wishes.pinned.size..list.size {
       is_best_next(list[i], list[..i], among, wishes)
     }
 
     invariant every day in 0..day_count {
-      draft.posts[day] <= max(wishes.daily_limit, among.posts_on(day, wishes.pinned))
+      lineup.posts[day] <= max(wishes.daily_limit, among.posts_on(day, wishes.pinned))
     }
 
-    draft.add(draft.next_account(among, wishes) else break, among)
+    lineup.add(lineup.next_account(among, wishes) else break, among)
   }
 
-  proof gains_add_up(draft.picks, among)
-  prove every i in wishes.pinned.size..draft.picks.size {
-    not names_of(draft.picks)[..i].has(draft.picks[i].account)
+  proof gains_add_up(lineup.picks, among)
+  prove every i in wishes.pinned.size..lineup.picks.size {
+    not names_of(lineup.picks)[..i].has(lineup.picks[i].account)
   } by {
-    best_is_new(draft.picks[i].account, names_of(draft.picks)[..i], among, wishes)
+    best_is_new(lineup.picks[i].account, names_of(lineup.picks)[..i], among, wishes)
   }
 
-  prove every i, pick in draft.picks {
+  prove every i, pick in lineup.picks {
     if replay.only_repeats_reader(pick.account, among.stories) { pick.gain == 0 }
   } by {
-    repeats_gain_nothing(pick, names_of(draft.picks)[..i], among)
+    repeats_gain_nothing(pick, names_of(lineup.picks)[..i], among)
   }
 
-  draft.picks
+  lineup.picks
 }
 
-fn Draft.add(edit self, account: Text, among: Candidates) {
+fn Lineup.add(edit self, account: Text, among: Candidates) {
   proved require @is_up_to_date(among)
 
   claim @is_up_to_date(among)
@@ -121,7 +128,7 @@ fn raise(edit points: List<Points>, offers: [Offer]) {
   for offer in offers { points[offer.story] = max(points[offer.story], offer.points) }
 }
 
-fn Draft.next_account(self, among: Candidates, wishes: Wishes) -> Text? {
+fn Lineup.next_account(self, among: Candidates, wishes: Wishes) -> Text? {
   proved require @is_up_to_date(among)
 
   claim if result is some(account) {
@@ -141,14 +148,14 @@ fn Draft.next_account(self, among: Candidates, wishes: Wishes) -> Text? {
 
 // A story that's already covered adds only what it gains by coming sooner. So an account that's on
 // the list has nothing more to add.
-fn Draft.gain_from(self, candidate: Candidate) -> Int {
+fn Lineup.gain_from(self, candidate: Candidate) -> Int {
   claim result == new_coverage(candidate.offers, @points) >= 0
 
   candidate.offers.sum(offer => max(offer.points - @points[offer.story], 0))
 }
 
 // A day that the pinned accounts have overfilled doesn't rule out an account that was quiet then.
-fn Draft.has_room_for(self, candidate: Candidate, daily_limit: Int) -> Bool {
+fn Lineup.has_room_for(self, candidate: Candidate, daily_limit: Int) -> Bool {
   claim result == fits(candidate, @posts, daily_limit)
 
   for day, posts in candidate.posts {
@@ -161,7 +168,7 @@ fn Draft.has_room_for(self, candidate: Candidate, daily_limit: Int) -> Bool {
 data Bid { account: Str, gain: Int, posts: Int, is_followed: Bool }
 
 // Returns none if no account that fits would add anything.
-fn Draft.best_bid(self, candidates: Map<Text, Candidate>, wishes: Wishes) -> Bid? {
+fn Lineup.best_bid(self, candidates: Map<Text, Candidate>, wishes: Wishes) -> Bid? {
   from candidates
 
   // The winner fits, and adds what it says.

@@ -1,8 +1,8 @@
-// Shows that a draft's running totals, and the bids that are worked out from them, agree with the
+// Shows that a lineup's running totals, and the bids that are worked out from them, agree with the
 // stories themselves.
 part of suggestion
 
-spec fn Draft.is_up_to_date(self, among: Candidates) -> Bool {
+spec fn Lineup.is_up_to_date(self, among: Candidates) -> Bool {
   are_earned(@points, among.stories, names_of(@picks), among.period.start)
     and every day in 0..day_count { @posts[day] == among.posts_on(day, names_of(@picks)) }
 }
@@ -26,7 +26,7 @@ spec fn Bid.standing(self) -> Standing {
   Standing { account: @account, gain: @gain, posts: @posts }
 }
 
-spec fn Draft.standing_of(self, account: Text, candidate: Candidate) -> Standing {
+spec fn Lineup.standing_of(self, account: Text, candidate: Candidate) -> Standing {
   Standing { account, gain: new_coverage(candidate.offers, @points), posts: candidate.posts.sum() }
 }
 
@@ -104,30 +104,30 @@ proof fn gain_is_new_coverage(
   }
 }
 
-spec fn has_accurate_bid(draft: Draft, account: Text, among: Candidates, wishes: Wishes) -> Bool {
-  list = names_of(draft.picks)
+spec fn has_accurate_bid(lineup: Lineup, account: Text, among: Candidates, wishes: Wishes) -> Bool {
+  list = names_of(lineup.picks)
   candidate = among.by_account.get(account) else return not may_add(account, list, among, wishes)
-  gain = new_coverage(candidate.offers, draft.points)
+  gain = new_coverage(candidate.offers, lineup.points)
   gain == gain_by(account, list, among)
     and candidate.posts.sum() == post_count(account, among)
     and may_add(account, list, among, wishes)
       == (account != wishes.reader
         and gain > 0
-        and fits(candidate, draft.posts, wishes.daily_limit))
+        and fits(candidate, lineup.posts, wishes.daily_limit))
 }
 
-proof fn bid_is_accurate(draft: Draft, account: Text, among: Candidates, wishes: Wishes) {
-  require draft.is_up_to_date(among)
+proof fn bid_is_accurate(lineup: Lineup, account: Text, among: Candidates, wishes: Wishes) {
+  require lineup.is_up_to_date(among)
 
-  claim has_accurate_bid(draft, account, among, wishes)
+  claim has_accurate_bid(lineup, account, among, wishes)
 
   offers = candidates.offers_of(among.by_account, account)
   gain_is_new_coverage(
     account,
     offers,
-    draft.points,
+    lineup.points,
     among.stories,
-    names_of(draft.picks),
+    names_of(lineup.picks),
     among.period.start,
   )
 }
