@@ -29,6 +29,11 @@ pub fn named(directory: members.Members, name: Str) -> members.Member {
   error.found(directory.any_by_name(name))
 }
 
+// Returns the names of those who haven't left, in order.
+pub fn names_of(ids: Set<Text>, directory: members.Members) -> List<Text> {
+  ids.filter_map(id => directory.get(id)?.name).sorted()
+}
+
 // server/members limits these two itself.
 fn join(_: Anyone<NoLimit>, request: Request) -> Response {
   // The code comes first, or a 409 would tell a stranger which names are taken.

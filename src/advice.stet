@@ -9,6 +9,7 @@ import ./access { Viewer }
 import ./candidates { Candidates }
 import ./comparison
 import ./coverage
+import ./drafts
 import ./follows { Followed }
 import ./history { History }
 import ./links { Link }
@@ -30,6 +31,7 @@ pub fn add_routes(edit router: http.Router<Text>) {
     group.read("GET /redundancy", show_redundancy)
     group.read("GET /suggestion", show_suggestion)
     group.read("GET /comparison", show_comparison)
+    group.read("GET /draft", show_draft)
   })
 }
 
@@ -230,6 +232,30 @@ fn Month.describe(self, pick: Pick) -> SuggestedAccount {
     followed: follow is not none,
     posts: pick.posts.sum(),
     gain: pick.gain,
+  }
+}
+
+data DraftAccount is Json { account: Text, pinned: Bool, followed: Bool }
+
+data DraftResponse is Json { period: Period, daily_limit: Int, accounts: List<DraftAccount> }
+
+fn show_draft(caller: SignedIn<Text>, request: Request) -> DraftResponse {
+  (directory, last_month) = (database.members(), period.last_month(Clock.now()))
+  database.read(request, state => {
+    viewer = access.viewer_for(caller)
+    Month.load(state, directory, viewer, last_month)
+      .judge(drafts.names_on(state, directory, viewer))
+  })
+}
+
+fn Month.judge(self, draft: [Text]) -> DraftResponse {
+  (pins, current) = (Set.of(@pins()), @current_list())
+  DraftResponse {
+    period: @period,
+    daily_limit: @wanted.daily_limit,
+    accounts: draft.map(account => {
+      DraftAccount { account, pinned: pins.has(account), followed: current.has(account) }
+    }),
   }
 }
 

@@ -75,6 +75,24 @@ spec fn is_stored(followed: Followed, key: (Text, Text), state: State, directory
     and directory.get(key.1)?.name == followed.account
 }
 
+// Returns the ids of the accounts that the reader follows, other than any that have left.
+pub fn ids_of(state: State, directory: Members, reader: Str) -> Set<Text> {
+  ids = state.follows.all().under(reader).keys().map(key => key.1)
+  Set.of(ids).filter(account => directory.get(account) is not none)
+}
+
+pub fn is_pinned(state: State, viewer: Viewer, account: Str) -> Bool {
+  state.follows.get((viewer.id(), account)) is some(stored) and viewer.open(stored).is_pinned
+}
+
+pub fn self_follow() -> error.Error {
+  error.conflict("You can't follow yourself.", code: "self_follow")
+}
+
+pub fn too_many_follows() -> error.Error {
+  error.conflict("You can follow 1,000 accounts.", code: "too_many_follows")
+}
+
 data FollowsResponse is Json { follows: List<Followed> }
 
 fn list(caller: SignedIn<Text>, request: Request) -> FollowsResponse {
@@ -96,15 +114,10 @@ fn follow(caller: SignedIn<Text>, request: Request, name: Str, new: NewFollow) -
 }
 
 fn save_follow(edit state: State, reader: Str, account: Str, row: Follow) {
-  if account == reader {
-    fail error.conflict("You can't follow yourself.", code: "self_follow")
-  }
+  if account == reader { fail self_follow() }
 
   if not state.follows.has((reader, account)) {
-    if state.follows.count_under(reader) >= max_follows {
-      fail error.conflict("You can follow 1,000 accounts.", code: "too_many_follows")
-    }
-
+    if state.follows.count_under(reader) >= max_follows { fail too_many_follows() }
     if state.follows.count_by(it => it.account, account) >= max_followers {
       fail error.conflict("An account can have 10,000 followers.", code: "too_many_followers")
     }

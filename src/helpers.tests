@@ -1,6 +1,6 @@
 // What the tests of routes share. They run the real server on a simulated network, disk and clock.
-import json
-import server/scenarios { Reply, TestClient, anonymous, as_user }
+import json { Json }
+import server/scenarios { Reply, TestClient, anonymous, as_user, move_clock }
 import ./main
 
 pub fn with_server(scenario: fn()) { scenarios.run(main.main, scenario) }
@@ -25,4 +25,38 @@ pub fn start_following(reader: TestClient, name: Str) {
 
 pub fn pin(reader: TestClient, name: Str) {
   expect reader.put("/follows/{name}", `{"pinned":true}`).status() == 204
+}
+
+pub fn list_one(reader: TestClient, name: Str) {
+  expect reader.put("/draft/{name}", "").status() == 204
+}
+
+data Named is Json { account: Text }
+
+// Returns the names in a reply's list of accounts, with spaces between them.
+pub fn names_at(reply: Reply, field: Str) -> Text {
+  json.decode<List<Named>>(reply.json_at(field)).map(entry => entry.account).join(" ")
+}
+
+pub fn draft_of(reader: TestClient) -> Text { names_at(reader.get("/draft"), "accounts") }
+
+pub fn refusal(reply: Reply) -> Text { "{reply.status()} {reply.text_at("error")}" }
+
+// Plays the day that the cases about drafts start from, up to 17:00, and returns Ann. She has a
+// limit of 3, follows Bo, Cy and Pat, and has pinned Pat.
+pub fn play_anns_day() -> TestClient {
+  ann = sign_up("Ann")
+  posters = ["Scout", "Bo", "Pat", "Loud", "Cy"].map(name => sign_up(name))
+  expect ann.put("/preferences", `{"topics":[],"daily_limit":3}`).status() == 204
+  for name in ["Bo", "Cy"] { start_following(ann, name) }
+  pin(ann, "Pat")
+
+  // A scene starts at 09:00, so the first of these is at 08:00 on the next day.
+  for i, (hours, pages) in [(23, "a b"), (3, "a c"), (1, "p"), (1, "d e f"), (3, "a c")] {
+    move_clock(1h * hours)
+    for page in pages.words() { expect post_link(posters[i], page).status() == 201 }
+  }
+
+  move_clock(1h)
+  log_in("Ann")
 }

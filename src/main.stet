@@ -13,6 +13,7 @@ import server/saved_state
 import ./access
 import ./accounts
 import ./advice
+import ./drafts
 import ./follows
 import ./join_code
 import ./posts
@@ -36,6 +37,7 @@ claim before members.sign_up_by_name(request, _) inside accounts.join {
 fn add_routes(edit router: http.Router<Text>) {
   accounts.add_routes(edit router)
   advice.add_routes(edit router)
+  drafts.add_routes(edit router)
   follows.add_routes(edit router)
   posts.add_routes(edit router)
   preferences.add_routes(edit router)

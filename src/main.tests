@@ -9,6 +9,10 @@ fn set_up_customer(name: Str) -> Customer {
   (owner, spare) = (sign_up(name), log_in(name))
   friend = sign_up("{name}-friend")
   pin(owner, "{name}-friend")
+  _ = sign_up("{name}-scout")
+  expect owner.put("/draft/{name}-scout", "").status() == 204
+  expect owner.delete("/draft/{name}-scout").status() == 204
+  expect owner.put("/draft/{name}-scout", "").status() == 204
   story = post_link(friend, "news", ["law"]).text_at("story")
   expect owner.post("/stories/{story}/reposts", "").status() == 201
   expect post_link(owner, name).status() == 201
@@ -35,7 +39,9 @@ test "each route keeps members apart" with scenarios {
     :shared_reply("GET /suggestion"),
     :shared_reply("GET /comparison"),
 
-    // Anyone may follow any account.
+    // Anyone may follow or list any account.
+    :shared_input("PUT /draft/:name", "name"),
+    :shared_input("DELETE /draft/:name", "name"),
     :shared_input("PUT /follows/:name", "name"),
     :shared_input("DELETE /follows/:name", "name"),
   ])
@@ -84,6 +90,21 @@ test "nobody else can tell whom Ann pinned, or what came from an account that sh
     }
 
     worlds.also_get(["/timeline?limit=1", "/comparison?limit=1", "/accounts/ann/posts?limit=1"])
+  })
+}
+
+test "nobody else can tell whom Ann has listed" with scenarios {
+  set_time_limit(5m)
+  two_worlds.run(with_server, worlds => {
+    (ann, bo, cy) = (sign_up("ann"), sign_up("bo"), sign_up("cy"))
+    start_following(bo, "ann")
+    expect post_link(cy, "early").status() == 201
+    _ = worlds.secretly(
+      owner: ann,
+      outsiders: [bo, cy, anonymous()],
+      () => ann.put("/draft/cy", ""),
+    )
+    expect post_link(cy, "news").status() == 201
   })
 }
 

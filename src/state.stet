@@ -39,6 +39,10 @@ pub FollowIndexes is store.Indexes<(Text, Text), Private<Follow>> {
   fn add_keys(edit self, key: (Text, Text), _follow: Private<Follow>) { @account.add(key.1) }
 }
 
+// The ids of the accounts that a reader has listed, in no order. No other member can edit it, so
+// the id of one who has left stays until the reader next does, and is passed over.
+pub data Draft { listed: List<Text> }
+
 // When a story first reached a reader, and the account that it came from.
 pub data Arrival { at: Moment, via: Text }
 pub data ArrivalIndexes { reader: store.Index<(Text, Moment)> }
@@ -70,6 +74,9 @@ pub type State {
   // By reader and story.
   pub arrivals: store.Table<(Text, Text), Private<Arrival>, store.InMemory, ArrivalIndexes> =
     store.Table(),
+
+  // By reader.
+  pub drafts: store.Table<Text, Private<Draft>> = store.Table(),
 }
 
 pub State is store.Tables
@@ -98,7 +105,7 @@ const removal_batch = 1_000
 // calls it as that member.
 pub fn State.remove_some_of_member(edit self, edit tx: Tx, _member_id: Str) -> Bool {
   // A new table won't compile until it's listed here. A story doesn't say who posted it, and stays.
-  State { preferences: _, stories: _, posts: _, follows: _, arrivals: _ } = self
+  State { preferences: _, stories: _, posts: _, follows: _, arrivals: _, drafts: _ } = self
 
   member = tx.user_id
   if tx.members.get(member) is not none {
@@ -106,6 +113,7 @@ pub fn State.remove_some_of_member(edit self, edit tx: Tx, _member_id: Str) -> B
   }
 
   @preferences.remove(member)
+  @drafts.remove(member)
   if @follows.remove_range(:under(member), removal_batch).size > 0 { return true }
 
   // A proof wouldn't know which rows `remove_range_by` takes, so these are removed by their keys.
@@ -130,7 +138,7 @@ pub State is saved_state.Stored {
   // saved. `stet prove` shows that none of them breaks one.
   fn rules(before: State, after: State, edit tx: Tx) {
     // A new table won't compile until it's listed here.
-    State { preferences, stories, posts, follows, arrivals } = after
+    State { preferences, stories, posts, follows, arrivals, drafts } = after
 
     own_preferences = preferences.all_changes(before.preferences, (reader, _, row) => {
       reader == tx.user_id and (row is none or row?.owner == reader)
@@ -139,6 +147,13 @@ pub State is saved_state.Stored {
     kept_own_preferences =
       tx.keeps_rule("a reader can change only their own preferences", own_preferences)
     proved require kept_own_preferences
+
+    own_drafts = drafts.all_changes(before.drafts, (reader, _, row) => {
+      reader == tx.user_id and (row is none or row?.owner == reader)
+    })
+
+    kept_own_drafts = tx.keeps_rule("a reader can change only their own draft", own_drafts)
+    proved require kept_own_drafts
 
     fixed_stories = stories.all_old_rows(before.stories, _ => false)
     kept_fixed_stories = tx.keeps_rule("a story never changes", fixed_stories)

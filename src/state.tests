@@ -7,6 +7,7 @@ const now = Moment.from_seconds(1_000)
 fn sample_state() -> State {
   var state = State {}
   state.preferences.put("ann", preferences_of("ann"))
+  state.drafts.put("ann", draft_of("ann"))
   state.stories.put("story", story_at("story"))
   state.posts.put(("story", "ann"), post_at(now - 1s))
   state.follows.put(("cy", "ann"), follow_by("cy"))
@@ -31,6 +32,8 @@ fn post_at(at: Moment) -> Post { Post { at, topics: [] } }
 fn preferences_of(owner: Str) -> Private<Preferences> {
   Private(owner, Preferences { topics: [], daily_limit: 5 })
 }
+
+fn draft_of(owner: Str) -> Private<Draft> { Private(owner, Draft { listed: ["cy"] }) }
 
 // Returns whether the rules let `user_id` make this edit to the sample state. A fake change has no
 // members, so to the rules this user has left.
@@ -69,6 +72,14 @@ test "a reader can change only their own preferences" {
   expect not is_allowed("bo", state => state.preferences.remove("ann"))
   expect not is_allowed("bo", state => state.preferences.put("ann", preferences_of("bo")))
   expect not is_allowed("bo", state => state.preferences.put("bo", preferences_of("ann")))
+}
+
+test "a reader can change only their own draft" {
+  expect is_allowed("ann", state => state.drafts.remove("ann"))
+  expect is_allowed("bo", state => state.drafts.put("bo", draft_of("bo")))
+  expect not is_allowed("bo", state => state.drafts.remove("ann"))
+  expect not is_allowed("bo", state => state.drafts.put("cy", draft_of("cy")))
+  expect not is_allowed("bo", state => state.drafts.put("bo", draft_of("ann")))
 }
 
 test "a story never changes" {
@@ -169,6 +180,7 @@ test "a story arrives only as the reader, or an account that they follow, posts 
 test "all of a removed member's rows are deleted, and nobody else's are" {
   var state = sample_state(), tx = saved_state.fake_tx("bo", now)
   state.preferences.put("bo", preferences_of("bo"))
+  state.drafts.put("bo", draft_of("bo"))
   for i in 0..2_500 {
     state.posts.put(("{i}", "bo"), post_at(now))
     state.follows.put(("bo", "{i}"), follow_by("bo"))
@@ -177,7 +189,7 @@ test "all of a removed member's rows are deleted, and nobody else's are" {
   }
 
   while state.remove_some_of_member(edit tx, "bo") {}
-  expect state.preferences.all().keys() == ["ann"]
+  expect state.preferences.all().keys() == ["ann"] and state.drafts.all().keys() == ["ann"]
   expect state.posts.all().keys() == [("story", "ann")]
   expect state.follows.all().keys() == [("cy", "ann")]
   expect state.arrivals.all().keys() == [("ann", "story"), ("cy", "story")]

@@ -1,0 +1,76 @@
+// A reader's draft, which is the accounts that they've listed plus whatever they have pinned, and
+// the routes that edit it. Accounts are known by their members' ids here.
+import error
+import server/http { Request, Response, SignedIn }
+import server/members { Members }
+import server/private_rows { Private }
+import server/verbs { Verbs }
+import ./access { Viewer }
+import ./accounts
+import ./follows
+import ./refusals
+import ./state { database, Draft, State }
+
+pub fn add_routes(edit router: http.Router<Text>) {
+  router.with_errors(refusals.respond, group => {
+    group.write("PUT /draft/:name", put_one)
+    group.write("DELETE /draft/:name", delete_one)
+  })
+}
+
+pub fn of(state: State, directory: Members, viewer: Viewer) -> Set<Text> {
+  pins = follows.ids_of(state, directory, viewer.id())
+    .filter(account => follows.is_pinned(state, viewer, account))
+  listed_by(state, directory, viewer).union(pins)
+}
+
+// Returns the names of the draft's accounts, in order.
+pub fn names_on(state: State, directory: Members, viewer: Viewer) -> List<Text> {
+  accounts.names_of(of(state, directory, viewer), directory)
+}
+
+fn listed_by(state: State, directory: Members, viewer: Viewer) -> Set<Text> {
+  stored = state.drafts.get(viewer.id()) else return Set()
+  Set.of(viewer.open(stored).listed).filter(account => directory.get(account) is not none)
+}
+
+// Replaces what the reader has listed.
+fn save_listed(edit state: State, reader: Str, listed: Set<Text>) {
+  if listed.has(reader) { fail follows.self_follow() }
+  if listed.size > follows.max_follows { fail follows.too_many_follows() }
+  state.drafts.put(reader, Private(reader, Draft { listed: listed.keys() }))
+}
+
+fn id_of(name: Str, directory: Members) -> Text {
+  account = accounts.named(directory, name) catch _ {
+    unknown = error.new(404, code: "not_found")
+    fail refusals.naming(name, `No account is named {account}.`, unknown)
+  }
+
+  account.id
+}
+
+fn put_one(caller: SignedIn<Text>, request: Request, name: Str) -> Response {
+  viewer = access.viewer_for(caller)
+  database.write(request, caller, (state, tx) => {
+    var listed = listed_by(state, tx.members, viewer)
+    listed.add(id_of(name, tx.members))
+    save_listed(edit state, tx.user_id, listed)
+    http.empty(204)
+  })
+}
+
+fn delete_one(caller: SignedIn<Text>, request: Request, name: Str) -> Response {
+  viewer = access.viewer_for(caller)
+  database.write(request, caller, (state, tx) => {
+    account = id_of(name, tx.members)
+    if follows.is_pinned(state, viewer, account) {
+      fail error.conflict("A pinned account is on your draft until you unpin it.", code: "pinned")
+    }
+
+    var listed = listed_by(state, tx.members, viewer)
+    if not listed.swap_remove(account) { fail error.not_found("That isn't on your draft.") }
+    save_listed(edit state, tx.user_id, listed)
+    http.empty(204)
+  })
+}
