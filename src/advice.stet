@@ -6,6 +6,7 @@ import server/http { Request, SignedIn }
 import server/members { Members }
 import server/verbs { Verbs }
 import ./access { Viewer }
+import ./accounts { named }
 import ./candidates { Candidates }
 import ./comparison
 import ./coverage
@@ -102,6 +103,10 @@ fn Month.wishes(self) -> Wishes {
     daily_limit: @wanted.daily_limit,
     max_accounts: follows.max_follows,
   }
+}
+
+fn Month.suggested_list(self) -> List<Text> {
+  suggestion.suggest(@candidates(), @wishes()).map(pick => pick.account)
 }
 
 data RedundancyResponse is Json { period: Period, follows: List<Verdict> }
@@ -235,6 +240,17 @@ fn Month.describe(self, pick: Pick) -> SuggestedAccount {
   }
 }
 
+// Returns the suggested accounts by their members' ids, since a name may pass to a newcomer before
+// the caller uses it.
+pub fn suggested_ids(caller: SignedIn<Text>, request: Request) -> Set<Text> {
+  (directory, last_month) = (database.members(), period.last_month(Clock.now()))
+  names = database.read(request, state => {
+    Month.load(state, directory, access.viewer_for(caller), last_month).suggested_list()
+  })
+
+  Set.of(names.map(name => named(directory, name).id))
+}
+
 data DraftAccount is Json { account: Text, pinned: Bool, followed: Bool }
 
 data DraftResponse is Json { period: Period, daily_limit: Int, accounts: List<DraftAccount> }
@@ -302,8 +318,7 @@ fn show_comparison(
   (directory, last_month) = (database.members(), period.last_month(Clock.now()))
   database.read(request, state => {
     month = Month.load(state, directory, access.viewer_for(caller), last_month)
-    picks = suggestion.suggest(month.candidates(), month.wishes())
-    (current, suggested) = (month.current_list(), Set.of(picks.map(pick => pick.account)))
+    (current, suggested) = (month.current_list(), Set.of(month.suggested_list()))
     var rows = comparison.rows(month.stories, current, suggested, month.period.start)
     if query.on_topic is some(wanted) { rows.retain(row => row.story.is_on_topic == wanted) }
     counts = count_outcomes(rows)

@@ -1,18 +1,27 @@
 // A reader's draft, which is the accounts that they've listed plus whatever they have pinned, and
 // the routes that edit it. Accounts are known by their members' ids here.
 import error
+import json { Json }
+import system
 import server/http { Request, Response, SignedIn }
 import server/members { Members }
 import server/private_rows { Private }
 import server/verbs { Verbs }
 import ./access { Viewer }
 import ./accounts
+import ./advice
 import ./follows
 import ./refusals
 import ./state { database, Draft, State }
 
 pub fn add_routes(edit router: http.Router<Text>) {
   router.with_errors(refusals.respond, group => {
+    // A name has up to 64 bytes, and JSON may spend six on each. Working out the suggestion takes
+    // the memory that any advice does.
+    group.with(http.Options { max_body: 1 << 20, memory: system.no_limit }, large => {
+      large.write("PUT /draft", put_all)
+    })
+
     group.write("PUT /draft/:name", put_one)
     group.write("DELETE /draft/:name", delete_one)
   })
@@ -48,6 +57,38 @@ fn id_of(name: Str, directory: Members) -> Text {
   }
 
   account.id
+}
+
+type Source = suggestion | current
+data NewDraft is Json { accounts: List<Text>? = none, from: Source? = none }
+
+fn put_all(caller: SignedIn<Text>, request: Request, new: NewDraft) -> Response {
+  match (new.accounts, new.from) {
+    (some(names), none) => put_listed(caller, request, (_, directory) => {
+      Set.of(Set.of(names).map(name => id_of(name, directory)))
+    })
+    (none, some(:current)) => put_listed(caller, request, (state, directory) => {
+      follows.ids_of(state, directory, caller.id)
+    })
+    (none, some(:suggestion)) => {
+      // Other writers wait for a change, so this is worked out first.
+      suggested = advice.suggested_ids(caller, request)
+      put_listed(caller, request, (_, _) => suggested)
+    }
+    else => fail error.bad_request("Send either `accounts` or `from`.")
+  }
+}
+
+// Replaces what's listed with what `choose` returns, in the same change.
+inline fn put_listed(
+  caller: SignedIn<Text>,
+  request: Request,
+  choose: pure fn(State, Members) -> Set<Text> fails error.Error,
+) -> Response {
+  database.write(request, caller, (state, tx) => {
+    save_listed(edit state, tx.user_id, choose(state, tx.members))
+    http.empty(204)
+  })
 }
 
 fn put_one(caller: SignedIn<Text>, request: Request, name: Str) -> Response {

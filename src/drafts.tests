@@ -1,7 +1,9 @@
+import json
 import tasks
 import server/scenarios { checkpoint, power_loss, start, stored_rows, wait }
 import ./helpers {
-  draft_of, list_one, log_in, pin, play_anns_day, refusal, sign_up, start_following, with_server,
+  draft_of, list_all, list_one, log_in, pin, play_anns_day, refusal, sign_up, start_following,
+  with_server,
 }
 
 test "a draft starts as the pins, and accounts are listed and taken off one by one" with scenarios {
@@ -83,5 +85,67 @@ test "edits of one draft at the same time are all kept" with scenarios {
     }))
 
     expect statuses == [204, 204, 204] and draft_of(ann) == "bo cy"
+  })
+}
+
+test "a list of names replaces what's listed, and a refusal changes nothing" with scenarios {
+  with_server(() => {
+    ann = play_anns_day()
+    expect list_all(ann, "Loud bo LOUD Loud").status() == 204 and draft_of(ann) == "Bo Loud Pat"
+    expect list_all(ann, "Scout").status() == 204
+
+    for names in ["Bo Nobody", "Ann Nobody Else"] {
+      reply = list_all(ann, names)
+      expect refusal(reply) == "404 not_found" and reply.text_at("message").contains("Nobody")
+    }
+
+    expect refusal(list_all(ann, "Bo Ann")) == "409 self_follow"
+    for body in [
+      `{}`,
+      `{"accounts":[],"from":"current"}`,
+      `{"accounts":null}`,
+      `{"accounts":"Bo"}`,
+      `{"from":"draft"}`,
+      `{"from":""}`,
+    ] {
+      expect ann.put("/draft", body).status() == 400
+    }
+
+    expect draft_of(ann) == "Pat Scout"
+    expect list_all(ann, "").status() == 204 and draft_of(ann) == "Pat"
+  })
+}
+
+test "a copy of a list has its pins, and stays as it was when the list changes" with scenarios {
+  (source, copied) = each(("current", "Bo Cy Pat"), ("suggestion", "Pat Scout"))
+  with_server(() => {
+    ann = play_anns_day()
+    list_one(ann, "Loud")
+    expect ann.put("/draft", json.object().put("from", source).finish()).status() == 204
+    expect draft_of(ann) == copied
+
+    for name in ["Bo", "Pat"] { expect ann.delete("/follows/{name}").status() == 204 }
+    expect ann.put("/preferences", `{"topics":[],"daily_limit":20}`).status() == 204
+    expect draft_of(ann) == copied
+  })
+}
+
+test "members who leave as a suggestion is copied leave nothing behind" with scenarios {
+  leaver = each("Ann", "Scout")
+  with_server(() => {
+    (ann, other) = (play_anns_day(), log_in(leaver))
+    statuses = simulate(only: [], () => tasks.map_index(2, i => {
+      if i == 0 { return ann.put("/draft", `{"from":"suggestion"}`).status() }
+      status = other.delete("/me").status()
+      _ = sign_up(leaver)
+      status
+    }))
+
+    wait(1m)
+    if leaver == "Ann" {
+      expect statuses[1] == 204 and stored_rows("drafts").is_empty()
+    } else {
+      expect statuses == [204, 204] and draft_of(ann) is "Pat" | "Bo Pat"
+    }
   })
 }

@@ -31,6 +31,11 @@ pub fn list_one(reader: TestClient, name: Str) {
   expect reader.put("/draft/{name}", "").status() == 204
 }
 
+// Replaces what's listed. `names` has spaces between them.
+pub fn list_all(reader: TestClient, names: Str) -> Reply {
+  reader.put("/draft", json.object().put("accounts", names.words().list()).finish())
+}
+
 data Named is Json { account: Text }
 
 // Returns the names in a reply's list of accounts, with spaces between them.

@@ -3,7 +3,7 @@ import server/access_test { Customer }
 import server/request_search
 import server/scenarios { anonymous, day, wait }
 import server/two_worlds
-import ./helpers { log_in, pin, post_link, sign_up, start_following, with_server }
+import ./helpers { list_all, log_in, pin, post_link, sign_up, start_following, with_server }
 
 fn set_up_customer(name: Str) -> Customer {
   (owner, spare) = (sign_up(name), log_in(name))
@@ -12,7 +12,8 @@ fn set_up_customer(name: Str) -> Customer {
   _ = sign_up("{name}-scout")
   expect owner.put("/draft/{name}-scout", "").status() == 204
   expect owner.delete("/draft/{name}-scout").status() == 204
-  expect owner.put("/draft/{name}-scout", "").status() == 204
+  expect owner.put("/draft", `{"from":"suggestion"}`).status() == 204
+  expect list_all(owner, "{name}-scout").status() == 204
   story = post_link(friend, "news", ["law"]).text_at("story")
   expect owner.post("/stories/{story}/reposts", "").status() == 201
   expect post_link(owner, name).status() == 201
@@ -35,11 +36,13 @@ test "each route keeps members apart" with scenarios {
     :shared_table("arrivals"),
     :shared_reply("GET /timeline"),
 
-    // Advice is worked out from everyone's posts.
+    // Advice is worked out from everyone's posts, and a draft may be a copy of it.
+    :shared_reply("GET /draft"),
     :shared_reply("GET /suggestion"),
     :shared_reply("GET /comparison"),
 
     // Anyone may follow or list any account.
+    :shared("PUT /draft"),
     :shared_input("PUT /draft/:name", "name"),
     :shared_input("DELETE /draft/:name", "name"),
     :shared_input("PUT /follows/:name", "name"),
