@@ -109,22 +109,34 @@ fn Month.suggested_list(self) -> List<Text> {
   suggestion.suggest(@candidates(), @wishes()).map(pick => pick.account)
 }
 
+// `?list=draft` asks about the reader's draft, in place of the route's usual list.
+type ListName = draft
+data ListQuery { list: ListName? = none }
+ListQuery is http.Query { null_is_none = false }
+
 data RedundancyResponse is Json { period: Period, follows: List<Verdict> }
 
-fn show_redundancy(caller: SignedIn<Text>, request: Request) -> RedundancyResponse {
+fn show_redundancy(
+  caller: SignedIn<Text>,
+  request: Request,
+  which: ListQuery,
+) -> RedundancyResponse {
   (directory, last_month) = (database.members(), period.last_month(Clock.now()))
   database.read(request, state => {
-    Month.load(state, directory, access.viewer_for(caller), last_month).redundancy()
+    viewer = access.viewer_for(caller)
+    month = Month.load(state, directory, viewer, last_month)
+    month.redundancy(match which.list {
+      some(:draft) => Set.of(drafts.names_on(state, directory, viewer))
+      none => month.current_list()
+    })
   })
 }
 
-fn Month.redundancy(self) -> RedundancyResponse {
-  claim result.follows.map(verdict => verdict.account) == @current_list().keys()
-  claim every verdict in result.follows {
-    verdict.is_accurate(@stories, @current_list(), @period.start)
-  }
+fn Month.redundancy(self, list: Set<Text>) -> RedundancyResponse {
+  claim result.follows.map(verdict => verdict.account) == list.keys()
+  claim every verdict in result.follows { verdict.is_accurate(@stories, list, @period.start) }
 
-  verdicts = redundancy.verdicts(@stories, @current_list(), Set.of(@pins()), @period.start)
+  verdicts = redundancy.verdicts(@stories, list, Set.of(@pins()), @period.start)
   RedundancyResponse { period: @period, follows: verdicts }
 }
 
@@ -136,12 +148,10 @@ fn totals_of(list: [Text], among: Candidates) -> Totals {
   claim every day in 0..day_count { among.posts_on(day, list) <= result.busiest_day }
   claim any day in 0..day_count { among.posts_on(day, list) == result.busiest_day }
 
-  var posts = [0; day_count], offered = Set<Size>()
-  for done, account in list {
-    invariant every day in 0..day_count { posts[day] == among.posts_on(day, list[..done]) }
-
+  posts = among.daily_posts(list)
+  var offered = Set<Size>()
+  for account in list {
     candidate = among.by_account.get(account) else continue
-    for day, count in candidate.posts { posts[day] += count }
     for offer in candidate.offers { offered.add(offer.story) }
   }
 
@@ -253,7 +263,14 @@ pub fn suggested_ids(caller: SignedIn<Text>, request: Request) -> Set<Text> {
 
 data DraftAccount is Json { account: Text, pinned: Bool, followed: Bool }
 
-data DraftResponse is Json { period: Period, daily_limit: Int, accounts: List<DraftAccount> }
+data DraftResponse is Json {
+  period: Period,
+  daily_limit: Int,
+  accounts: List<DraftAccount>,
+  current: Totals,
+  draft: Totals,
+  days_over: Int,
+}
 
 fn show_draft(caller: SignedIn<Text>, request: Request) -> DraftResponse {
   (directory, last_month) = (database.members(), period.last_month(Clock.now()))
@@ -265,13 +282,16 @@ fn show_draft(caller: SignedIn<Text>, request: Request) -> DraftResponse {
 }
 
 fn Month.judge(self, draft: [Text]) -> DraftResponse {
-  (pins, current) = (Set.of(@pins()), @current_list())
+  (among, pins, current) = (@candidates(), Set.of(@pins()), @current_list())
   DraftResponse {
     period: @period,
     daily_limit: @wanted.daily_limit,
     accounts: draft.map(account => {
       DraftAccount { account, pinned: pins.has(account), followed: current.has(account) }
     }),
+    current: totals_of(current.keys(), among),
+    draft: totals_of(draft, among),
+    days_over: among.days_over(draft, @wanted.daily_limit),
   }
 }
 
@@ -313,12 +333,19 @@ ComparisonResponse is Json { writes_null = true }
 fn show_comparison(
   caller: SignedIn<Text>,
   request: Request,
+  which: ListQuery,
   query: ComparisonQuery,
 ) -> ComparisonResponse {
   (directory, last_month) = (database.members(), period.last_month(Clock.now()))
   database.read(request, state => {
-    month = Month.load(state, directory, access.viewer_for(caller), last_month)
-    (current, suggested) = (month.current_list(), Set.of(month.suggested_list()))
+    viewer = access.viewer_for(caller)
+    month = Month.load(state, directory, viewer, last_month)
+    current = month.current_list()
+    suggested = Set.of(match which.list {
+      some(:draft) => drafts.names_on(state, directory, viewer)
+      none => month.suggested_list()
+    })
+
     var rows = comparison.rows(month.stories, current, suggested, month.period.start)
     if query.on_topic is some(wanted) { rows.retain(row => row.story.is_on_topic == wanted) }
     counts = count_outcomes(rows)

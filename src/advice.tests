@@ -1,5 +1,8 @@
 import server/scenarios { Reply, TestClient, day, move_clock, wait }
-import ./helpers { log_in, pin, post_link, sign_up, start_following, with_server }
+import ./helpers {
+  list_all, list_one, names_at, play_anns_day, draft_of, log_in, pin, post_link, sign_up,
+  start_following, with_server,
+}
 
 // Ann reads about law, and follows Echo, Gossip and Slow. Scout is first with every story on law,
 // and Echo only repeats Slow.
@@ -243,5 +246,81 @@ test "reposting what an account brought takes nothing from that account" with sc
 
     expect verdict_on(ann, "bo") == "lost 1, delayed 0"
     expect ann.get("/suggestion").int_at("current.coverage") == 1_000
+  })
+}
+
+fn totals_at(reply: Reply, field: Str) -> (Int, Int, Int, Int, Int) {
+  totals = json.decode<Totals>(reply.json_at(field))
+  (totals.accounts, totals.posts, totals.busiest_day, totals.stories, totals.coverage)
+}
+
+test "a draft shows what dropping several follows together would cost" with scenarios {
+  with_server(() => {
+    ann = play_anns_day()
+    reply = ann.get("/draft")
+    expect reply.json_at("period.start") == ann.get("/suggestion").json_at("period.start")
+    expect totals_at(reply, "current") == (3, 5, 5, 3, 2_666)
+    expect totals_at(reply, "draft") == (1, 1, 1, 1, 1_000) and reply.int_at("days_over") == 0
+
+    expect verdict_on(ann, "Bo") == "lost 0, delayed 2" and redundant_follows(ann) == ["Cy"]
+    expect compared(ann, "list=draft&limit=1") == ["p same", "c never", "a never"]
+    expect compared(ann, "list=draft&outcome=same") == ["p same"]
+    for route in ["/comparison", "/redundancy"] {
+      for list in ["mine", "current", "suggestion", "DRAFT", ""] {
+        expect ann.get("{route}?list={list}").status() == 400
+      }
+    }
+  })
+}
+
+// Returns all that a reader's draft mustn't change.
+fn without_draft(reader: TestClient) -> List<Text> {
+  [
+    ("/follows", "follows"),
+    ("/timeline", "stories"),
+    ("/suggestion", "accounts"),
+    ("/redundancy", "follows"),
+    ("/comparison", "stories"),
+  ].map(((route, field)) => reader.get(route).json_at(field))
+}
+
+test "a draft may go over the limit, and changes no follows or other advice" with scenarios {
+  with_server(() => {
+    ann = play_anns_day()
+    before = without_draft(ann)
+    expect ann.put("/draft", `{"from":"suggestion"}`).status() == 204
+    copied = ann.get("/draft")
+    expect totals_at(copied, "draft") == (2, 3, 3, 3, 3_000) and copied.int_at("days_over") == 0
+
+    list_one(ann, "Bo")
+    with_bo = ann.get("/draft")
+    expect totals_at(with_bo, "draft") == (3, 5, 5, 4, 4_000) and with_bo.int_at("days_over") == 1
+    expect compared(ann, "list=draft") == ["p same", "c same", "b new", "a earlier"]
+    expect ann.get("/comparison?list=draft").json_at("suggested") == `["Bo","Pat","Scout"]`
+
+    expect without_draft(ann) == before and suggested_accounts(ann) == ["Pat", "Scout"]
+    expect draft_of(log_in("Bo")) == ""
+  })
+}
+
+test "a draft's accounts are judged as follows are, and get nothing for a find" with scenarios {
+  with_server(() => {
+    (ann, fan) = (play_anns_day(), sign_up("Fan"))
+    own = post_link(ann, "z")
+    move_clock(1h)
+    repost(fan, own)
+
+    expect list_all(ann, "Scout Fan Bo Scout").status() == 204
+    expect draft_of(ann) == "Bo Fan Pat Scout"
+    expect totals_at(ann.get("/draft"), "draft") == (4, 6, 6, 4, 4_000)
+
+    report = json.decode<RedundancyResponse>(ann.get("/redundancy?list=draft").body)
+    expect report.follows.map(it => "{it.account} {it.redundant} {it.lost} {it.delayed}")
+      == ["Bo false 1 0", "Fan true 0 0", "Pat false 1 0", "Scout false 1 1"]
+    expect report.follows.map(it => it.pinned) == [false, false, true, false]
+
+    expect compared(ann, "list=draft")[0] == "z same"
+    expect ann.get("/comparison?list=draft").json_at("stories.0.suggested")
+      == delivery_by("Ann", own)
   })
 }

@@ -94,6 +94,25 @@ fn add_story(edit candidates: Map<Text, Candidate>, position: Size, story: Story
   }
 }
 
+// Returns how many posts the list would have sent on each day.
+pub fn Candidates.daily_posts(self, list: [Text]) -> [Int; day_count] {
+  claim every day in 0..day_count { result[day] == @posts_on(day, list) }
+
+  var posts = [0; day_count]
+  for done, account in list {
+    invariant every day in 0..day_count { posts[day] == @posts_on(day, list[..done]) }
+
+    candidate = @by_account.get(account) else continue
+    for day, count in candidate.posts { posts[day] += count }
+  }
+
+  posts
+}
+
+pub fn Candidates.days_over(self, list: [Text], daily_limit: Int) -> Int {
+  @daily_posts(list).count(posts => posts > daily_limit)
+}
+
 // The store lets an account carry a story only once, but it would count once even so.
 fn Candidate.offer(edit self, story: Size, points: Points) {
   if edit @offers.last() is some(last) and last.story == story {

@@ -28,3 +28,10 @@ test "a post of the reader's find costs a post, and is offered only if it was st
     expect found[late].offers == [] and found[late].posts[0] == 1
   }
 }
+
+test "a day is over only if the list's posts together pass the limit" {
+  stories = [story([("ann", 0), ("bo", 23)]), story([("ann", 24), ("bo", 48)]), story([("bo", 48)])]
+  among = gather(stories, month)
+  expect [1, 2].map(limit => among.days_over(["ann", "bo", "silent"], limit)) == [2, 0]
+  expect among.days_over(["ann"], 1) == 0 and among.days_over([], 1) == 0
+}

@@ -108,6 +108,7 @@ test "nobody else can tell whom Ann has listed" with scenarios {
       () => ann.put("/draft/cy", ""),
     )
     expect post_link(cy, "news").status() == 201
+    worlds.also_get(["/comparison?list=draft", "/redundancy?list=draft"])
   })
 }
 
