@@ -20,7 +20,7 @@ import ./preferences
 import ./redundancy { Verdict }
 import ./replay { Carry, Outcome, Story }
 import ./state { database, Preferences, State }
-import ./suggestion { Pick, Wishes }
+import ./suggestion { Addition, Pick, Wishes }
 import ./topics { Topic }
 
 pub fn add_routes(edit router: http.Router<Text>) {
@@ -270,7 +270,10 @@ data DraftResponse is Json {
   current: Totals,
   draft: Totals,
   days_over: Int,
+  could_add: List<Addition>,
 }
+
+const max_additions = 10
 
 fn show_draft(caller: SignedIn<Text>, request: Request) -> DraftResponse {
   (directory, last_month) = (database.members(), period.last_month(Clock.now()))
@@ -292,6 +295,7 @@ fn Month.judge(self, draft: [Text]) -> DraftResponse {
     current: totals_of(current.keys(), among),
     draft: totals_of(draft, among),
     days_over: among.days_over(draft, @wanted.daily_limit),
+    could_add: suggestion.best_additions(draft, among, @wishes(), max_additions),
   }
 }
 

@@ -254,6 +254,12 @@ fn totals_at(reply: Reply, field: Str) -> (Int, Int, Int, Int, Int) {
   (totals.accounts, totals.posts, totals.busiest_day, totals.stories, totals.coverage)
 }
 
+// Returns each account that could be added, with its gain, its posts and the days over.
+fn could_add(draft: Reply) -> Text {
+  additions = json.decode<List<Addition>>(draft.json_at("could_add"))
+  additions.map(it => "{it.account} {it.gain} {it.posts} {it.days_over}").join(", ")
+}
+
 test "a draft shows what dropping several follows together would cost" with scenarios {
   with_server(() => {
     ann = play_anns_day()
@@ -261,6 +267,7 @@ test "a draft shows what dropping several follows together would cost" with scen
     expect reply.json_at("period.start") == ann.get("/suggestion").json_at("period.start")
     expect totals_at(reply, "current") == (3, 5, 5, 3, 2_666)
     expect totals_at(reply, "draft") == (1, 1, 1, 1, 1_000) and reply.int_at("days_over") == 0
+    expect could_add(reply) == "Loud 3000 3 1, Scout 2000 2 0, Bo 1666 2 0, Cy 973 2 0"
 
     expect verdict_on(ann, "Bo") == "lost 0, delayed 2" and redundant_follows(ann) == ["Cy"]
     expect compared(ann, "list=draft&limit=1") == ["p same", "c never", "a never"]
@@ -291,10 +298,12 @@ test "a draft may go over the limit, and changes no follows or other advice" wit
     expect ann.put("/draft", `{"from":"suggestion"}`).status() == 204
     copied = ann.get("/draft")
     expect totals_at(copied, "draft") == (2, 3, 3, 3, 3_000) and copied.int_at("days_over") == 0
+    expect could_add(copied) == "Loud 3000 3 1, Bo 1000 2 1, Cy 545 2 1"
 
     list_one(ann, "Bo")
     with_bo = ann.get("/draft")
     expect totals_at(with_bo, "draft") == (3, 5, 5, 4, 4_000) and with_bo.int_at("days_over") == 1
+    expect could_add(with_bo) == "Loud 3000 3 1"
     expect compared(ann, "list=draft") == ["p same", "c same", "b new", "a earlier"]
     expect ann.get("/comparison?list=draft").json_at("suggested") == `["Bo","Pat","Scout"]`
 
@@ -310,6 +319,7 @@ test "a draft's accounts are judged as follows are, and get nothing for a find" 
     move_clock(1h)
     repost(fan, own)
 
+    expect names_at(ann.get("/draft"), "could_add") == "Loud Scout Bo Cy"
     expect list_all(ann, "Scout Fan Bo Scout").status() == 204
     expect draft_of(ann) == "Bo Fan Pat Scout"
     expect totals_at(ann.get("/draft"), "draft") == (4, 6, 6, 4, 4_000)
@@ -322,5 +332,14 @@ test "a draft's accounts are judged as follows are, and get nothing for a find" 
     expect compared(ann, "list=draft")[0] == "z same"
     expect ann.get("/comparison?list=draft").json_at("stories.0.suggested")
       == delivery_by("Ann", own)
+  })
+}
+
+test "just ten accounts are offered, though more tie with the tenth" with scenarios {
+  with_server(() => {
+    ann = sign_up("ann")
+    for i in reverse 0..12 { _ = post_link(sign_up("m{i.zero_pad(2)}"), "{i}") }
+    start_following(ann, "m11")
+    expect names_at(ann.get("/draft"), "could_add") == "m11 m00 m01 m02 m03 m04 m05 m06 m07 m08"
   })
 }

@@ -1,7 +1,8 @@
 // Builds a suggested follow list. It starts from the pinned accounts, and then repeatedly adds the
 // account with the most new coverage per post, among those that fit the daily limit.
-part proofs/suggestion
+part additions, proofs/suggestion
 
+import json { Json }
 import ./candidates { Candidate, Candidates, DailyPosts, Offer }
 import ./coverage { Points }
 import ./period { day_count }
@@ -47,22 +48,7 @@ pub fn suggest(among: Candidates, wishes: Wishes) -> List<Pick> {
     if replay.only_repeats_reader(pick.account, among.stories) { pick.gain == 0 }
   }
 
-  var lineup = Lineup {
-    picks: [],
-    posts: [0; day_count],
-    points: List.filled(among.stories.size, 0),
-  }
-
-  proof empty_list_earns_nothing(among.stories, among.period.start)
-  for done, account in wishes.pinned {
-    invariant lineup.is_up_to_date(among) and names_of(lineup.picks) == wishes.pinned[..done]
-    invariant every i, pick in lineup.picks {
-      is_accurate(pick, names_of(lineup.picks)[..i], among)
-    }
-
-    lineup.add(account, among)
-  }
-
+  var lineup = Lineup.of(wishes.pinned, among)
   while lineup.picks.size < wishes.max_accounts {
     spec list = names_of(lineup.picks)
 
@@ -95,6 +81,29 @@ pub fn suggest(among: Candidates, wishes: Wishes) -> List<Pick> {
   }
 
   lineup.picks
+}
+
+fn Lineup.of(list: [Text], among: Candidates) -> Lineup {
+  claim result.is_up_to_date(among) and names_of(result.picks) == list
+  claim every i, pick in result.picks { is_accurate(pick, list[..i], among) }
+
+  var lineup = Lineup {
+    picks: [],
+    posts: [0; day_count],
+    points: List.filled(among.stories.size, 0),
+  }
+
+  proof empty_list_earns_nothing(among.stories, among.period.start)
+  for done, account in list {
+    invariant lineup.is_up_to_date(among) and names_of(lineup.picks) == list[..done]
+    invariant every i, pick in lineup.picks {
+      is_accurate(pick, names_of(lineup.picks)[..i], among)
+    }
+
+    lineup.add(account, among)
+  }
+
+  lineup
 }
 
 fn Lineup.add(edit self, account: Text, among: Candidates) {

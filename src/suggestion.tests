@@ -66,3 +66,31 @@ test "a tie goes to the larger gain, then to a current follow, then to the first
 test "the reader's own account is passed over" {
   expect suggested([story([("me", 0), ("ann", 6)])]) == "ann:500"
 }
+
+// Returns the accounts that could be added to the list, each with its gain and the days over.
+fn additions(stories: [Story], list: Str = "", followed: Str = "", count: Size = 10) -> Text {
+  wishes = Wishes {
+    reader: "me",
+    pinned: [],
+    followed: list_of(followed),
+    daily_limit: 1,
+    max_accounts: 0,
+  }
+
+  found = best_additions(list_of(list).keys(), candidates.gather(stories, month), wishes, count)
+  found.map(it => "{it.account}:{it.gain}:{it.days_over}").join(" ")
+}
+
+test "additions are ranked by coverage per post, whether or not they fit" {
+  expect additions(loud_and_quiet()) == "quiet:1000:0 loud:2000:1"
+  expect additions(loud_and_quiet(), count: 1) == "quiet:1000:0"
+  expect additions(loud_and_quiet(), list: "loud silent") == "quiet:1000:1"
+  expect additions([]) == ""
+}
+
+test "each addition is judged alone, and ties go as they do in a suggestion" {
+  tie = story([("me", 1), ("di", 1), ("cy", 1), ("ann", 1), ("bo", 1)])
+  expect additions([tie, story([("cy", 30)])], followed: "di")
+    == "cy:2000:0 di:1000:0 ann:1000:0 bo:1000:0"
+  expect additions([tie], list: "bo") == ""
+}
