@@ -85,6 +85,10 @@ pub fn is_pinned(state: State, viewer: Viewer, account: Str) -> Bool {
   state.follows.get((viewer.id(), account)) is some(stored) and viewer.open(stored).is_pinned
 }
 
+pub fn has_room_for_follower(state: State, account: Str) -> Bool {
+  state.follows.count_by(it => it.account, account) < max_followers
+}
+
 pub fn self_follow() -> error.Error {
   error.conflict("You can't follow yourself.", code: "self_follow")
 }
@@ -118,7 +122,7 @@ fn save_follow(edit state: State, reader: Str, account: Str, row: Follow) {
 
   if not state.follows.has((reader, account)) {
     if state.follows.count_under(reader) >= max_follows { fail too_many_follows() }
-    if state.follows.count_by(it => it.account, account) >= max_followers {
+    if not has_room_for_follower(state, account) {
       fail error.conflict("An account can have 10,000 followers.", code: "too_many_followers")
     }
   }

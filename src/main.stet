@@ -19,6 +19,7 @@ import ./join_code
 import ./posts
 import ./preferences
 import ./state { database }
+import ./switching
 import ./timeline
 
 // A private row can only be read for its owner, once they've signed in. That takes this claim and
@@ -41,6 +42,7 @@ fn add_routes(edit router: http.Router<Text>) {
   follows.add_routes(edit router)
   posts.add_routes(edit router)
   preferences.add_routes(edit router)
+  switching.add_routes(edit router)
   timeline.add_routes(edit router)
   router.health("/healthz", () => true)
 }

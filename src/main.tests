@@ -14,6 +14,7 @@ fn set_up_customer(name: Str) -> Customer {
   expect owner.delete("/draft/{name}-scout").status() == 204
   expect owner.put("/draft", `{"from":"suggestion"}`).status() == 204
   expect list_all(owner, "{name}-scout").status() == 204
+  expect owner.post("/draft/switch", "").status() == 200
   story = post_link(friend, "news", ["law"]).text_at("story")
   expect owner.post("/stories/{story}/reposts", "").status() == 201
   expect post_link(owner, name).status() == 201

@@ -1,0 +1,123 @@
+import tasks
+import server/scenarios { Reply, TestClient, kill, start, stored_rows, wait }
+import ./helpers {
+  draft_of, list_all, list_one, log_in, names_at, play_anns_day, post_link, refusal, sign_up,
+  with_server,
+}
+
+fn switch_to_draft(reader: TestClient) -> Reply { reader.post("/draft/switch", "") }
+
+// Returns the reader's follows, with a star after each pin.
+fn follows_of(reader: TestClient) -> Text {
+  followed = json.decode<List<follows.Followed>>(reader.get("/follows").json_at("follows"))
+  followed.map(it => if it.pinned { "{it.account}*" } else { "{it.account}" }).join(" ")
+}
+
+data Entry is Json { link: Text, outcome: Text = "" }
+
+// Returns the pages in a timeline or a comparison, in order, each with any outcome.
+fn pages_in(reply: Reply) -> Text {
+  json.decode<List<Entry>>(reply.json_at("stories"))
+    .map(entry => Text("{entry.link.trim_prefix("https://example.com/")} {entry.outcome}".trim()))
+    .sorted()
+    .join(", ")
+}
+
+test "a reader switches, sees what they're missing, and switches back" with scenarios {
+  with_server(() => {
+    ann = play_anns_day()
+    expect list_all(ann, "Scout").status() == 204
+    for _ in 0..2 {
+      reply = switch_to_draft(ann.with_header("idempotency-key", "once"))
+      expect reply.status() == 200 and reply.body == `{"added":["Scout"],"dropped":["Bo","Cy"]}`
+    }
+
+    expect follows_of(ann) == "Pat* Scout"
+    for (name, page) in [("Scout", "g"), ("Bo", "h")] { _ = post_link(log_in(name), page) }
+    expect pages_in(ann.get("/timeline")) == "a, c, g, p"
+
+    kill()
+    start([])
+    expect draft_of(ann) == "Bo Cy Pat"
+    expect pages_in(ann.get("/comparison?list=draft"))
+      == "a later, b never, c new, g never, h new, p same"
+
+    expect switch_to_draft(ann).body == `{"added":["Bo","Cy"],"dropped":["Scout"]}`
+    expect follows_of(ann) == "Bo Cy Pat*" and draft_of(ann) == "Pat Scout"
+  })
+}
+
+test "switching to a copy of the follows changes none" with scenarios {
+  with_server(() => {
+    ann = play_anns_day()
+    expect ann.put("/draft", `{"from":"current"}`).status() == 204
+    expect switch_to_draft(ann).body == `{"added":[],"dropped":[]}`
+    expect follows_of(ann) == "Bo Cy Pat*"
+  })
+}
+
+test "a switch doesn't follow whoever has taken a listed name" with scenarios {
+  with_server(() => {
+    ann = play_anns_day()
+    expect list_all(ann, "Scout Loud").status() == 204
+    expect log_in("Scout").delete("/me").status() == 204
+    _ = sign_up("Scout")
+    expect switch_to_draft(ann).body == `{"added":["Loud"],"dropped":["Bo","Cy"]}`
+    expect follows_of(ann) == "Loud Pat*"
+  })
+}
+
+test "an account named switch can be listed and taken off" with scenarios {
+  with_server(() => {
+    (ann, _) = (sign_up("ann"), sign_up("switch"))
+    list_one(ann, "switch")
+    expect draft_of(ann) == "switch" and follows_of(ann) == ""
+    expect ann.delete("/draft/switch").status() == 204 and draft_of(ann) == ""
+  })
+}
+
+// Each run has a different fault: a crash, a power loss, a full disk or a failed sync.
+test "whatever fails, a switch happens whole or not at all, and only once" with scenarios {
+  with_server(() => {
+    ann = play_anns_day().with_header("idempotency-key", "once")
+    expect list_all(log_in("Ann"), "Scout Loud Bo").status() == 204
+    before = ("Bo Cy Pat*", "Bo Loud Pat Scout")
+    after = ("Bo Loud Pat* Scout", "Bo Cy Pat")
+    reply = simulate(() => switch_to_draft(ann))
+
+    found = (follows_of(ann), draft_of(ann))
+    expect found == after or (found == before and reply.end is not :status(200))
+    expect switch_to_draft(ann).body == `{"added":["Loud","Scout"],"dropped":["Cy"]}`
+    expect (follows_of(ann), draft_of(ann)) == after
+  })
+}
+
+test "two switches at once undo each other, and lose no post of an account on both lists"
+    with scenarios {
+  with_server(() => {
+    (ann, bo) = (play_anns_day(), log_in("Bo"))
+    expect list_all(ann, "Scout Bo").status() == 204
+    statuses = simulate(only: [], () => tasks.map_index(4, i => {
+      if i % 2 == 0 { switch_to_draft(ann).status() } else { post_link(bo, "{i}").status() }
+    }))
+
+    expect statuses == [200, 201, 200, 201] and follows_of(ann) == "Bo Cy Pat*"
+    expect pages_in(ann.get("/timeline")) == "1, 3, a, c, p"
+  })
+}
+
+test "a switch keeps a pin that's made meanwhile, and leaves no follow of a leaver" with scenarios {
+  with_server(() => {
+    (ann, scout) = (play_anns_day(), log_in("Scout"))
+    expect list_all(ann, "Scout").status() == 204
+    statuses = simulate(only: [], () => tasks.map_index(3, i => match i {
+      0 => switch_to_draft(ann).status()
+      1 => ann.put("/follows/Cy", `{"pinned":true}`).status()
+      else => scout.delete("/me").status()
+    }))
+
+    expect statuses == [200, 204, 204] and follows_of(ann) == "Cy* Pat*"
+    wait(1m)
+    expect stored_rows("follows").size == 2
+  })
+}
