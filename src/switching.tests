@@ -121,3 +121,73 @@ test "a switch keeps a pin that's made meanwhile, and leaves no follow of a leav
     expect stored_rows("follows").size == 2
   })
 }
+
+// One address may sign up 600 members in an hour.
+fn sign_up_many(names: [Text]) -> List<TestClient> {
+  names.chunks(500).list().flat_map(batch => {
+    wait(1h, jumps: 2)
+    batch.map(name => sign_up(name))
+  })
+}
+
+// This takes about a minute, since it really signs up 10,000 followers.
+test "a switch is refused if a new follow has no room, and names the first" with scenarios {
+  set_time_limit(5m)
+  with_server(() => {
+    ann = play_anns_day()
+    _ = sign_up("Zed")
+    for i, fan in sign_up_many(List.filled_by(10_000, i => "fan{i}")) {
+      expect list_all(fan, if i == 0 { "Zed Scout" } else { "Zed Scout Pat" }).status() == 204
+      expect switch_to_draft(fan).status() == 200
+    }
+
+    expect refusal(log_in("Bo").put("/follows/Pat", `{"pinned":false}`)) == "409 too_many_followers"
+    expect list_all(ann, "Zed Loud Scout").status() == 204
+    for (full, draft) in [("Scout", "Loud Pat Scout Zed"), ("Zed", "Loud Pat Zed")] {
+      reply = switch_to_draft(ann)
+      expect refusal(reply) == "409 too_many_followers"
+      expect reply.text_at("message") == "{full} has 10,000 followers, and no room for another."
+      expect follows_of(ann) == "Bo Cy Pat*" and draft_of(ann) == draft
+      expect ann.delete("/draft/{full}").status() == 204
+    }
+
+    expect switch_to_draft(ann).status() == 200 and follows_of(ann) == "Loud Pat*"
+  })
+}
+
+// Returns the longest JSON for a list of ASCII names, in which every character is an escape.
+fn escaped(names: [Text]) -> Text {
+  texts = names.map(name => "\"{name.bytes.map(byte => "\\u{Int(byte).hex(4)}").join("")}\"")
+  "\{\"accounts\":[{texts.join(", ")}]}"
+}
+
+test "1,000 of the longest names can be listed, and followed only if the pins fit too"
+    with scenarios {
+  set_time_limit(120s)
+  with_server(() => {
+    ann = play_anns_day()
+    names = List.filled_by(1_000, i => i.zero_pad(64))
+    _ = sign_up_many(names)
+    expect refusal(ann.put("/draft", escaped(names + ["Scout"]))) == "409 too_many_follows"
+    expect ann.put("/draft", escaped(names + names)).status() == 204
+    expect ann.get("/draft").int_at("accounts.size") == 1_001
+
+    list_one(ann, names[0])
+    expect refusal(ann.put("/draft/Scout", "")) == "409 too_many_follows"
+    expect refusal(switch_to_draft(ann)) == "409 too_many_follows"
+    expect follows_of(ann) == "Bo Cy Pat*"
+
+    // An account that has left takes up no room.
+    expect log_in(names[1]).delete("/me").status() == 204
+    list_one(ann, "Scout")
+
+    expect ann.delete("/draft/{names[0]}").status() == 204
+    for _ in 0..2 {
+      reply = switch_to_draft(ann.with_header("idempotency-key", "once"))
+      expect reply.status() == 200 and reply.int_at("added.size") == 999
+    }
+
+    expect follows_of(ann) == "{names[2..].join(" ")} Pat* Scout"
+    expect switch_to_draft(ann).status() == 200 and follows_of(ann) == "Bo Cy Pat*"
+  })
+}
