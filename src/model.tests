@@ -4,7 +4,9 @@ import json { Json }
 import random
 import time
 import server/scenarios { TestClient, checkpoint, move_clock }
-import ./helpers { log_in, pin, post_link, sign_up, start_following, with_server }
+import ./helpers {
+  list_all, list_one, log_in, pin, post_link, sign_up, start_following, with_server,
+}
 
 const names: List<Text> = ["ann", "bo", "cy", "di", "ed", "flo"]
 const page_count = 14
@@ -14,15 +16,18 @@ const day_ms = 86_400_000
 data Post { account: Text, page: Int, topics: List<Text>, at: Int }
 data Arrival { page: Int, at: Int, via: Text? }
 
-// `follows` and `pins` are in the order of their names.
+// `follows` and `pins` are in the order of their names, and `listed` may have repeats.
 data Reader {
   name: Text,
   topics: List<Text> = [],
   limit: Int = 20,
   follows: List<Text> = [],
   pins: List<Text> = [],
+  listed: List<Text> = [],
   timeline: List<Arrival> = [],
 }
+
+fn Reader.draft(self) -> List<Text> { names.filter(name => @listed.has(name) or @pins.has(name)) }
 
 // `readers` is in the order of `names`, and `story_ids` has each page in the order that it was
 // first posted.
@@ -60,6 +65,7 @@ fn World.replace_member(edit self, name: Str) {
   for edit reader in @readers {
     if reader.name == name { reader = Reader { name } }
     reader.unfollow(name)
+    reader.listed.retain(account => account != name)
     for edit arrival in reader.timeline {
       if arrival.via == name { arrival.via = none }
     }
@@ -112,18 +118,24 @@ fn World.same_day_count(self, list: [Text], post: Post) -> Int {
   @posts_by(list).count(other => other.at / day_ms == post.at / day_ms)
 }
 
+fn World.gain(self, name: Text, list: [Text], reader: Reader) -> Int {
+  @coverage(list + [name], reader) - @coverage(list, reader)
+}
+
+// Returns the accounts that would add something to the list, best first.
+fn World.ranked(self, list: [Text], reader: Reader) -> List<Text> {
+  gain = Map.of(names, name => (name, @gain(name, list, reader)))
+  names.filter(name => name != reader.name and gain[name] > 0).sorted_by(name => {
+    (-F64(gain[name]) / F64(@posts_by([name]).size), -gain[name], not reader.follows.has(name))
+  })
+}
+
 fn World.suggest(self, reader: Reader) -> List<Text> {
   var list = copy reader.pins
   loop {
-    gain = Map.of(names, name => (name, @coverage(list + [name], reader) - @coverage(list, reader)))
-    options = names.filter(name => {
-      name != reader.name
-        and gain[name] > 0
-        and @posts_by([name]).all(post => @same_day_count(list + [name], post) <= reader.limit)
-    })
-
-    best = options.min_by(name => {
-      (-F64(gain[name]) / F64(@posts_by([name]).size), -gain[name], not reader.follows.has(name))
+    options = @ranked(list, reader)
+    best = options.first_where(name => {
+      @posts_by([name]).all(post => @same_day_count(list + [name], post) <= reader.limit)
     })
 
     list.push(best else return list)
@@ -187,8 +199,50 @@ fn play_preferences(edit reader: Reader, edit rng: random.Rng, client: TestClien
   expect client.put("/preferences", body.finish()).status() == 204
 }
 
+fn play_draft(edit world: World, edit rng: random.Rng, client: TestClient, who: Int) {
+  world.start = period_start()
+  suggested = world.suggest(world.readers[who])
+  edit reader = world.readers[who]
+  others = names.filter(name => name != reader.name)
+  account = others[rng.below(others.size)]
+  match rng.below(8) {
+    0 => {
+      reader.listed = List.filled_by(rng.below(5), _ => others[rng.below(others.size)])
+      expect list_all(client, reader.listed.join(" ")).status() == 204
+    }
+    1 => {
+      expect client.put("/draft", `{"from":"suggestion"}`).status() == 204
+      reader.listed = suggested
+    }
+    2 => {
+      expect client.put("/draft", `{"from":"current"}`).status() == 204
+      reader.listed = reader.follows
+    }
+    3 | 4 => {
+      list_one(client, account)
+      reader.listed.push(account)
+    }
+    5 => {
+      (is_pinned, is_listed) = (reader.pins.has(account), reader.listed.has(account))
+      status = if is_pinned { 409 } else if is_listed { 204 } else { 404 }
+      expect client.delete("/draft/{account}").status() == status
+      if not is_pinned { reader.listed.retain(name => name != account) }
+    }
+    else => play_switch(edit reader, client)
+  }
+}
+
+fn play_switch(edit reader: Reader, client: TestClient) {
+  (reply, draft) = (client.post("/draft/switch", ""), reader.draft())
+  expect reply.json_at("added") == json.encode(draft.filter(name => not reader.follows.has(name)))
+  expect reply.json_at("dropped") == json.encode(reader.follows.filter(name => not draft.has(name)))
+  reader.listed = replace(edit reader.follows, draft)
+}
+
+fn period_start() -> Int { (checkpoint().at / day_ms - 30) * day_ms }
+
 // Posts come in bursts, and a long gap partway through puts the first of them before the period.
-// Meanwhile, readers change their follows and preferences, and now and then one leaves.
+// Meanwhile, readers change their follows, preferences and drafts, and now and then one leaves.
 fn play_month(edit rng: random.Rng) -> World {
   var people = names.map(name => sign_up(name))
   var world = World { readers: names.map(name => Reader { name }) }
@@ -218,11 +272,11 @@ fn play_month(edit rng: random.Rng) -> World {
       }
       1..=4 => play_preferences(edit world.readers[who], edit rng, people[who])
       5..=24 => play_follow(edit world.readers[who], edit rng, people[who], names[other])
-      else => {}
+      else => play_draft(edit world, edit rng, people[who], who)
     }
   }
 
-  world.start = (checkpoint().at / day_ms - 30) * day_ms
+  world.start = period_start()
   world
 }
 
@@ -289,6 +343,43 @@ fn check_suggestion(world: World, reader: Reader, client: TestClient) {
   expect reply.text_at("period.start") == "{Moment.from_ms(world.start)}"
 }
 
+data Drafted is Json { account: Text, pinned: Bool, followed: Bool }
+data Addition is Json { account: Text, gain: Int, posts: Int, days_over: Int }
+
+fn World.days_over(self, list: [Text], reader: Reader) -> Int {
+  over = @posts_by(list).filter(post => @same_day_count(list, post) > reader.limit)
+  Set.of(over.map(post => post.at / day_ms)).size
+}
+
+fn check_draft(world: World, reader: Reader, client: TestClient) {
+  (reply, draft) = (client.get("/draft"), reader.draft())
+  accounts = draft.map(account => {
+    Drafted { account, pinned: reader.pins.has(account), followed: reader.follows.has(account) }
+  })
+
+  could_add = world.ranked(draft, reader).map(account => Addition {
+    account,
+    gain: world.gain(account, draft, reader),
+    posts: world.posts_by([account]).size,
+    days_over: world.days_over(draft + [account], reader),
+  })
+
+  expect reply.json_at("accounts") == json.encode(accounts)
+  expect reply.json_at("current") == json.encode(world.totals(reader.follows, reader))
+  expect reply.json_at("draft") == json.encode(world.totals(draft, reader))
+  expect reply.int_at("days_over") == world.days_over(draft, reader)
+  expect reply.json_at("could_add") == json.encode(could_add)
+  expect reply.int_at("daily_limit") == reader.limit
+  expect reply.text_at("period.start") == "{Moment.from_ms(world.start)}"
+}
+
+// This asks the model nothing.
+fn check_two_switches(client: TestClient) {
+  before = client.get("/follows").body
+  for _ in 0..2 { expect client.post("/draft/switch", "").status() == 200 }
+  expect client.get("/follows").body == before
+}
+
 data Verdict is Json {
   account: Text,
   pinned: Bool,
@@ -298,12 +389,13 @@ data Verdict is Json {
   on_topic: Int,
 }
 
-fn check_redundancy(world: World, reader: Reader, client: TestClient) {
-  verdicts = reader.follows.map(account => {
-    rest = reader.follows.filter(other => other != account)
+fn check_redundancy(world: World, reader: Reader, client: TestClient, of_draft: Bool) {
+  judged = Reader { ..reader, follows: if of_draft { reader.draft() } else { reader.follows } }
+  verdicts = judged.follows.map(account => {
+    rest = judged.follows.filter(other => other != account)
     pages = world.story_ids.keys()
-    lost = pages.filter(page => world.outcome(page, reader, rest) == "never")
-    delayed = pages.filter(page => world.outcome(page, reader, rest) == "later")
+    lost = pages.filter(page => world.outcome(page, judged, rest) == "never")
+    delayed = pages.filter(page => world.outcome(page, judged, rest) == "later")
     Verdict {
       account,
       pinned: reader.pins.has(account),
@@ -314,7 +406,8 @@ fn check_redundancy(world: World, reader: Reader, client: TestClient) {
     }
   })
 
-  expect client.get("/redundancy").json_at("follows") == json.encode(verdicts)
+  path = if of_draft { "/redundancy?list=draft" } else { "/redundancy" }
+  expect client.get(path).json_at("follows") == json.encode(verdicts)
 }
 
 data Delivery is Json { at: Moment, via: Text }
@@ -350,15 +443,22 @@ fn World.compare(self, reader: Reader, list: [Text]) -> List<Compared> {
 const outcomes: List<Text> = ["earlier", "later", "never", "new", "same"]
 
 // Checks the whole comparison, and then one that's narrowed at random.
-fn check_comparison(world: World, reader: Reader, client: TestClient, edit rng: random.Rng) {
-  list = world.suggest(reader)
+fn check_comparison(
+  world: World,
+  reader: Reader,
+  client: TestClient,
+  of_draft: Bool,
+  edit rng: random.Rng,
+) {
+  list = if of_draft { reader.draft() } else { world.suggest(reader) }
+  route = if of_draft { "/comparison?list=draft" } else { "/comparison?" }
   rows = world.compare(reader, list)
-  expect all_pages<Compared>(client, "/comparison?", 5) == rows
+  expect all_pages<Compared>(client, route, 5) == rows
 
   (on_topic, outcome) = (["", "true", "false"][rng.below(3)], (outcomes + ["", ""])[rng.below(7)])
   counted = rows.filter(row => on_topic == "" or on_topic == "{row.on_topic}")
   listed = counted.filter(row => outcome == "" or outcome == row.outcome)
-  path = "/comparison?on_topic={on_topic}&outcome={outcome}"
+  path = "{route}&on_topic={on_topic}&outcome={outcome}"
   expect all_pages<Compared>(client, path, 2) == listed
 
   reply = client.get("{path}&limit=1&from={listed.first()?.story else ""}")
@@ -393,8 +493,13 @@ test "the server's timelines and advice agree with a plain model" with scenarios
       check_timeline(world, reader, client)
       check_finds(reader, client, Moment.from_ms(world.start))
       check_suggestion(world, reader, client)
-      check_redundancy(world, reader, client)
-      check_comparison(world, reader, client, edit rng)
+      check_draft(world, reader, client)
+      for of_draft in [false, true] {
+        check_redundancy(world, reader, client, of_draft)
+        check_comparison(world, reader, client, of_draft, edit rng)
+      }
+
+      check_two_switches(client)
     }
   })
 }
