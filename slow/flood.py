@@ -1,5 +1,5 @@
 #!/usr/bin/env python3
-"""Checks that a million posts by strangers don't cost a reader their advice.
+"""Checks that a million posts by strangers don't cost a reader their advice or their draft.
 
 Start it in an empty folder, with the program's path in PROGRAM and a free port in PORT.
 """
@@ -9,7 +9,7 @@ from concurrent.futures import ThreadPoolExecutor
 
 sys.dont_write_bytecode = True
 sys.path.insert(0, os.path.join(os.path.dirname(os.path.abspath(__file__)), "../test"))
-from load import TOPICS, Member, check_advice, follow, join, start
+from load import MAX_FOLLOWS, TOPICS, Member, check_advice, check_draft, follow, join, start
 
 STRANGERS, POSTS_EACH = 5_000, 200
 
@@ -39,6 +39,8 @@ def main():
             list(pool.map(post_new_links, strangers))
 
         check_advice(reader, 1)
+        copying, longest_write = check_draft(reader, strangers[-MAX_FOLLOWS:])
+        assert longest_write < copying / 2, "copying the suggestion held up another writer"
     finally:
         server.kill()
         server.wait()

@@ -1,5 +1,5 @@
 #!/usr/bin/env python3
-"""Fills the built server over real sockets, times its advice, and kills and restarts it.
+"""Fills the built server over real sockets, times its advice and drafts, and kills and restarts it.
 
 Usage: load.py [MEMBERS POSTS_EACH], with the program's path in PROGRAM and a free port in PORT.
 """
@@ -87,6 +87,38 @@ def check_advice(reader, follow_count):
         return reader.timed("GET", "/timeline?limit=200")
 
 
+# Returns how long the copy took, and the longest that another member's write took meanwhile.
+def copy_suggestion(reader, other):
+    with ThreadPoolExecutor(1) as pool, other:
+        began, longest = time.monotonic(), 0
+        copy = pool.submit(reader.timed, "PUT", "/draft", {"from": "suggestion"}, 204)
+        while not copy.done():
+            sent = time.monotonic()
+            other.call("PUT", "/preferences", {"topics": [], "daily_limit": 1}, 204)
+            longest = max(longest, time.monotonic() - sent)
+        copy.result()
+        print(f"the longest write meanwhile: {longest:.3f} s", flush=True)
+        return time.monotonic() - began, longest
+
+
+def check_draft(reader, accounts):
+    with reader:
+        waits = copy_suggestion(reader, accounts[0])
+        assert reader.timed("GET", "/draft")["draft"] == reader.call("GET", "/suggestion")["suggested"]
+
+        names, follows = sorted(account.name for account in accounts), reader.call("GET", "/follows")
+        reader.timed("PUT", "/draft", {"accounts": names}, 204)
+        assert [entry["account"] for entry in reader.timed("GET", "/draft")["accounts"]] == names
+        assert len(reader.timed("GET", "/redundancy?list=draft")["follows"]) == len(names)
+        assert reader.timed("GET", "/comparison?list=draft&limit=200")["suggested"] == names
+
+        reader.timed("POST", "/draft/switch")
+        assert [entry["account"] for entry in reader.call("GET", "/follows")["follows"]] == names
+        reader.timed("POST", "/draft/switch")
+        assert reader.call("GET", "/follows") == follows
+        return waits
+
+
 def main():
     server = start()
     try:
@@ -107,6 +139,7 @@ def main():
 
         timeline = check_advice(reader, len(followed))
         assert timeline["stories"][0]["link"] == link
+        check_draft(reader, posters[-MAX_FOLLOWS:])
 
         server.kill()
         server.wait()
