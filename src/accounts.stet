@@ -31,6 +31,16 @@ pub fn named(directory: members.Members, name: Str) -> members.Member {
 
 // Returns the names of those who haven't left, in order.
 pub fn names_of(ids: Set<Text>, directory: members.Members) -> List<Text> {
+  claim every name: Text {
+    result.has(name) == any id in ids { directory.get(id)?.name == name }
+  }
+
+  claim every id in ids {
+    if directory.get(id) is some(member) { result.has(member.name) }
+  }
+
+  claim result.is_sorted()
+
   ids.filter_map(id => directory.get(id)?.name).sorted()
 }
 

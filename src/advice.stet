@@ -285,6 +285,14 @@ fn show_draft(caller: SignedIn<Text>, request: Request) -> DraftResponse {
 }
 
 fn Month.judge(self, draft: [Text]) -> DraftResponse {
+  claim result.accounts.map(entry => entry.account) == draft
+  claim result.draft.coverage == coverage.coverage_of(@stories, draft, @period.start)
+  claim result.current.coverage
+    == coverage.coverage_of(@stories, @current_list().keys(), @period.start)
+
+  claim result.days_over == @candidates().count_days_over(draft, @wanted.daily_limit)
+  claim suggestion.are_best_additions(result.could_add, draft, @candidates(), @wishes(), 10)
+
   (among, pins, current) = (@candidates(), Set.of(@pins()), @current_list())
   DraftResponse {
     period: @period,

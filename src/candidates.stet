@@ -110,6 +110,8 @@ pub fn Candidates.daily_posts(self, list: [Text]) -> [Int; day_count] {
 }
 
 pub fn Candidates.days_over(self, list: [Text], daily_limit: Int) -> Int {
+  claim result == @count_days_over(list, daily_limit)
+
   @daily_posts(list).count(posts => posts > daily_limit)
 }
 
@@ -172,6 +174,10 @@ spec fn counted(candidates: Map<Text, Candidate>, account: Str, day: Int) -> Int
 // How many posts the list would have sent on that day of the period.
 pub spec fn Candidates.posts_on(self, day: Int, list: [Text]) -> Int {
   list.sum(account => posts_by(account, day, @stories, @period))
+}
+
+pub spec fn Candidates.count_days_over(self, list: [Text], daily_limit: Int) -> Int {
+  range_list(0, day_count).count(day => @posts_on(day, list) > daily_limit)
 }
 
 // How many times the account posted or reposted on that day of the period.

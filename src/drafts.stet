@@ -28,23 +28,60 @@ pub fn add_routes(edit router: http.Router<Text>) {
 }
 
 pub fn of(state: State, directory: Members, viewer: Viewer) -> Set<Text> {
-  pins = follows.ids_of(state, directory, viewer.id())
-    .filter(account => follows.is_pinned(state, viewer, account))
-  listed_by(state, directory, viewer).union(pins)
+  claim every account: Text {
+    result.has(account) == is_on_draft(account, state, directory, viewer)
+  }
+
+  var draft = listed_by(state, directory, viewer)
+  for account in follows.ids_of(state, directory, viewer.id()) {
+    if follows.is_pinned(state, viewer, account) { draft.add(account) }
+  }
+
+  draft
 }
 
 // Returns the names of the draft's accounts, in order.
 pub fn names_on(state: State, directory: Members, viewer: Viewer) -> List<Text> {
+  claim every name: Text {
+    result.has(name) == any account: Text {
+      is_on_draft(account, state, directory, viewer) and directory.get(account)?.name == name
+    }
+  }
+
   accounts.names_of(of(state, directory, viewer), directory)
 }
 
 fn listed_by(state: State, directory: Members, viewer: Viewer) -> Set<Text> {
+  claim every account: Text {
+    result.has(account)
+      == (is_listed(account, state, viewer) and directory.get(account) is not none)
+  }
+
   stored = state.drafts.get(viewer.id()) else return Set()
   Set.of(viewer.open(stored).listed).filter(account => directory.get(account) is not none)
 }
 
+pub spec fn is_on_draft(account: Text, state: State, directory: Members, viewer: Viewer) -> Bool {
+  directory.get(account) is not none
+    and (is_listed(account, state, viewer) or follows.has_pin(state, viewer.id(), account))
+}
+
+pub spec fn is_listed(account: Text, state: State, viewer: Viewer) -> Bool {
+  state.drafts.row(viewer.id()) is some(stored)
+    and viewer.sees(stored) is some(draft)
+    and draft.listed.has(account)
+}
+
 // Replaces what the reader has listed.
 fn save_listed(edit state: State, reader: Str, listed: Set<Text>) {
+  claim fails == (listed.has(reader) or listed.size > 1_000)
+  claim if succeeds {
+    state.drafts.row(reader) == Private(reader, Draft { listed: listed.keys() })
+  }
+
+  // No follow, pin, post or timeline changes.
+  claim identical(state, State { ..old state, drafts: state.drafts })
+
   if listed.has(reader) { fail follows.self_follow() }
   if listed.size > follows.max_follows { fail follows.too_many_follows() }
   state.drafts.put(reader, Private(reader, Draft { listed: listed.keys() }))

@@ -77,12 +77,37 @@ spec fn is_stored(followed: Followed, key: (Text, Text), state: State, directory
 
 // Returns the ids of the accounts that the reader follows, other than any that have left.
 pub fn ids_of(state: State, directory: Members, reader: Str) -> Set<Text> {
-  ids = state.follows.all().under(reader).keys().map(key => key.1)
-  Set.of(ids).filter(account => directory.get(account) is not none)
+  claim every account: Text {
+    result.has(account) == has_follow(state, directory, reader, account)
+  }
+
+  var ids = Set<Text>()
+  for row in state.follows.all().under(reader) {
+    invariant every account: Text {
+      ids.has(account)
+        == (has_follow(state, directory, reader, account)
+          and not _rest.rows_left().has((reader, account)))
+    }
+
+    account = row.key().1
+    if directory.get(account) is not none { ids.add(account) }
+  }
+
+  ids
 }
 
 pub fn is_pinned(state: State, viewer: Viewer, account: Str) -> Bool {
+  claim result == has_pin(state, viewer.id(), account)
+
   state.follows.get((viewer.id(), account)) is some(stored) and viewer.open(stored).is_pinned
+}
+
+pub spec fn has_follow(state: State, directory: Members, reader: Str, account: Str) -> Bool {
+  state.follows.row((reader, account)) is not none and directory.get(account) is not none
+}
+
+pub spec fn has_pin(state: State, reader: Str, account: Str) -> Bool {
+  state.follows.row((reader, account)) == Private(reader, Follow { is_pinned: true })
 }
 
 pub fn has_room_for_follower(state: State, account: Str) -> Bool {

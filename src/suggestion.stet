@@ -232,7 +232,7 @@ fn Lineup.best_bid(self, candidates: Map<Text, Candidate>, wishes: Wishes) -> Bi
 
 // Gains per post are compared by cross-multiplying, so that nothing is rounded.
 fn Bid.beats(self, other: Bid) -> Bool {
-  (ours, theirs) = (@gain * other.posts, other.gain * @posts)
+  (ours, theirs) = (i128(@gain) * other.posts, i128(other.gain) * @posts)
   if ours != theirs { return ours > theirs }
   if @gain != other.gain { return @gain > other.gain }
   if @is_followed != other.is_followed { return @is_followed }
