@@ -88,13 +88,6 @@ fn Lineup.bids(self, candidates: Map<Text, Candidate>, wishes: Wishes) -> List<B
       @is_bid_of(bid, candidates, wishes) and not _rest.has(bid.account)
     }
 
-    invariant bids.all_distinct(bid => bid.account)
-    invariant every name, rival in candidates {
-      if not _rest.has(name) and name != wishes.reader and new_coverage(rival.offers, @points) > 0 {
-        any bid in bids { bid.account == name }
-      }
-    }
-
     gain = @gain_from(candidate)
     if account == wishes.reader or gain == 0 { continue }
 

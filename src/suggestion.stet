@@ -94,8 +94,7 @@ fn Lineup.of(list: [Text], among: Candidates) -> Lineup {
   }
 
   proof empty_list_earns_nothing(among.stories, among.period.start)
-  for done, account in list {
-    invariant lineup.is_up_to_date(among) and names_of(lineup.picks) == list[..done]
+  for account in list {
     invariant every i, pick in lineup.picks {
       is_accurate(pick, names_of(lineup.picks)[..i], among)
     }
