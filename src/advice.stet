@@ -125,14 +125,23 @@ fn show_redundancy(
   database.read(request, state => {
     viewer = access.viewer_for(caller)
     month = Month.load(state, directory, viewer, last_month)
-    month.redundancy(match which.list {
-      some(:draft) => Set.of(drafts.names_on(state, directory, viewer))
-      none => month.current_list()
-    })
+    match which.list {
+      some(:draft) => month.redundancy_of(Set.of(drafts.names_on(state, directory, viewer)))
+      none => month.redundancy()
+    }
   })
 }
 
-fn Month.redundancy(self, list: Set<Text>) -> RedundancyResponse {
+fn Month.redundancy(self) -> RedundancyResponse {
+  claim result.follows.map(verdict => verdict.account) == @current_list().keys()
+  claim every verdict in result.follows {
+    verdict.is_accurate(@stories, @current_list(), @period.start)
+  }
+
+  @redundancy_of(@current_list())
+}
+
+fn Month.redundancy_of(self, list: Set<Text>) -> RedundancyResponse {
   claim result.follows.map(verdict => verdict.account) == list.keys()
   claim every verdict in result.follows { verdict.is_accurate(@stories, list, @period.start) }
 
