@@ -104,7 +104,8 @@
 - A request is refused for its first unknown name, then for the reader's own, and then for listing over
   1,000. Repeats, and pins that aren't listed, don't count toward that. A refusal changes nothing.
 - A pin can't be taken off, even if it's listed too. A null `accounts` or `from` counts as left out.
-- An account that leaves is off every draft at once, and a newcomer with its name isn't on them.
+- An account that leaves is off every draft at once, and a newcomer with its name isn't on them. Its
+  id, though not its name, stays in a stored draft until that's next changed.
 - A draft is judged by the rules for advice. `could_add` judges each account alone against the draft,
   whether or not it fits the limit, and breaks ties as a suggestion does, so it never has more than ten.
 - `list` may only be `draft`. An empty one gets 400, though an empty filter is ignored.
@@ -117,6 +118,8 @@
 - An account may post or repost 200 times in 24 hours (429), follow 1,000 accounts and have 10,000
   followers (409). That last refusal shows that an account is full, though not who follows it.
 - A reader may ask for advice as often as they like, with a few requests at once, and it's never
-  cached. On a large site, a few who keep asking can make others wait for theirs or get 429.
+  cached. On a large site, a few who keep asking can make others wait for theirs or get 429. Copying
+  the suggestion to a draft is as much work, and gets 503 if too many copies are under way.
+- `PUT /draft` may have a body of 1 MiB, which any 1,000 names fit in. Other routes take 64 KiB (413).
 - A topic has 1 to 50 characters, both as it's typed and as it's saved, where ß is ss. A post may have
   10, and a reader 100. A daily limit is 1 to 10,000.

@@ -40,6 +40,10 @@ To try it with no code, in another shell:
     as $ann /suggestion    # follow scout
     as $ann /comparison    # the ruling would have come earlier
 
+    as $ann /draft -X PUT --json '{"from": "suggestion"}'
+    as $ann /draft/switch -X POST    # adds scout, and drops echo and slow
+    as $ann /draft/switch -X POST    # goes back
+
 ## Routes
 Bodies are JSON. All but `/join`, `/login` and `/healthz` need the token.
 
@@ -56,6 +60,13 @@ Bodies are JSON. All but `/join`, `/login` and `/healthz` need the token.
 | `GET /suggestion` | The suggested `accounts` in the order they were added, each with the coverage that it added (`gain`) and its `posts`. It has totals for the `current` and `suggested` lists, and `over_limit` if your pins pass your limit |
 | `GET /redundancy` | For each follow, whether it's `redundant`, how many stories dropping it alone would have `lost` or `delayed`, and how many of those are `on_topic` |
 | `GET /comparison` | Last month's stories, with when each would have come under the `current` and `suggested` lists. The `outcome` of switching is `earlier`, `later`, `never`, `new` or `same`. Narrow it by `?outcome=never` or `?on_topic=true` |
+| `PUT /draft` | Replaces what you've listed on your draft, with the names in `accounts`, or with a copy `from` your `suggestion` or your `current` follows |
+| `PUT /draft/:name`, `DELETE /draft/:name` | List one account, or take one off. A pin gets 409 `pinned` |
+| `GET /draft` | Its `accounts`, totals for the `current` and `draft` lists, and on how many days it's over your limit (`days_over`). `could_add` has the ten best accounts to add, each with its `gain`, its `posts` and the `days_over` with it |
+| `GET /comparison?list=draft`, `GET /redundancy?list=draft` | The same advice, with your draft in place of the suggested list or of your follows |
+| `POST /draft/switch` | Makes your follows exactly your draft, and returns the names `added` and `dropped`. Your former follows become what's listed, so switching again goes back |
+
+Your *draft* is a list to try out: the accounts that you've listed, plus your pins.
 
 A story that first reached you by your own post last month is your *find*. You have it under every
 list, so only an account that posted it before you gets any credit for it.
@@ -95,19 +106,36 @@ order of posts.
   its earliest carry in the period on each. A find is there under both lists, by the reader's own post
   or a strictly earlier one. "Earlier", "later", "never", "new" and "same" are each said only when
   true.
+- A draft has just the members whom the reader listed or has pinned, other than any who have left. Its
+  coverage and its verdicts follow (1) and (2), and each `days_over` is exact. `could_add` has only
+  accounts that aren't the reader's or on the draft and would add coverage, each once, with its exact
+  `gain` and `posts`. They're ranked as in (5), and one is left out only for ten that rank higher.
 
 These stop short in a few places, which are only tested: that each handler passes in today's period
 and sends that record as JSON; that no two members have one name, and no follow is listed twice or
 is the reader's own; that every find is among the period's stories, and its time is that of the
 reader's post; a reply's `period`, `topics`, `daily_limit`, `pinned`, `followed`, `posts`,
 `busiest_day` and its totals of accounts and stories; and the comparison's choice of lists, filters,
-counts, pages and reply.
+counts, pages and reply; and that a handler passes in the reader's draft when it's asked for.
+
+**A switch,** from the stored rows to the rows that it saves:
+- (12) The reader then follows just their draft, and has listed just their former follows. A follow
+  that's on both lists stays as it was, and no pin is dropped, unpinned or made. No post, timeline or
+  preference changes.
+- It's refused just when the draft has over 1,000 accounts or a new follow has 10,000 followers, and
+  then it changes nothing.
+- (13) Two switches that are both accepted, with nothing changed between them, leave the reader with
+  the follows and pins that they had.
+- (14) Saving what a reader has listed changes no other table.
+
+It's only tested that the second of two switches is accepted, that a switch is whole after a crash,
+what it replies, and which accounts a `PUT` or a `DELETE` saves as listed.
 
 **Every change to the store,** by any route or job. Each is also checked as it's saved.
 - (6) A post or an arrival has the time that it was saved, is never edited, and is deleted only once
   its member has left. The job that deletes them checks that on every call. A story never changes.
-- (7) Nobody posts in another's name, or alters someone else's preferences, follows or pins, other
-  than to end the follows of an account that has left.
+- (7, 14) Nobody posts in another's name, or alters someone else's preferences, draft, follows or pins,
+  other than to end the follows of an account that has left.
 - (8) When a post is saved, its story has reached its account and every follower. It reaches nobody
   else, and arrives in no other way.
 - (10) A story is added only if no other has the same link, once both are spelled by today's rules.
@@ -121,13 +149,13 @@ The compiler refuses the other library calls that add members, which package.ste
 `JOIN_CODE` and handing it to that check are only tested, as are accepting the right code and keeping
 it out of replies, logs and files.
 
-**Privacy** (7). A member's preferences, their pins and the `via` of their timeline's entries can only
-be read in a request that they signed in to, and only a timeline's rows can be copied to an index. The
-follows, preferences and timeline entries that are looked up for a reader are their own. But whom they
-follow, which stories reached them and when are in the tables' keys and indexes, which any code can
-read, and any code can test an exact guess at a row. So it's only tested that no reply gives those
-away, whether outright or by a count, an order or a refusal. That test doesn't cover timing, or the
-limit on followers (see NOTES.md).
+**Privacy** (7, 14). A member's preferences, their pins, whom they've listed and the `via` of their
+timeline's entries can only be read in a request that they signed in to, and only a timeline's rows can
+be copied to an index. The follows, preferences, draft and timeline entries that are looked up for a
+reader are their own. But whom they follow, whether they've saved a draft, and which stories reached
+them and when are in the tables' keys and indexes, which any code can read, and any code can test an
+exact guess at a row. So it's only tested that no reply gives those away, whether outright or by a
+count, an order or a refusal. That test doesn't cover timing, or the limit on followers (see NOTES.md).
 
 ## What's only tested
 Besides the above: recognizing a link or a topic, that a timeline's pages leave nothing out, the
@@ -135,7 +163,7 @@ quotas, that deleting an account clears all of its rows, and keeping what was ac
 crashes, disk faults and requests at the same time.
 
 src/model.tests plays random months through the real server, in which members post, follow, pin,
-unfollow and leave. It checks the timelines and all three kinds of advice against a plain model.
+unfollow, edit drafts, switch and leave. It checks the timelines and all advice against a plain model.
 src/twins.tests checks the advice against the real timelines of readers who had the other lists.
 src/links.tests respells links at random, and src/join_code.tests tries to join by every route.
 
@@ -148,4 +176,5 @@ accounts and post 50 times a month, expect up to 5 GB more each month.
 Advice reads the whole month at each request. With a million posts of different stories
 (slow/flood.py), one takes about 2 s, and up to 500 MB while it runs. Only the process's limit caps
 that, and advice gets 503 when there's no room, so set it to well over twice what the rows take.
+Copying the suggestion to a draft costs as much, and other members' writes go on meanwhile.
 slow/largest.sh has the most follows and followers that are allowed.
