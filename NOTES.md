@@ -1,8 +1,10 @@
 # Notes
 
 ## Open questions
-- **What should taking my own name off my draft get?** The ticket gives 409 `self_follow` for my own
-  name, and 404 for one that isn't on the draft. It gets 404, as unfollowing myself does.
+- **Should an account that I've both pinned and excluded be suggested?** The brief says that pinned
+  accounts are always kept (rule 3), and the ticket on exclusions, which doesn't mention pins, that an
+  excluded one is never suggested (rule 15). The pin wins. Both requests are accepted, in either order,
+  and the account stays on my suggested list, and in a copy of it, until I unpin it.
 
 ## Rules that must always hold
 1. A story counts once toward my coverage, at the earliest time that an account on the list carried it,
@@ -10,7 +12,8 @@
 2. I'm never told that an account is redundant if dropping it alone would have lost or delayed a story.
 3. An account that I pinned is always on my suggested list.
 4. A suggestion never takes a day over my limit. Only my own pins can.
-5. Each account that's suggested is the one that added the most new, timely coverage per post.
+5. Each account that's suggested is the one that added the most new, timely coverage per post, among
+   those that I haven't excluded.
 6. The time that a story first reached me, or that someone carried it, is never rewritten or lost,
    except that a member's own posts and timeline go when they leave.
 7. Nobody else can read or change my topics, follows, pins or timeline, or post in my name.
@@ -22,6 +25,9 @@
 13. Two switches, with nothing changed between them, leave exactly the follows and pins that I had.
 14. Nobody else can read or change my draft, and until I switch, it changes none of my follows, timeline
     or other advice.
+15. An account that I've excluded is never suggested to me or offered in `could_add`, except that my
+    suggested list keeps it while I have it pinned (rule 3).
+16. Nobody else can read or change my exclusions, and they change nobody else's advice.
 
 ## Other rules that a user would notice
 **Joining**
@@ -60,9 +66,9 @@
 - Following brings no earlier posts, and unfollowing takes none away. A timeline is kept forever.
 - Times are the machine's. If its clock is set back by over a minute, a repost can get an earlier time
   than its post, and the first poster can be called redundant.
-- When a member leaves, their posts, follows, preferences, draft and timeline are deleted. The links
-  that they shared stay as stories and in others' timelines, with no `via`. Everyone's advice is then
-  worked out without them.
+- When a member leaves, their posts, follows, preferences, draft, exclusions and timeline are deleted.
+  The links that they shared stay as stories and in others' timelines, with no `via`. Everyone's advice
+  is then worked out without them.
 
 **Advice**
 - The period, or "last month", is today so far and the 30 UTC days before it.
@@ -90,9 +96,9 @@
 - The daily limit is a cap on posts and reposts of any topic, which the suggested list has to fit on
   every UTC day of the period. If the pins alone go over it, they're kept, the reply says so, and no
   account is added that posted on a day that they filled.
-- Any account but the reader's may be suggested, even one that has no room for another follower. One
-  that doesn't fit the limit is passed over, and the list ends when none that fits adds anything, or at
-  1,000 accounts.
+- Any account but the reader's and those that they've excluded may be suggested, even one that has no
+  room for another follower. One that doesn't fit the limit is passed over, and the list ends when none
+  that fits adds anything, or at 1,000 accounts.
 - A tie in coverage per post goes to the larger gain, then to a current follow, then to the first name.
 - A suggestion changes no follows. Each page of a comparison is worked out afresh, and names the lists
   that it used. Its `counts` follow `on_topic`, and not `outcome` or the page.
@@ -103,7 +109,8 @@
 - Copying the suggestion or the current follows lists their pins too, and so does a switch.
 - A request is refused for its first unknown name, then for the reader's own, and then for listing over
   1,000. Repeats, and pins that aren't listed, don't count toward that. A refusal changes nothing.
-- A pin can't be taken off, even if it's listed too. A null `accounts` or `from` counts as left out.
+- A pin can't be taken off, even if it's listed too. Taking off the reader's own name gets 404.
+- A null `accounts` or `from` counts as left out.
 - An account that leaves is off every draft at once, and a newcomer with its name isn't on them. Its
   id, though not its name, stays in a stored draft until that's next changed.
 - A draft is judged by the rules for advice. `could_add` judges each account alone against the draft,
@@ -113,6 +120,18 @@
   It's refused if the draft has over 1,000 accounts, and otherwise if a new follow has no room for a
   follower. So switching back is refused if a dropped account has filled up meanwhile.
 - The order of names is that of their bytes, as for follows, so `Zed` comes before `ann`.
+
+**Exclusions**
+- The suggestion, the comparison's suggested list, a copy of the suggestion and `could_add` pass over
+  an excluded account for the next best. A copy that's already under way may still list it.
+- Excluding isn't blocking. The account can still be followed, pinned, listed and switched to, and none
+  of those ends the exclusion. Its posts still give a story its topics and the time that delay is
+  counted from, and count as usual on any list that has it.
+- Excluding is refused for an unknown name (404), then for the reader's own (409 `self_exclusion`), and
+  then for going over 1,000 (409 `too_many_exclusions`). A repeat is accepted even at the limit.
+- An account that leaves is off everyone's exclusions at once, and a newcomer with its name isn't on
+  them. Its id, though not its name, stays in a reader's stored exclusions until those next change.
+- Their names are in the order of their bytes, as for follows.
 
 **Limits**
 - An account may post or repost 200 times in 24 hours (429), follow 1,000 accounts and have 10,000
