@@ -1,11 +1,19 @@
 // What the tests of routes share. They run the real server on a simulated network, disk and clock.
 import json { Json }
-import server/scenarios { Reply, TestClient, anonymous, as_user, move_clock }
+import server/scenarios { Reply, TestClient, anonymous, as_user, move_clock, wait }
 import ./main
 
 pub fn with_server(scenario: fn()) { scenarios.run(main.main, scenario) }
 
 pub fn sign_up(name: Str) -> TestClient { enter("/join", name) }
+
+// One address may sign up 600 members in an hour.
+pub fn sign_up_many(names: [Text]) -> List<TestClient> {
+  names.chunks(500).list().flat_map(batch => {
+    wait(1h, jumps: 2)
+    batch.map(name => sign_up(name))
+  })
+}
 
 pub fn log_in(name: Str) -> TestClient { enter("/login", name) }
 
@@ -36,6 +44,15 @@ pub fn list_all(reader: TestClient, names: Str) -> Reply {
   reader.put("/draft", json.object().put("accounts", names.words().list()).finish())
 }
 
+// `names` has spaces between them.
+pub fn exclude(reader: TestClient, names: Str) {
+  for name in names.words() { expect reader.put("/exclusions/{name}", "").status() == 204 }
+}
+
+pub fn exclusions_of(reader: TestClient) -> Text {
+  json.decode<List<Text>>(reader.get("/exclusions").json_at("accounts")).join(" ")
+}
+
 data Named is Json { account: Text }
 
 // Returns the names in a reply's list of accounts, with spaces between them.
@@ -47,7 +64,7 @@ pub fn draft_of(reader: TestClient) -> Text { names_at(reader.get("/draft"), "ac
 
 pub fn refusal(reply: Reply) -> Text { "{reply.status()} {reply.text_at("error")}" }
 
-// Plays the day that the cases about drafts start from, up to 17:00, and returns Ann. She has a
+// Plays the day that the tickets' cases start from, up to 17:00, and returns Ann. She has a
 // limit of 3, follows Bo, Cy and Pat, and has pinned Pat.
 pub fn play_anns_day() -> TestClient {
   ann = sign_up("Ann")

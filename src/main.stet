@@ -14,6 +14,7 @@ import ./access
 import ./accounts
 import ./advice
 import ./drafts
+import ./exclusions
 import ./follows
 import ./join_code
 import ./posts
@@ -39,6 +40,7 @@ fn add_routes(edit router: http.Router<Text>) {
   accounts.add_routes(edit router)
   advice.add_routes(edit router)
   drafts.add_routes(edit router)
+  exclusions.add_routes(edit router)
   follows.add_routes(edit router)
   posts.add_routes(edit router)
   preferences.add_routes(edit router)

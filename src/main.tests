@@ -3,7 +3,9 @@ import server/access_test { Customer }
 import server/request_search
 import server/scenarios { anonymous, day, wait }
 import server/two_worlds
-import ./helpers { list_all, log_in, pin, post_link, sign_up, start_following, with_server }
+import ./helpers {
+  exclude, list_all, log_in, pin, post_link, sign_up, start_following, with_server,
+}
 
 fn set_up_customer(name: Str) -> Customer {
   (owner, spare) = (sign_up(name), log_in(name))
@@ -15,6 +17,8 @@ fn set_up_customer(name: Str) -> Customer {
   expect owner.put("/draft", `{"from":"suggestion"}`).status() == 204
   expect list_all(owner, "{name}-scout").status() == 204
   expect owner.post("/draft/switch", "").status() == 200
+  exclude(owner, "{name}-friend {name}-scout")
+  expect owner.delete("/exclusions/{name}-friend").status() == 204
   story = post_link(friend, "news", ["law"]).text_at("story")
   expect owner.post("/stories/{story}/reposts", "").status() == 201
   expect post_link(owner, name).status() == 201
@@ -42,10 +46,12 @@ test "each route keeps members apart" with scenarios {
     :shared_reply("GET /suggestion"),
     :shared_reply("GET /comparison"),
 
-    // Anyone may follow or list any account.
+    // Anyone may follow, list or exclude any account.
     :shared("PUT /draft"),
     :shared_input("PUT /draft/:name", "name"),
     :shared_input("DELETE /draft/:name", "name"),
+    :shared_input("PUT /exclusions/:name", "name"),
+    :shared_input("DELETE /exclusions/:name", "name"),
     :shared_input("PUT /follows/:name", "name"),
     :shared_input("DELETE /follows/:name", "name"),
   ])
@@ -110,6 +116,21 @@ test "nobody else can tell whom Ann has listed" with scenarios {
     )
     expect post_link(cy, "news").status() == 201
     worlds.also_get(["/comparison?list=draft", "/redundancy?list=draft"])
+  })
+}
+
+test "nobody else can tell whom Ann has excluded, even by their own advice" with scenarios {
+  set_time_limit(5m)
+  two_worlds.run(with_server, worlds => {
+    (ann, bo, cy) = (sign_up("ann"), sign_up("bo"), sign_up("cy"))
+    start_following(bo, "ann")
+    expect post_link(cy, "early").status() == 201
+    _ = worlds.secretly(
+      owner: ann,
+      outsiders: [bo, cy, anonymous()],
+      () => ann.put("/exclusions/cy", ""),
+    )
+    expect post_link(cy, "news").status() == 201
   })
 }
 

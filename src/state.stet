@@ -43,6 +43,10 @@ pub FollowIndexes is store.Indexes<(Text, Text), Private<Follow>> {
 // the id of one who has left stays until the reader next does, and is passed over.
 pub data Draft { listed: List<Text> }
 
+// The ids of the accounts that a reader doesn't want suggested, in no order. As in a draft, the id
+// of one who has left stays until the reader next edits them, and is passed over.
+pub data Exclusions { accounts: List<Text> }
+
 // When a story first reached a reader, and the account that it came from.
 pub data Arrival { at: Moment, via: Text }
 pub data ArrivalIndexes { reader: store.Index<(Text, Moment)> }
@@ -77,6 +81,9 @@ pub type State {
 
   // By reader.
   pub drafts: store.Table<Text, Private<Draft>> = store.Table(),
+
+  // By reader.
+  pub exclusions: store.Table<Text, Private<Exclusions>> = store.Table(),
 }
 
 pub State is store.Tables
@@ -105,7 +112,15 @@ const removal_batch = 1_000
 // calls it as that member.
 pub fn State.remove_some_of_member(edit self, edit tx: Tx, _member_id: Str) -> Bool {
   // A new table won't compile until it's listed here. A story doesn't say who posted it, and stays.
-  State { preferences: _, stories: _, posts: _, follows: _, arrivals: _, drafts: _ } = self
+  State {
+    preferences: _,
+    stories: _,
+    posts: _,
+    follows: _,
+    arrivals: _,
+    drafts: _,
+    exclusions: _,
+  } = self
 
   member = tx.user_id
   if tx.members.get(member) is not none {
@@ -114,6 +129,7 @@ pub fn State.remove_some_of_member(edit self, edit tx: Tx, _member_id: Str) -> B
 
   @preferences.remove(member)
   @drafts.remove(member)
+  @exclusions.remove(member)
   if @follows.remove_range(:under(member), removal_batch).size > 0 { return true }
 
   // A proof wouldn't know which rows `remove_range_by` takes, so these are removed by their keys.
@@ -138,7 +154,7 @@ pub State is saved_state.Stored {
   // saved. `stet prove` shows that none of them breaks one.
   fn rules(before: State, after: State, edit tx: Tx) {
     // A new table won't compile until it's listed here.
-    State { preferences, stories, posts, follows, arrivals, drafts } = after
+    State { preferences, stories, posts, follows, arrivals, drafts, exclusions } = after
 
     own_preferences = preferences.all_changes(before.preferences, (reader, _, row) => {
       reader == tx.user_id and (row is none or row?.owner == reader)
@@ -154,6 +170,14 @@ pub State is saved_state.Stored {
 
     kept_own_drafts = tx.keeps_rule("a reader can change only their own draft", own_drafts)
     proved require kept_own_drafts
+
+    own_exclusions = exclusions.all_changes(before.exclusions, (reader, _, row) => {
+      reader == tx.user_id and (row is none or row?.owner == reader)
+    })
+
+    kept_own_exclusions =
+      tx.keeps_rule("a reader can change only their own exclusions", own_exclusions)
+    proved require kept_own_exclusions
 
     fixed_stories = stories.all_old_rows(before.stories, _ => false)
     kept_fixed_stories = tx.keeps_rule("a story never changes", fixed_stories)

@@ -8,6 +8,7 @@ fn sample_state() -> State {
   var state = State {}
   state.preferences.put("ann", preferences_of("ann"))
   state.drafts.put("ann", draft_of("ann"))
+  state.exclusions.put("ann", exclusions_of("ann"))
   state.stories.put("story", story_at("story"))
   state.posts.put(("story", "ann"), post_at(now - 1s))
   state.follows.put(("cy", "ann"), follow_by("cy"))
@@ -34,6 +35,10 @@ fn preferences_of(owner: Str) -> Private<Preferences> {
 }
 
 fn draft_of(owner: Str) -> Private<Draft> { Private(owner, Draft { listed: ["cy"] }) }
+
+fn exclusions_of(owner: Str) -> Private<Exclusions> {
+  Private(owner, Exclusions { accounts: ["di"] })
+}
 
 // Returns whether the rules let `user_id` make this edit to the sample state. A fake change has no
 // members, so to the rules this user has left.
@@ -80,6 +85,14 @@ test "a reader can change only their own draft" {
   expect not is_allowed("bo", state => state.drafts.remove("ann"))
   expect not is_allowed("bo", state => state.drafts.put("cy", draft_of("cy")))
   expect not is_allowed("bo", state => state.drafts.put("bo", draft_of("ann")))
+}
+
+test "a reader can change only their own exclusions" {
+  expect is_allowed("ann", state => state.exclusions.remove("ann"))
+  expect is_allowed("bo", state => state.exclusions.put("bo", exclusions_of("bo")))
+  expect not is_allowed("bo", state => state.exclusions.remove("ann"))
+  expect not is_allowed("bo", state => state.exclusions.put("cy", exclusions_of("cy")))
+  expect not is_allowed("bo", state => state.exclusions.put("bo", exclusions_of("ann")))
 }
 
 test "a story never changes" {
@@ -181,6 +194,7 @@ test "all of a removed member's rows are deleted, and nobody else's are" {
   var state = sample_state(), tx = saved_state.fake_tx("bo", now)
   state.preferences.put("bo", preferences_of("bo"))
   state.drafts.put("bo", draft_of("bo"))
+  state.exclusions.put("bo", exclusions_of("bo"))
   for i in 0..2_500 {
     state.posts.put(("{i}", "bo"), post_at(now))
     state.follows.put(("bo", "{i}"), follow_by("bo"))
@@ -190,6 +204,7 @@ test "all of a removed member's rows are deleted, and nobody else's are" {
 
   while state.remove_some_of_member(edit tx, "bo") {}
   expect state.preferences.all().keys() == ["ann"] and state.drafts.all().keys() == ["ann"]
+  expect state.exclusions.all().keys() == ["ann"]
   expect state.posts.all().keys() == [("story", "ann")]
   expect state.follows.all().keys() == [("cy", "ann")]
   expect state.arrivals.all().keys() == [("ann", "story"), ("cy", "story")]

@@ -2,7 +2,7 @@ import tasks
 import server/scenarios { Reply, TestClient, kill, start, stored_rows, wait }
 import ./helpers {
   draft_of, list_all, list_one, log_in, names_at, play_anns_day, post_link, refusal, sign_up,
-  with_server,
+  sign_up_many, with_server,
 }
 
 fn switch_to_draft(reader: TestClient) -> Reply { reader.post("/draft/switch", "") }
@@ -119,14 +119,6 @@ test "a switch keeps a pin that's made meanwhile, and leaves no follow of a leav
     expect statuses == [200, 204, 204] and follows_of(ann) == "Cy* Pat*"
     wait(1m)
     expect stored_rows("follows").size == 2
-  })
-}
-
-// One address may sign up 600 members in an hour.
-fn sign_up_many(names: [Text]) -> List<TestClient> {
-  names.chunks(500).list().flat_map(batch => {
-    wait(1h, jumps: 2)
-    batch.map(name => sign_up(name))
   })
 }
 

@@ -1,0 +1,106 @@
+import tasks
+import server/scenarios { anonymous, checkpoint, power_loss, start, stored_rows, wait }
+import ./helpers {
+  exclude, exclusions_of, log_in, play_anns_day, refusal, sign_up, sign_up_many, with_server,
+}
+
+test "exclusions are listed by name, outlast a restart and can be undone" with scenarios {
+  with_server(() => {
+    ann = play_anns_day()
+    expect ann.get("/exclusions").body == `{"accounts":[]}`
+
+    _ = sign_up("al")
+    exclude(ann, "SCOUT")
+    expect ann.get("/exclusions").body == `{"accounts":["Scout"]}`
+
+    exclude(ann, "al Scout Bo")
+    power_loss()
+    start([])
+    expect exclusions_of(ann) == "Bo Scout al" and exclusions_of(log_in("Bo")) == ""
+
+    expect ann.delete("/exclusions/scout").status() == 204
+    expect refusal(ann.delete("/exclusions/scout")) == "404 not_found"
+    expect refusal(log_in("Cy").delete("/exclusions/Bo")) == "404 not_found"
+    expect exclusions_of(ann) == "Bo al"
+  })
+}
+
+test "an unknown name, the reader's own and a stranger are refused" with scenarios {
+  with_server(() => {
+    ann = play_anns_day()
+    expect refusal(ann.put("/exclusions/Nobody", "")) == "404 not_found"
+    expect refusal(ann.put("/exclusions/Ann", "")) == "409 self_exclusion"
+    for name in ["Loud", "Ann", "Nobody"] {
+      expect refusal(ann.delete("/exclusions/{name}")) == "404 not_found"
+    }
+
+    expect anonymous().get("/exclusions").status() == 401
+    expect anonymous().put("/exclusions/Scout", "").status() == 401
+    expect anonymous().delete("/exclusions/Scout").status() == 401
+    expect stored_rows("exclusions").is_empty()
+  })
+}
+
+test "the name of an excluded account isn't logged" with scenarios {
+  with_server(() => {
+    (ann, _) = (sign_up("ann"), sign_up("bothersome"))
+    since = checkpoint()
+    exclude(ann, "bothersome")
+    for status in [204, 404] {
+      expect ann.delete("/exclusions/bothersome").status() == status
+    }
+
+    expect since.places_reached("bothersome") == []
+  })
+}
+
+test "exclusions end when their reader leaves, and don't pass to whoever takes a name"
+    with scenarios {
+  with_server(() => {
+    ann = play_anns_day()
+    exclude(ann, "Scout Loud")
+    expect log_in("Scout").delete("/me").status() == 204
+    _ = sign_up("Scout")
+    expect exclusions_of(ann) == "Loud" and ann.delete("/exclusions/Scout").status() == 404
+
+    expect ann.delete("/me").status() == 204
+    expect exclusions_of(sign_up("Ann")) == ""
+    wait(1m)
+    expect stored_rows("exclusions").is_empty()
+  })
+}
+
+test "edits of one reader's exclusions at the same time are all kept" with scenarios {
+  with_server(() => {
+    ann = sign_up("ann")
+    for name in ["bo", "cy", "di"] { _ = sign_up(name) }
+    exclude(ann, "di")
+    statuses = simulate(only: [], () => tasks.map_index(3, i => match i {
+      0 => ann.put("/exclusions/bo", "").status()
+      1 => ann.put("/exclusions/cy", "").status()
+      else => ann.delete("/exclusions/di").status()
+    }))
+
+    expect statuses == [204, 204, 204] and exclusions_of(ann) == "bo cy"
+  })
+}
+
+test "1,000 accounts can be excluded, and one that has left takes up no room" with scenarios {
+  set_time_limit(120s)
+  with_server(() => {
+    ann = play_anns_day()
+    names = List.filled_by(1_000, i => i.zero_pad(64))
+    _ = sign_up_many(names)
+    exclude(ann, names.join(" "))
+
+    exclude(ann, names[0])
+    expect refusal(ann.put("/exclusions/Scout", "")) == "409 too_many_exclusions"
+    expect refusal(ann.put("/exclusions/Ann", "")) == "409 self_exclusion"
+    expect exclusions_of(ann) == names.join(" ")
+
+    expect log_in(names[0]).delete("/me").status() == 204
+    exclude(ann, "Scout")
+    expect refusal(ann.put("/exclusions/Loud", "")) == "409 too_many_exclusions"
+    expect exclusions_of(ann) == "{names[1..].join(" ")} Scout"
+  })
+}
