@@ -11,6 +11,7 @@ import ./candidates { Candidates }
 import ./comparison
 import ./coverage
 import ./drafts
+import ./exclusions
 import ./follows { Followed }
 import ./history { History }
 import ./links { Link }
@@ -43,6 +44,7 @@ type Month {
   reader: Text,
   wanted: Preferences,
   follows: List<Followed>,
+  excluded: Set<Text>,
 }
   claim every story in @stories { story.ends_by(@period.end) }
 
@@ -67,6 +69,7 @@ fn Month.load(state: State, directory: Members, viewer: Viewer, period: Period) 
     reader: error.found(directory.get(viewer.id())).name,
     wanted,
     follows: follows.of(state, directory, viewer),
+    excluded: Set.of(exclusions.of(state, directory, viewer)),
   }
 }
 
@@ -95,10 +98,12 @@ fn Month.candidates(self) -> Candidates {
 fn Month.wishes(self) -> Wishes {
   claim result.reader == @reader and result.pinned == @pins() and result.followed == @current_list()
   claim result.daily_limit == @wanted.daily_limit and result.max_accounts == 1_000
+  claim result.excluded == @excluded
 
   Wishes {
     reader: @reader,
     pinned: @pins(),
+    excluded: @excluded,
     followed: @current_list(),
     daily_limit: @wanted.daily_limit,
     max_accounts: follows.max_follows,

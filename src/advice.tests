@@ -1,7 +1,7 @@
-import server/scenarios { Reply, TestClient, day, move_clock, wait }
+import server/scenarios { Reply, TestClient, day, kill, move_clock, start, wait }
 import ./helpers {
   list_all, list_one, names_at, play_anns_day, draft_of, log_in, pin, post_link, sign_up,
-  start_following, with_server,
+  start_following, with_server, exclude, exclusions_of,
 }
 
 // Ann reads about law, and follows Echo, Gossip and Slow. Scout is first with every story on law,
@@ -341,5 +341,84 @@ test "just ten accounts are offered, though more tie with the tenth" with scenar
     for i in reverse 0..12 { _ = post_link(sign_up("m{i.zero_pad(2)}"), "{i}") }
     start_following(ann, "m11")
     expect names_at(ann.get("/draft"), "could_add") == "m11 m00 m01 m02 m03 m04 m05 m06 m07 m08"
+  })
+}
+
+// Returns each suggested account with its gain.
+fn gains(reader: TestClient) -> Text {
+  reply = json.decode<SuggestionResponse>(reader.get("/suggestion").body)
+  reply.accounts.map(it => "{it.account} {it.gain}").join(", ")
+}
+
+test "the next best takes an excluded account's place, for that reader alone" with scenarios {
+  with_server(() => {
+    ann = play_anns_day()
+    expect exclusions_of(ann) == "" and suggested_accounts(ann) == ["Pat", "Scout"]
+    exclude(ann, "Scout Scout")
+
+    for is_restarted in [false, true] {
+      if is_restarted {
+        kill()
+        start([])
+      }
+
+      expect exclusions_of(ann) == "Scout" and gains(ann) == "Pat 1000, Bo 1666"
+      expect totals_at(ann.get("/suggestion"), "suggested") == (2, 3, 3, 3, 2_666)
+      expect totals_at(ann.get("/suggestion"), "current") == (3, 5, 5, 3, 2_666)
+      expect compared(ann, "limit=50") == ["p same", "c same", "a same"]
+
+      bo = log_in("Bo")
+      expect exclusions_of(bo) == "" and suggested_accounts(bo) == ["Loud", "Scout", "Pat"]
+    }
+  })
+}
+
+test "an excluded follow isn't suggested, but is still followed and judged" with scenarios {
+  with_server(() => {
+    ann = play_anns_day()
+    follows_before = ann.get("/follows").body
+    exclude(ann, "Scout Bo")
+    expect exclusions_of(ann) == "Bo Scout" and suggested_accounts(ann) == ["Pat", "Cy"]
+    expect totals_at(ann.get("/suggestion"), "suggested") == (2, 3, 3, 3, 1_973)
+    expect compared(ann, "limit=50") == ["p same", "c later", "a later"]
+
+    expect ann.get("/follows").body == follows_before
+    expect verdict_on(ann, "Bo") == "lost 0, delayed 2" and redundant_follows(ann) == ["Cy"]
+
+    expect ann.delete("/exclusions/Scout").status() == 204
+    expect suggested_accounts(ann) == ["Pat", "Scout"]
+    story = post_link(log_in("Bo"), "h").text_at("story")
+    expect ann.get("/timeline").text_at("stories.0.story") == story
+  })
+}
+
+test "an excluded account's post still gives a story its topic and its start" with scenarios {
+  with_server(() => {
+    ann = play_anns_day()
+    expect ann.put("/preferences", `{"topics":["law"],"daily_limit":20}`).status() == 204
+    _ = post_link(log_in("Loud"), "law", ["law"])
+    move_clock(3h)
+    _ = post_link(log_in("Bo"), "law")
+    expect suggested_accounts(ann) == ["Pat", "Loud"]
+
+    exclude(ann, "Loud")
+    expect gains(ann) == "Pat 0, Bo 666"
+  })
+}
+
+test "an account that's both pinned and excluded is suggested until it's unpinned" with scenarios {
+  is_pinned_first = each(false, true)
+  with_server(() => {
+    ann = play_anns_day()
+    if is_pinned_first { pin(ann, "Scout") }
+    exclude(ann, "Scout")
+    if not is_pinned_first { pin(ann, "Scout") }
+
+    expect exclusions_of(ann) == "Scout" and gains(ann) == "Pat 1000, Scout 2000"
+    expect ann.get("/suggestion").json_at("accounts.1.pinned") == "true"
+    expect ann.get("/comparison").json_at("suggested") == `["Pat","Scout"]`
+
+    start_following(ann, "Scout")
+    expect suggested_accounts(ann) == ["Pat", "Bo"]
   })
 }

@@ -9,12 +9,16 @@ import ./period { day_count }
 import ./replay { Story }
 
 pub data Wishes {
-  reader: Text,  // Their own account is never suggested.
-  pinned: List<Text>,
+  reader: Text,        // Their own account is never suggested.
+  pinned: List<Text>,  // These are kept, even if they're excluded too.
+  excluded: Set<Text>,
   followed: Set<Text>,  // These win ties, so that a reader isn't told to switch for nothing.
   daily_limit: Int,
   max_accounts: Int,
 }
+
+// Whether the account is never added to the reader's list, whatever it would bring.
+fn Wishes.rules_out(self, account: Str) -> Bool { account == @reader or @excluded.has(account) }
 
 // `gain` is the coverage that the account added to those before it on the list.
 pub data Pick { account: Text, gain: Int, posts: DailyPosts }
@@ -182,7 +186,7 @@ fn Lineup.best_bid(self, candidates: Map<Text, Candidate>, wishes: Wishes) -> Bi
   // The winner fits, and adds what it says.
   claim if result is some(winner) {
     candidates.get(winner.account) is some(candidate)
-      and winner.account != wishes.reader
+      and not wishes.rules_out(winner.account)
       and fits(candidate, @posts, wishes.daily_limit)
       and winner.gain == new_coverage(candidate.offers, @points) > 0
       and winner.posts == candidate.posts.sum()
@@ -190,7 +194,7 @@ fn Lineup.best_bid(self, candidates: Map<Text, Candidate>, wishes: Wishes) -> Bi
 
   // No account that fits ranks higher.
   claim every name, rival in candidates {
-    if name != wishes.reader
+    if not wishes.rules_out(name)
         and fits(rival, @posts, wishes.daily_limit)
         and new_coverage(rival.offers, @points) > 0 {
       result is some(winner)
@@ -208,7 +212,7 @@ fn Lineup.best_bid(self, candidates: Map<Text, Candidate>, wishes: Wishes) -> Bi
 
     invariant every name, rival in candidates {
       if not _rest.has(name)
-          and name != wishes.reader
+          and not wishes.rules_out(name)
           and fits(rival, @posts, wishes.daily_limit)
           and new_coverage(rival.offers, @points) > 0 {
         best is some(leader)
@@ -216,7 +220,7 @@ fn Lineup.best_bid(self, candidates: Map<Text, Candidate>, wishes: Wishes) -> Bi
       }
     }
 
-    if account == wishes.reader or not @has_room_for(candidate, wishes.daily_limit) { continue }
+    if wishes.rules_out(account) or not @has_room_for(candidate, wishes.daily_limit) { continue }
     gain = @gain_from(candidate)
     if gain == 0 { continue }
 
@@ -266,10 +270,13 @@ spec fn post_count(account: Text, among: Candidates) -> Int {
 }
 
 spec fn may_add(account: Text, list: [Text], among: Candidates, wishes: Wishes) -> Bool {
-  account != wishes.reader and gain_by(account, list, among) > 0 and every day in 0..day_count {
-    among.posts_on(day, [account]) == 0
-      or among.posts_on(day, list + [account]) <= wishes.daily_limit
-  }
+  account != wishes.reader
+    and not wishes.excluded.has(account)
+    and gain_by(account, list, among) > 0
+    and every day in 0..day_count {
+      among.posts_on(day, [account]) == 0
+        or among.posts_on(day, list + [account]) <= wishes.daily_limit
+    }
 }
 
 // Where an account stands in a round.

@@ -8,10 +8,12 @@ fn suggested(
   pinned: Str = "",
   followed: Str = "",
   max_accounts: Int = 10,
+  excluded: Str = "",
 ) -> Text {
   wishes = Wishes {
     reader: "me",
     pinned: list_of(pinned).keys(),
+    excluded: list_of(excluded),
     followed: list_of(followed),
     daily_limit,
     max_accounts,
@@ -67,11 +69,19 @@ test "the reader's own account is passed over" {
   expect suggested([story([("me", 0), ("ann", 6)])]) == "ann:500"
 }
 
+test "an excluded account is passed over, though delay still counts from its post" {
+  stories = [story([("fast", 0), ("slow", 6)])]
+  expect suggested(stories, followed: "fast", excluded: "fast silent") == "slow:500"
+  expect suggested(stories, excluded: "fast slow") == ""
+  expect suggested(loud_and_quiet(), daily_limit: 4, excluded: "quiet") == "loud:2000"
+}
+
 // Returns the accounts that could be added to the list, each with its gain and the days over.
 fn additions(stories: [Story], list: Str = "", followed: Str = "", count: Size = 10) -> Text {
   wishes = Wishes {
     reader: "me",
     pinned: [],
+    excluded: Set(),
     followed: list_of(followed),
     daily_limit: 1,
     max_accounts: 0,

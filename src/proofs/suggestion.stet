@@ -111,7 +111,7 @@ spec fn has_accurate_bid(lineup: Lineup, account: Text, among: Candidates, wishe
   gain == gain_by(account, list, among)
     and candidate.posts.sum() == post_count(account, among)
     and may_add(account, list, among, wishes)
-      == (account != wishes.reader
+      == (not wishes.rules_out(account)
         and gain > 0
         and fits(candidate, lineup.posts, wishes.daily_limit))
 }
