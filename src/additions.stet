@@ -77,7 +77,7 @@ fn Lineup.bids(self, candidates: Map<Text, Candidate>, wishes: Wishes) -> List<B
   claim every bid in result { @is_bid_of(bid, candidates, wishes) }
   claim result.all_distinct(bid => bid.account)
   claim every name, rival in candidates {
-    if name != wishes.reader and new_coverage(rival.offers, @points) > 0 {
+    if not wishes.rules_out(name) and new_coverage(rival.offers, @points) > 0 {
       any bid in result { bid.account == name }
     }
   }
@@ -89,7 +89,7 @@ fn Lineup.bids(self, candidates: Map<Text, Candidate>, wishes: Wishes) -> List<B
     }
 
     gain = @gain_from(candidate)
-    if account == wishes.reader or gain == 0 { continue }
+    if wishes.rules_out(account) or gain == 0 { continue }
 
     is_followed = wishes.followed.has(account)
     bids.push(Bid { account, gain, posts: candidate.posts.sum(), is_followed })
@@ -101,7 +101,7 @@ fn Lineup.bids(self, candidates: Map<Text, Candidate>, wishes: Wishes) -> List<B
 spec fn Lineup.is_bid_of(self, bid: Bid, candidates: Map<Text, Candidate>, wishes: Wishes) -> Bool {
   candidates.get(bid.account) is some(candidate)
     and bid.standing() == @standing_of(bid.account, candidate)
-    and bid.account != wishes.reader
+    and not wishes.rules_out(bid.account)
     and bid.gain > 0
     and bid.posts >= 0
     and bid.is_followed == wishes.followed.has(bid.account)
@@ -143,7 +143,9 @@ pub spec fn are_best_additions(
 }
 
 spec fn would_add(account: Text, list: [Text], among: Candidates, wishes: Wishes) -> Bool {
-  account != wishes.reader and gain_by(account, list, among) > 0
+  account != wishes.reader
+    and not wishes.excluded.has(account)
+    and gain_by(account, list, among) > 0
 }
 
 spec fn is_addition_to(

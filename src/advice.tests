@@ -422,3 +422,47 @@ test "an account that's both pinned and excluded is suggested until it's unpinne
     expect suggested_accounts(ann) == ["Pat", "Bo"]
   })
 }
+
+test "a draft isn't offered an excluded account, which can still be listed and switched to"
+    with scenarios {
+  with_server(() => {
+    ann = play_anns_day()
+    exclude(ann, "Scout")
+    expect could_add(ann.get("/draft")) == "Loud 3000 3 1, Bo 1666 2 0, Cy 973 2 0"
+
+    expect ann.put("/draft", `{"from":"suggestion"}`).status() == 204
+    expect draft_of(ann) == "Bo Pat" and names_at(ann.get("/draft"), "could_add") == "Loud"
+
+    list_one(ann, "Scout")
+    expect totals_at(ann.get("/draft"), "draft") == (3, 5, 5, 4, 4_000)
+    expect ann.post("/draft/switch", "").body == `{"added":["Scout"],"dropped":["Cy"]}`
+    expect exclusions_of(ann) == "Scout" and suggested_accounts(ann) == ["Pat", "Bo"]
+  })
+}
+
+test "ten accounts are still offered when some of the best are excluded" with scenarios {
+  with_server(() => {
+    ann = play_anns_day()
+    newcomers = List.filled_by(10, i => "N{(i + 1).zero_pad(2)}")
+    for name in newcomers { _ = post_link(sign_up(name), name) }
+    expect names_at(ann.get("/draft"), "could_add") == "Loud Scout {newcomers[..8].join(" ")}"
+
+    exclude(ann, "Loud Scout N01")
+    expect names_at(ann.get("/draft"), "could_add") == "{newcomers[1..].join(" ")} Bo"
+    expect suggested_accounts(ann) == ["Pat", "N02", "N03"]
+  })
+}
+
+test "whoever takes an excluded account's name is offered as anyone is" with scenarios {
+  with_server(() => {
+    ann = play_anns_day()
+    exclude(ann, "Scout Loud")
+    expect log_in("Scout").delete("/me").status() == 204
+    newcomer = sign_up("Scout")
+    for page in ["n", "o"] { _ = post_link(newcomer, page) }
+
+    expect exclusions_of(ann) == "Loud"
+    expect could_add(ann.get("/draft")).split_text(", ").has("Scout 2000 2 0")
+    expect not names_at(ann.get("/draft"), "could_add").contains("Loud")
+  })
+}
