@@ -5,7 +5,8 @@ import random
 import time
 import server/scenarios { TestClient, checkpoint, move_clock }
 import ./helpers {
-  list_all, list_one, log_in, pin, post_link, sign_up, start_following, with_server,
+  exclusions_of, list_all, list_one, log_in, names_at, pin, post_link, sign_up, start_following,
+  with_server,
 }
 
 const names: List<Text> = ["ann", "bo", "cy", "di", "ed", "flo"]
@@ -16,7 +17,7 @@ const day_ms = 86_400_000
 data Post { account: Text, page: Int, topics: List<Text>, at: Int }
 data Arrival { page: Int, at: Int, via: Text? }
 
-// `follows` and `pins` are in the order of their names, and `listed` may have repeats.
+// `follows` and `pins` are in the order of their names, and the other lists may have repeats.
 data Reader {
   name: Text,
   topics: List<Text> = [],
@@ -24,6 +25,7 @@ data Reader {
   follows: List<Text> = [],
   pins: List<Text> = [],
   listed: List<Text> = [],
+  excluded: List<Text> = [],
   timeline: List<Arrival> = [],
 }
 
@@ -66,6 +68,7 @@ fn World.replace_member(edit self, name: Str) {
     if reader.name == name { reader = Reader { name } }
     reader.unfollow(name)
     reader.listed.retain(account => account != name)
+    reader.excluded.retain(account => account != name)
     for edit arrival in reader.timeline {
       if arrival.via == name { arrival.via = none }
     }
@@ -125,7 +128,8 @@ fn World.gain(self, name: Text, list: [Text], reader: Reader) -> Int {
 // Returns the accounts that would add something to the list, best first.
 fn World.ranked(self, list: [Text], reader: Reader) -> List<Text> {
   gain = Map.of(names, name => (name, @gain(name, list, reader)))
-  names.filter(name => name != reader.name and gain[name] > 0).sorted_by(name => {
+  wanted = names.filter(name => name != reader.name and not reader.excluded.has(name))
+  wanted.filter(name => gain[name] > 0).sorted_by(name => {
     (-F64(gain[name]) / F64(@posts_by([name]).size), -gain[name], not reader.follows.has(name))
   })
 }
@@ -199,6 +203,20 @@ fn play_preferences(edit reader: Reader, edit rng: random.Rng, client: TestClien
   expect client.put("/preferences", body.finish()).status() == 204
 }
 
+// Excludes any account, even a pin or the reader's own, or undoes that.
+fn play_exclusion(edit reader: Reader, edit rng: random.Rng, client: TestClient) {
+  account = names[rng.below(names.size)]
+  if rng.below(3) == 0 {
+    status = if reader.excluded.has(account) { 204 } else { 404 }
+    expect client.delete("/exclusions/{account}").status() == status
+    return reader.excluded.retain(name => name != account)
+  }
+
+  is_own = account == reader.name
+  expect client.put("/exclusions/{account}", "").status() == if is_own { 409 } else { 204 }
+  if not is_own { reader.excluded.push(account) }
+}
+
 fn play_draft(edit world: World, edit rng: random.Rng, client: TestClient, who: Int) {
   world.start = period_start()
   suggested = world.suggest(world.readers[who])
@@ -242,7 +260,8 @@ fn play_switch(edit reader: Reader, client: TestClient) {
 fn period_start() -> Int { (checkpoint().at / day_ms - 30) * day_ms }
 
 // Posts come in bursts, and a long gap partway through puts the first of them before the period.
-// Meanwhile, readers change their follows, preferences and drafts, and now and then one leaves.
+// Meanwhile, readers change their follows, preferences, drafts and exclusions, and now and then one
+// leaves.
 fn play_month(edit rng: random.Rng) -> World {
   var people = names.map(name => sign_up(name))
   var world = World { readers: names.map(name => Reader { name }) }
@@ -263,6 +282,10 @@ fn play_month(edit rng: random.Rng) -> World {
     play_post(edit world, edit rng, people[poster], names[poster], page)
 
     (who, other) = (rng.below(names.size), rng.below(names.size))
+    if rng.below(3) == 0 {
+      play_exclusion(edit world.readers[who], edit rng, people[who])
+    }
+
     match rng.below(40) {
       0 => {
         password = json.object().put("password", "{names[who]} password").finish()
@@ -380,6 +403,18 @@ fn check_two_switches(client: TestClient) {
   expect client.get("/follows").body == before
 }
 
+// This asks the model only whom the reader has excluded and pinned.
+fn check_exclusions(reader: Reader, client: TestClient) {
+  excluded = names.filter(name => reader.excluded.has(name))
+  expect exclusions_of(client) == excluded.join(" ")
+
+  suggested = names_at(client.get("/suggestion"), "accounts")
+  offered = names_at(client.get("/draft"), "could_add")
+  for name in excluded {
+    expect suggested.words().has(name) == reader.pins.has(name) and not offered.words().has(name)
+  }
+}
+
 data Verdict is Json {
   account: Text,
   pinned: Bool,
@@ -494,6 +529,7 @@ test "the server's timelines and advice agree with a plain model" with scenarios
       check_finds(reader, client, Moment.from_ms(world.start))
       check_suggestion(world, reader, client)
       check_draft(world, reader, client)
+      check_exclusions(reader, client)
       for of_draft in [false, true] {
         check_redundancy(world, reader, client, of_draft)
         check_comparison(world, reader, client, of_draft, edit rng)
