@@ -9,7 +9,8 @@ from concurrent.futures import ThreadPoolExecutor
 
 sys.dont_write_bytecode = True
 sys.path.insert(0, os.path.join(os.path.dirname(os.path.abspath(__file__)), "../test"))
-from load import MAX_FOLLOWS, TOPICS, Member, check_advice, check_draft, follow, join, start
+from load import MAX_FOLLOWS, TOPICS, Member, follow, join, start
+from load import check_advice, check_draft, check_exclusions
 
 STRANGERS, POSTS_EACH = 5_000, 200
 
@@ -41,6 +42,7 @@ def main():
         check_advice(reader, 1)
         copying, longest_write = check_draft(reader, strangers[-MAX_FOLLOWS:])
         assert longest_write < copying / 2, "copying the suggestion held up another writer"
+        check_exclusions(reader, strangers)
     finally:
         server.kill()
         server.wait()

@@ -1,5 +1,5 @@
 #!/bin/sh
-# Runs test/load.py with the most follows and followers that are allowed, and half a million posts.
+# Runs test/load.py with the most follows, followers and exclusions, and half a million posts.
 # Start it in an empty folder, with the program's path in PROGRAM and a free port in PORT.
 set -e
 exec "$(dirname "$0")/../test/load.py" 10001 50

@@ -13,7 +13,7 @@ import time
 from concurrent.futures import ThreadPoolExecutor
 
 MEMBERS, POSTS_EACH = map(int, sys.argv[1:] or (60, 200))
-MAX_FOLLOWS = 1_000
+MAX_FOLLOWS = MAX_EXCLUSIONS = 1_000
 TOPICS = [f"{i}".rjust(50, "t") for i in range(100)]
 
 
@@ -75,6 +75,10 @@ def post(member):
             member.call("POST", "/posts", body, 201)
 
 
+def names_in(entries):
+    return [entry["account"] for entry in entries]
+
+
 def check_advice(reader, follow_count):
     with reader:
         reader.call("PUT", "/preferences", {"topics": TOPICS, "daily_limit": 10_000}, 204)
@@ -108,15 +112,39 @@ def check_draft(reader, accounts):
 
         names, follows = sorted(account.name for account in accounts), reader.call("GET", "/follows")
         reader.timed("PUT", "/draft", {"accounts": names}, 204)
-        assert [entry["account"] for entry in reader.timed("GET", "/draft")["accounts"]] == names
+        assert names_in(reader.timed("GET", "/draft")["accounts"]) == names
         assert len(reader.timed("GET", "/redundancy?list=draft")["follows"]) == len(names)
         assert reader.timed("GET", "/comparison?list=draft&limit=200")["suggested"] == names
 
         reader.timed("POST", "/draft/switch")
-        assert [entry["account"] for entry in reader.call("GET", "/follows")["follows"]] == names
+        assert names_in(reader.call("GET", "/follows")["follows"]) == names
         reader.timed("POST", "/draft/switch")
         assert reader.call("GET", "/follows") == follows
         return waits
+
+
+# Excludes half of the accounts, or as many as are allowed, starting with those that are suggested.
+def check_exclusions(reader, accounts):
+    with reader:
+        best = names_in(reader.call("GET", "/suggestion")["accounts"])
+        ranked = list(dict.fromkeys(best + [account.name for account in accounts]))
+        names = ranked[: min(len(ranked) // 2, MAX_EXCLUSIONS)]
+        for name in names:
+            reader.call("PUT", f"/exclusions/{name}", status=204)
+        reader.timed("DELETE", f"/exclusions/{names[0]}", status=204)
+        reader.timed("PUT", f"/exclusions/{names[0]}", status=204)
+        assert reader.timed("GET", "/exclusions")["accounts"] == sorted(names)
+
+        suggested = sorted(names_in(reader.timed("GET", "/suggestion")["accounts"]))
+        assert suggested and set(suggested).isdisjoint(names)
+        assert sorted(reader.timed("GET", "/comparison?limit=200")["suggested"]) == suggested
+        reader.timed("PUT", "/draft", {"from": "suggestion"}, 204)
+        assert names_in(reader.call("GET", "/draft")["accounts"]) == suggested
+
+        reader.call("PUT", "/draft", {"accounts": []}, 204)
+        offered = names_in(reader.timed("GET", "/draft")["could_add"])
+        assert len(offered) == 10 and set(offered).isdisjoint(names)
+        return sorted(names)
 
 
 def main():
@@ -140,11 +168,14 @@ def main():
         timeline = check_advice(reader, len(followed))
         assert timeline["stories"][0]["link"] == link
         check_draft(reader, posters[-MAX_FOLLOWS:])
+        excluded = check_exclusions(reader, posters)
 
         server.kill()
         server.wait()
         server = start()
         assert check_advice(reader, len(followed)) == timeline
+        with reader:
+            assert reader.call("GET", "/exclusions")["accounts"] == excluded
 
         server.terminate()
         assert server.wait(30) == 0, "the server didn't stop cleanly"
