@@ -60,6 +60,12 @@ fn Month.load(state: State, directory: Members, viewer: Viewer, period: Period) 
       and follows.are_follows_of(viewer.id(), result.follows, state, directory)
   }
 
+  claim if succeeds {
+    every name: Text {
+      result.excluded.has(name) == exclusions.has_name(name, state, directory, viewer)
+    }
+  }
+
   claim fails == (directory.get(viewer.id()) is none)
 
   wanted = preferences.of(state, viewer)
@@ -111,6 +117,8 @@ fn Month.wishes(self) -> Wishes {
 }
 
 fn Month.suggested_list(self) -> List<Text> {
+  claim every account in @excluded { result.has(account) == @pins().has(account) }
+
   suggestion.suggest(@candidates(), @wishes()).map(pick => pick.account)
 }
 
@@ -220,6 +228,9 @@ fn Month.suggestion(self) -> SuggestionResponse {
 
   claim if result.list().has(@reader) { @pins().has(@reader) }
 
+  // An excluded account is there just if the reader has pinned it.
+  claim every account in @excluded { result.list().has(account) == @pins().has(account) }
+
   // No day is over the reader's limit unless the reply says so, and then their pins alone pass it.
   claim result.over_limit == any day in 0..day_count {
     @candidates().posts_on(day, result.list()) > @wanted.daily_limit
@@ -306,6 +317,7 @@ fn Month.judge(self, draft: [Text]) -> DraftResponse {
 
   claim result.days_over == @candidates().count_days_over(draft, @wanted.daily_limit)
   claim suggestion.are_best_additions(result.could_add, draft, @candidates(), @wishes(), 10)
+  claim every addition in result.could_add { not @excluded.has(addition.account) }
 
   (among, pins, current) = (@candidates(), Set.of(@pins()), @current_list())
   DraftResponse {

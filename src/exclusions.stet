@@ -20,17 +20,46 @@ const max_exclusions = 1_000
 
 // Returns the names of the accounts that the reader has excluded, in order.
 pub fn of(state: State, directory: Members, viewer: Viewer) -> List<Text> {
+  claim every name: Text { result.has(name) == has_name(name, state, directory, viewer) }
+  claim result.is_sorted()
+
   accounts.names_of(ids_of(state, directory, viewer), directory)
 }
 
 // Leaves out any account that has left.
 fn ids_of(state: State, directory: Members, viewer: Viewer) -> Set<Text> {
+  claim every account: Text {
+    result.has(account)
+      == (is_stored(account, state, viewer) and directory.get(account) is not none)
+  }
+
   stored = state.exclusions.get(viewer.id()) else return Set()
   Set.of(viewer.open(stored).accounts).filter(account => directory.get(account) is not none)
 }
 
+// Whether the reader has excluded the member who has that name now.
+pub spec fn has_name(name: Text, state: State, directory: Members, viewer: Viewer) -> Bool {
+  any account: Text {
+    is_stored(account, state, viewer) and directory.get(account)?.name == name
+  }
+}
+
+spec fn is_stored(account: Text, state: State, viewer: Viewer) -> Bool {
+  state.exclusions.row(viewer.id()) is some(stored)
+    and viewer.sees(stored) is some(exclusions)
+    and exclusions.accounts.has(account)
+}
+
 // Replaces the reader's exclusions.
 fn save(edit state: State, reader: Str, excluded: Set<Text>) {
+  claim fails == (excluded.has(reader) or excluded.size > 1_000)
+  claim if succeeds {
+    state.exclusions.row(reader) == Private(reader, Exclusions { accounts: excluded.keys() })
+  }
+
+  // No follow, pin, draft, post or timeline changes.
+  claim identical(state, State { ..old state, exclusions: state.exclusions })
+
   if excluded.has(reader) {
     fail error.conflict("You can't exclude yourself.", code: "self_exclusion")
   }

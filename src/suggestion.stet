@@ -41,6 +41,11 @@ pub fn suggest(among: Candidates, wishes: Wishes) -> List<Pick> {
   claim result.sum(pick => pick.gain)
     == coverage.coverage_of(among.stories, names_of(result), among.period.start)
 
+  // An excluded account is there only if the reader has pinned it.
+  claim every account in names_of(result) {
+    if wishes.excluded.has(account) { wishes.pinned.has(account) }
+  }
+
   // A day is over the limit only by the pinned accounts' own posts.
   claim every day in 0..day_count {
     among.posts_on(day, names_of(result))
