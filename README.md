@@ -65,8 +65,13 @@ Bodies are JSON. All but `/join`, `/login` and `/healthz` need the token.
 | `GET /draft` | Its `accounts`, totals for the `current` and `draft` lists, and on how many days it's over your limit (`days_over`). `could_add` has the ten best accounts to add, each with its `gain`, its `posts` and the `days_over` with it |
 | `GET /comparison?list=draft`, `GET /redundancy?list=draft` | The same advice, with your draft in place of the suggested list or of your follows |
 | `POST /draft/switch` | Makes your follows exactly your draft, and returns the names `added` and `dropped`. Your former follows become what's listed, so switching again goes back |
+| `GET /exclusions`, `PUT /exclusions/:name`, `DELETE /exclusions/:name` | The `accounts` that you don't want suggested, up to 1,000 |
 
 Your *draft* is a list to try out: the accounts that you've listed, plus your pins.
+
+The suggestion and `could_add` pass over an account that you've *excluded*, and take the next best. You
+can still follow it or list it. A pin outranks an exclusion, so unpin an account to stop it being
+suggested.
 
 A story that first reached you by your own post last month is your *find*. You have it under every
 list, so only an account that posted it before you gets any credit for it.
@@ -82,10 +87,10 @@ order of posts.
 
 **The advice,** from the stored rows to the record that's sent as the reply:
 - It's worked out from just the stories that were posted or reposted in the period, each once, with
-  all of their posts so far by members who haven't left, and from the reader's own follows, pins and
-  preferences. A story counts as one that the reader already had just if their timeline had it before
-  the period, and as their own find just if it came there by their own post during the period. The
-  period starts at a UTC midnight, 30 days before today.
+  all of their posts so far by members who haven't left, and from the reader's own follows, pins,
+  preferences and exclusions. A story counts as one that the reader already had just if their timeline
+  had it before the period, and as their own find just if it came there by their own post during the
+  period. The period starts at a UTC midnight, 30 days before today.
 - (1) A list's coverage is the sum of what its stories earn, and a new story on topic earns what its
   earliest carry on the list is worth, unless the reader had found it by then. Coming sooner never
   earns less. That goes for both totals and for each `gain`, and the gains add up to the suggested
@@ -97,9 +102,12 @@ order of posts.
 - (3) The suggested list starts with every pinned account.
 - (4) On each day, the suggested accounts' posts add up to no more than the limit, or than the pinned
   accounts' own if that's more. `over_limit` is true exactly when some day is over.
-- (5) Each account after the pins isn't the reader's or already on the list, fits the limit, and adds
-  some coverage. No other such account would have added more per post, and ties go as NOTES.md says.
-  The list ends just when there's none left, or at 1,000 accounts.
+- (5) Each account after the pins isn't the reader's, excluded or already on the list, fits the limit,
+  and adds some coverage. No other such account would have added more per post, and ties go as NOTES.md
+  says. The list ends just when there's none left, or at 1,000 accounts.
+- (15) An excluded account is on the suggested list just if it's pinned, and is never in `could_add`.
+  The excluded accounts are just the members that the reader has saved as such, other than any who have
+  left.
 - (9) An account that only posted the reader's finds, and never before they did, is redundant and
   gains nothing. No find is counted as lost.
 - Given two lists, the comparison has every story that either would have brought in the period, with
@@ -108,8 +116,9 @@ order of posts.
   true.
 - A draft has just the members whom the reader listed or has pinned, other than any who have left. Its
   coverage and its verdicts follow (1) and (2), and each `days_over` is exact. `could_add` has only
-  accounts that aren't the reader's or on the draft and would add coverage, each once, with its exact
-  `gain` and `posts`. They're ranked as in (5), and one is left out only for ten that rank higher.
+  accounts that aren't the reader's, excluded or on the draft and would add coverage, each once, with
+  its exact `gain` and `posts`. They're ranked as in (5), and one is left out only for ten that rank
+  higher.
 
 These stop short in a few places, which are only tested: that each handler passes in today's period
 and sends that record as JSON; that no two members have one name, and no follow is listed twice or
@@ -131,11 +140,15 @@ counts, pages and reply; and that a handler passes in the reader's draft when it
 It's only tested that the second of two switches is accepted, that a switch is whole after a crash,
 what it replies, and which accounts a `PUT` or a `DELETE` saves as listed.
 
+**Saving a reader's exclusions** changes no other table. It's refused just when they'd have the reader's
+own account, or over 1,000. Which accounts a `PUT` or a `DELETE` saves is only tested, and so is that the
+comparison and a copied draft use the suggested list.
+
 **Every change to the store,** by any route or job. Each is also checked as it's saved.
 - (6) A post or an arrival has the time that it was saved, is never edited, and is deleted only once
   its member has left. The job that deletes them checks that on every call. A story never changes.
-- (7, 14) Nobody posts in another's name, or alters someone else's preferences, draft, follows or pins,
-  other than to end the follows of an account that has left.
+- (7, 14, 16) Nobody posts in another's name, or alters someone else's preferences, draft, exclusions,
+  follows or pins, other than to end the follows of an account that has left.
 - (8) When a post is saved, its story has reached its account and every follower. It reaches nobody
   else, and arrives in no other way.
 - (10) A story is added only if no other has the same link, once both are spelled by today's rules.
@@ -149,13 +162,14 @@ The compiler refuses the other library calls that add members, which package.ste
 `JOIN_CODE` and handing it to that check are only tested, as are accepting the right code and keeping
 it out of replies, logs and files.
 
-**Privacy** (7, 14). A member's preferences, their pins, whom they've listed and the `via` of their
-timeline's entries can only be read in a request that they signed in to, and only a timeline's rows can
-be copied to an index. The follows, preferences, draft and timeline entries that are looked up for a
-reader are their own. But whom they follow, whether they've saved a draft, and which stories reached
-them and when are in the tables' keys and indexes, which any code can read, and any code can test an
-exact guess at a row. So it's only tested that no reply gives those away, whether outright or by a
-count, an order or a refusal. That test doesn't cover timing, or the limit on followers (see NOTES.md).
+**Privacy** (7, 14, 16). A member's preferences, their pins, whom they've listed or excluded and the `via`
+of their timeline's entries can only be read in a request that they signed in to, and only a timeline's
+rows can be copied to an index. The follows, preferences, draft, exclusions and timeline entries that
+are looked up for a reader are their own. But whom they follow, whether they've saved a draft or
+exclusions, and which stories reached them and when are in the tables' keys and indexes, which any code
+can read, and any code can test an exact guess at a row. So it's only tested that no reply gives those
+away, whether outright or by a count, an order or a refusal. That test doesn't cover timing, or the
+limit on followers (see NOTES.md).
 
 ## What's only tested
 Besides the above: recognizing a link or a topic, that a timeline's pages leave nothing out, the
@@ -163,7 +177,8 @@ quotas, that deleting an account clears all of its rows, and keeping what was ac
 crashes, disk faults and requests at the same time.
 
 src/model.tests plays random months through the real server, in which members post, follow, pin,
-unfollow, edit drafts, switch and leave. It checks the timelines and all advice against a plain model.
+unfollow, exclude, edit drafts, switch and leave. It checks the timelines and all advice against a
+plain model.
 src/twins.tests checks the advice against the real timelines of readers who had the other lists.
 src/links.tests respells links at random, and src/join_code.tests tries to join by every route.
 
@@ -177,4 +192,4 @@ Advice reads the whole month at each request. With a million posts of different 
 (slow/flood.py), one takes about 2 s, and up to 500 MB while it runs. Only the process's limit caps
 that, and advice gets 503 when there's no room, so set it to well over twice what the rows take.
 Copying the suggestion to a draft costs as much, and other members' writes go on meanwhile.
-slow/largest.sh has the most follows and followers that are allowed.
+slow/largest.sh has the most follows, followers and exclusions that are allowed.
