@@ -81,16 +81,17 @@ and a page's `next` as `?from=`. A failure is `{"error": code, "message": text}`
 repeats an `idempotency-key` header gets the first reply.
 
 ## What's proved
-The numbers are those of the rules in NOTES.md. The proofs are about calls that return, and they
-take the server library's word for sign-in, members, tables and indexes, and the clock's for the
-order of posts.
+The numbers are those of the rules in NOTES.md. The proofs are about calls that return. They trust
+the server library for sign-in, members, tables and indexes, and the clock for the order of posts.
+A *carry* is a post or a repost, and an *arrival* is an entry in a timeline.
 
 **The advice,** from the stored rows to the record that's sent as the reply:
-- It's worked out from just the stories that were posted or reposted in the period, each once, with
-  all of their posts so far by members who haven't left, and from the reader's own follows, pins,
-  preferences and exclusions. A story counts as one that the reader already had just if their timeline
-  had it before the period, and as their own find just if it came there by their own post during the
-  period. The period starts at a UTC midnight, 30 days before today.
+- The period starts at a UTC midnight, 30 days before today.
+- The advice uses just the stories that were posted or reposted in the period, each once, with all of
+  their posts so far by members who haven't left. The follows, pins, preferences and exclusions that it
+  uses are the reader's own.
+- The reader already had a story just if it was in their timeline before the period. It's their find
+  just if it came there by their own post during the period.
 - (1) A list's coverage is the sum of what its stories earn, and a new story on topic earns what its
   earliest carry on the list is worth, unless the reader had found it by then. Coming sooner never
   earns less. That goes for both totals and for each `gain`, and the gains add up to the suggested
@@ -120,29 +121,31 @@ order of posts.
   its exact `gain` and `posts`. They're ranked as in (5), and one is left out only for ten that rank
   higher.
 
-These stop short in a few places, which are only tested: that each handler passes in today's period
-and sends that record as JSON; that no two members have one name, and no follow is listed twice or
-is the reader's own; that every find is among the period's stories, and its time is that of the
-reader's post; a reply's `period`, `topics`, `daily_limit`, `pinned`, `followed`, `posts`,
-`busiest_day` and its totals of accounts and stories; and the comparison's choice of lists, filters,
-counts, pages and reply; and that a handler passes in the reader's draft when it's asked for.
+These parts of the advice are only tested:
+- That each route uses today's period, and the draft when that's asked for, and sends the record as JSON.
+- That a copy of the suggestion has the suggested list, and that the comparison is given the right lists.
+- The comparison's filters, counts, pages and reply.
+- That no two members have one name, that no account appears twice among the follows or on the draft,
+  and that no follow is the reader's own.
+- That every find is among the period's stories, and has the time of the reader's post.
+- A reply's `period`, `topics`, `daily_limit`, `pinned`, `followed` and `busiest_day`, its `posts` other
+  than in `could_add`, and its totals of accounts and stories.
 
-**A switch,** from the stored rows to the rows that it saves:
-- (12) The reader then follows just their draft, and has listed just their former follows. A follow
-  that's on both lists stays as it was, and no pin is dropped, unpinned or made. No post, timeline or
-  preference changes.
-- It's refused just when the draft has over 1,000 accounts or a new follow has 10,000 followers, and
-  then it changes nothing.
+**The steps that save a switch, a draft and exclusions:**
+- (12) After a switch, the reader follows just their draft, and has listed just their former follows. A
+  follow that's on both lists stays as it was, and no pin is dropped, unpinned or made. No post, timeline
+  or preference changes.
+- The switch's step refuses just when the draft has over 1,000 accounts or a new follow has 10,000
+  followers, and then it changes nothing.
 - (13) Two switches that are both accepted, with nothing changed between them, leave the reader with
   the follows and pins that they had.
-- (14) Saving what a reader has listed changes no other table.
+- (14) The step that saves a draft changes nothing but drafts, and the one that saves exclusions changes
+  nothing but exclusions. Each refuses just a list that has the reader's own account, or over 1,000.
 
-It's only tested that the second of two switches is accepted, that a switch is whole after a crash,
-what it replies, and which accounts a `PUT` or a `DELETE` saves as listed.
-
-**Saving a reader's exclusions** changes no other table. It's refused just when they'd have the reader's
-own account, or over 1,000. Which accounts a `PUT` or a `DELETE` saves is only tested, and so is that the
-comparison and a copied draft use the suggested list.
+The routes around those steps are held only to the store's rules, below. So it's only tested that a
+request saves the accounts that were asked for, and changes nothing else of the reader's: for example,
+that excluding an account doesn't unfollow it. It's also only tested that the second of two switches is
+accepted, that a switch is whole after a crash, and what it replies.
 
 **Every change to the store,** by any route or job. Each is also checked as it's saved.
 - (6) A post or an arrival has the time that it was saved, is never edited, and is deleted only once
@@ -154,7 +157,8 @@ comparison and a copied draft use the suggested list.
 - (10) A story is added only if no other has the same link, once both are spelled by today's rules.
   That spelling is only tested, and so is choosing the oldest of several stored stories that match.
 
-A server that refused every write would keep those too. That valid ones are accepted is only tested.
+A server that refused every write would keep those too. It's only tested that a valid post, follow, pin
+or preference is accepted, and is saved as it was sent.
 
 **Joining** (11). A member is added only by `POST /join`, after that request has passed the check of the
 code. If there's a code, the check passes only when the request's `code` has the same SHA-256 hash.
@@ -163,13 +167,18 @@ The compiler refuses the other library calls that add members, which package.ste
 it out of replies, logs and files.
 
 **Privacy** (7, 14, 16). A member's preferences, their pins, whom they've listed or excluded and the `via`
-of their timeline's entries can only be read in a request that they signed in to, and only a timeline's
-rows can be copied to an index. The follows, preferences, draft, exclusions and timeline entries that
-are looked up for a reader are their own. But whom they follow, whether they've saved a draft or
-exclusions, and which stories reached them and when are in the tables' keys and indexes, which any code
-can read, and any code can test an exact guess at a row. So it's only tested that no reply gives those
-away, whether outright or by a count, an order or a refusal. That test doesn't cover timing, or the
-limit on followers (see NOTES.md).
+of their timeline's entries can only be read in a request that they signed in to. Of those rows, only a
+timeline's can be copied to an index. The follows, preferences, draft, exclusions and timeline entries
+that are looked up for a reader are their own.
+
+That other members never learn any of this is only tested, since the proofs leave three ways open:
+- A member's own request could copy what it reads to somewhere that others see, such as a post.
+- Any code can read the tables' keys and indexes. They show whom a member follows, whether they've saved
+  a draft or exclusions, and which stories reached them and when.
+- Any code can test an exact guess at a private row.
+
+The tests look for a reply that gives something away, whether outright or by a count, an order or a
+refusal. They don't cover timing, or the limit on followers (see NOTES.md).
 
 ## What's only tested
 Besides the above: recognizing a link or a topic, that a timeline's pages leave nothing out, the
