@@ -56,3 +56,56 @@ Five slips were planted together in a scratch copy, and `stet prove` still passe
 - Each of a draft's accounts was given to the advice twice, which would double its posts for `days_over`.
 
 README.md's wording ruled out the first two and the last, and didn't name the others as gaps.
+
+## 2027-01-09, a second look (63f3f3c)
+**One small bug was found,** and it needs the machine's clock to be set back.
+
+### The bug
+**After the clock is set back by less than a minute, a first poster is called redundant.**
+- **Input,** in a scene: Ann follows Bo and Cy, and the clock then goes back 40 s. Bo posts `/b` 5 s later,
+  and Cy posts it 20 s after him. An hour on, Ann asks for `/redundancy`.
+- **Right answer:** Bo has `delayed` 1 and isn't redundant. He was 20 s sooner, both really and by the
+  machine's clock. Rule 2 says so, and NOTES.md excuses only a clock that's set back by *over* a minute.
+- **What it did:** both posts got the time 09:00:00.102, and both accounts were redundant, though Ann's
+  timeline had `/b` via Bo.
+- **Also:** if Bo posts `/a` just before the clock goes back 40 s, and Ann asks at once, he's redundant
+  while `/a` is in her timeline by him alone. That one comes right when the clock has caught up.
+
+### What was tried
+This review looked where the one above didn't. On the built server, unless it says otherwise:
+- Data saved by the first release (7a305ed), carried through f0ac60e to this one, with links in their old
+  spellings. Nothing was lost. Older releases refused the data once it had an exclusion, and left it whole.
+- 24 kills and stops amid 16 writers, and 8 more kills soon after a launch. All 120,403 acknowledged posts
+  were kept, and 20 readers' timelines, read page by page, were exact.
+- A data folder reached through a link, and one replaced while in use. Writes then got 503.
+- Every ASCII character in each part of a link. Of 18,426 random links that were posted again as they were
+  returned, none made a second story.
+- Advice straight after a post, 1,500 times. Bad requests, which put no followed name or topic in the log.
+- A full store: logging in, reading, switching, leaving and a restart.
+- 12,000 members and a million posts, many of the same stories. Advice took under 2 s, even with 1,000 pins.
+  With eight readers asking and `STET_MEMORY=3G`, no post or login was refused. An account with 10,000
+  followers sent 200 posts, 50 at a time, in 36 s, and another member's writes waited 0.4 s at most.
+- In scenes that aren't committed: a clock that was ten days fast, and an idempotency key a day later.
+
+### For the owner to decide
+Each was seen, and is either deliberate or the server library's way. Those that matter most are first.
+1. **Behind a proxy, a stranger can keep a member from logging in,** unless `STET_BEHIND_PROXY` is set. While
+   one kept guessing Ann's password, 9 of her 10 logins got 429. With the setting, all ten worked. The log
+   names it, and README.md doesn't.
+2. **README.md promises too much for `idempotency-key`.** It says that a repeated write gets the first reply.
+   A switch that was repeated after 23 hours did, but after 25 it ran again, and so switched back. A repeated
+   `POST /join` gets 409 `taken`, and a repeated `DELETE /me` or `POST /logout` gets 401.
+3. **A suggestion can have an account that's redundant on that same list.** Cy posts `/a`, and Bo does an
+   hour later. Cy also posts `/b`, and repeats a find of Ann's. She's suggested Bo and then Cy, and switches.
+   Redundancy then says that Bo adds nothing, and the suggestion still puts him first. That follows from the
+   brief's way of building the list. Should such an account be dropped at the end?
+4. **On a full store, a switch may work and switching back may not.** Ann went from 29 follows to 5, and
+   her next switch got 507.
+5. **A leaver's private rows stay on disk for a while.** Ann's topic was still in the data folder after she
+   had left and the server had stopped. The library erases it within a day, where NOTES.md says "deleted".
+
+Smaller things:
+- The comparison's "newest first" goes by when anyone first posted a story, and the timeline's by when it
+  arrived. So a story that tops the timeline can come last in the comparison.
+- A script's repost often gets the same millisecond as the post, and then both accounts are redundant.
+- `topics` sent with a repost are dropped, with 201. `/suggestion?list=draft` ignores `list`.
