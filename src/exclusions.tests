@@ -1,7 +1,8 @@
 import tasks
 import server/scenarios { anonymous, checkpoint, power_loss, start, stored_rows, wait }
 import ./helpers {
-  exclude, exclusions_of, log_in, play_anns_day, refusal, sign_up, sign_up_many, with_server,
+  exclude, exclusions_of, follows_of, log_in, pin, play_anns_day, post_link, refusal, sign_up,
+  sign_up_many, start_following, suggestion_of, with_old_data, with_server,
 }
 
 test "exclusions are listed by name, outlast a restart and can be undone" with scenarios {
@@ -96,11 +97,73 @@ test "1,000 accounts can be excluded, and one that has left takes up no room" wi
     exclude(ann, names[0])
     expect refusal(ann.put("/exclusions/Scout", "")) == "409 too_many_exclusions"
     expect refusal(ann.put("/exclusions/Ann", "")) == "409 self_exclusion"
+    expect refusal(ann.put("/exclusions/Pat", "")) == "409 pinned"
     expect exclusions_of(ann) == names.join(" ")
 
     expect log_in(names[0]).delete("/me").status() == 204
     exclude(ann, "Scout")
     expect refusal(ann.put("/exclusions/Loud", "")) == "409 too_many_exclusions"
     expect exclusions_of(ann) == "{names[1..].join(" ")} Scout"
+  })
+}
+
+test "a pin can't be excluded, and an excluded account can be followed but not pinned"
+    with scenarios {
+  with_server(() => {
+    ann = sign_up("Ann")
+    for name in ["Bo", "Cy", "Pat"] { expect post_link(sign_up(name), name).status() == 201 }
+    start_following(ann, "Bo")
+    pin(ann, "Pat")
+    expect refusal(ann.put("/exclusions/Pat", "")) == "409 pinned" and exclusions_of(ann) == ""
+
+    exclude(ann, "Bo Cy")
+    for name in ["Bo", "Cy"] {
+      expect refusal(ann.put("/follows/{name}", `{"pinned":true}`)) == "409 excluded"
+    }
+
+    expect follows_of(ann) == "Bo Pat*"
+    start_following(ann, "Cy")
+    expect suggestion_of(ann) == "Pat"
+
+    start_following(ann, "Pat")
+    exclude(ann, "Pat")
+    expect suggestion_of(ann) == ""
+
+    expect ann.delete("/exclusions/Bo").status() == 204
+    pin(ann, "Bo")
+  })
+}
+
+test "of a pin and an exclusion at the same time, just one is accepted and saved" with scenarios {
+  with_server(() => {
+    (ann, _) = (sign_up("Ann"), sign_up("Bo"))
+    statuses = simulate(only: [], () => tasks.map_index(2, i => match i {
+      0 => ann.put("/follows/Bo", `{"pinned":true}`).status()
+      else => ann.put("/exclusions/Bo", "").status()
+    }))
+
+    expect statuses.sorted() == [204, 409]
+    expect (follows_of(ann), exclusions_of(ann))
+      == if statuses[0] == 204 { ("Bo*", "") } else { ("", "Bo") }
+  })
+}
+
+// A release that allowed both saved this. Ann and Bo had each excluded Cy and Pat, who have a post
+// each. Ann had pinned Pat, and Bo had pinned Cy and followed Pat.
+const old_data = embed "../test/pinned_and_excluded/"
+
+test "where stored data has both, the pin stays and the exclusion goes for good" with scenarios {
+  is_unfollowed = each(false, true)
+  with_old_data(old_data, () => {
+    (ann, bo) = (log_in("Ann"), log_in("Bo"))
+    expect follows_of(ann) == "Pat*" and suggestion_of(ann) == "Pat" and exclusions_of(ann) == "Cy"
+    expect follows_of(bo) == "Cy* Pat" and exclusions_of(bo) == "Pat"
+
+    start_following(ann, "Pat")
+    if is_unfollowed { expect ann.delete("/follows/Pat").status() == 204 }
+    expect exclusions_of(ann) == "Cy"
+    power_loss()
+    start([])
+    expect exclusions_of(ann) == "Cy" and suggestion_of(ann) == "Pat"
   })
 }

@@ -1,9 +1,17 @@
 // What the tests of routes share. They run the real server on a simulated network, disk and clock.
 import json { Json }
 import server/scenarios { Reply, TestClient, anonymous, as_user, move_clock, wait }
+import ./follows { Followed }
 import ./main
 
 pub fn with_server(scenario: fn()) { scenarios.run(main.main, scenario) }
+
+// Starts the server on an embedded data folder, which an earlier release saved.
+pub fn with_old_data(folder: [(Str, [u8])], scenario: fn()) {
+  paths = folder.map(((name, _)) => "data/{name}")
+  files = List.filled_by(paths.size, i => (paths[i][..], folder[i].1[..]))
+  scenarios.run(main.main, files: files, scenario)
+}
 
 pub fn sign_up(name: Str) -> TestClient { enter("/join", name) }
 
@@ -35,6 +43,12 @@ pub fn pin(reader: TestClient, name: Str) {
   expect reader.put("/follows/{name}", `{"pinned":true}`).status() == 204
 }
 
+// Returns the reader's follows, with a star after each pin.
+pub fn follows_of(reader: TestClient) -> Text {
+  followed = json.decode<List<Followed>>(reader.get("/follows").json_at("follows"))
+  followed.map(it => if it.pinned { "{it.account}*" } else { "{it.account}" }).join(" ")
+}
+
 pub fn list_one(reader: TestClient, name: Str) {
   expect reader.put("/draft/{name}", "").status() == 204
 }
@@ -61,6 +75,8 @@ pub fn names_at(reply: Reply, field: Str) -> Text {
 }
 
 pub fn draft_of(reader: TestClient) -> Text { names_at(reader.get("/draft"), "accounts") }
+
+pub fn suggestion_of(reader: TestClient) -> Text { names_at(reader.get("/suggestion"), "accounts") }
 
 pub fn refusal(reply: Reply) -> Text { "{reply.status()} {reply.text_at("error")}" }
 

@@ -1,7 +1,6 @@
 import tasks
 import server/scenarios { day, stored_rows, wait }
-import ./helpers { post_link, sign_up, with_server }
-import ./main
+import ./helpers { post_link, sign_up, with_old_data, with_server }
 
 test "a link is one story, whoever posts or reposts it and however it's spelled" with scenarios {
   with_server(() => {
@@ -124,9 +123,7 @@ fn story_and_link(reply: scenarios.Reply, at: Str = "") -> Text {
 }
 
 test "two stored stories of one page stay apart, and a new link joins the older" with scenarios {
-  paths = old_data.map(((name, _)) => "data/{name}")
-  files = List.filled_by(paths.size, i => (paths[i][..], old_data[i].1[..]))
-  scenarios.run(main.main, files: files, () => {
+  with_old_data(old_data, () => {
     di = sign_up("di")
     expect story_and_link(post_link(di, "~x")) == "{bo_story} /%7ex"
     expect story_and_link(di.get("/accounts/bo/posts"), "posts.0.") == "{bo_story} /%7ex"

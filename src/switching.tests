@@ -1,17 +1,11 @@
 import tasks
 import server/scenarios { Reply, TestClient, kill, start, stored_rows, wait }
 import ./helpers {
-  draft_of, list_all, list_one, log_in, names_at, play_anns_day, post_link, refusal, sign_up,
-  sign_up_many, with_server,
+  draft_of, follows_of, list_all, list_one, log_in, names_at, play_anns_day, post_link, refusal,
+  sign_up, sign_up_many, with_server,
 }
 
 fn switch_to_draft(reader: TestClient) -> Reply { reader.post("/draft/switch", "") }
-
-// Returns the reader's follows, with a star after each pin.
-fn follows_of(reader: TestClient) -> Text {
-  followed = json.decode<List<follows.Followed>>(reader.get("/follows").json_at("follows"))
-  followed.map(it => if it.pinned { "{it.account}*" } else { "{it.account}" }).join(" ")
-}
 
 data Entry is Json { link: Text, outcome: Text = "" }
 

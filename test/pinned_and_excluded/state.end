@@ -1,0 +1,2 @@
+
+1450688310 8920 18 2 4022
