@@ -2,6 +2,7 @@
 // private rows are for that member alone.
 import server/http
 import server/private_rows { Private, Reader }
+import server/saved_state { Tx }
 
 // Who is asking. The field is private, so that handlers can't read a row themselves.
 pub check Viewer { reader: Reader }
@@ -10,6 +11,13 @@ pub fn viewer_for(caller: http.SignedIn<Text>) -> Viewer {
   claim result.reader.owner == caller.id
 
   Viewer { reader: private_rows.read_as(caller.id) }
+}
+
+// The member whom a change is made for, which is whom the store's rules are about.
+pub fn writer_for(tx: Tx) -> Viewer {
+  claim result.reader.owner == tx.user_id
+
+  Viewer { reader: private_rows.read_as(tx.user_id) }
 }
 
 pub fn Viewer.id(self) -> Str { @reader.owner }

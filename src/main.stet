@@ -23,9 +23,10 @@ import ./state { database }
 import ./switching
 import ./timeline
 
-// A private row can only be read for its owner, once they've signed in. That takes this claim and
-// those in access.stet. It doesn't hide a row's key, so a route has to narrow each walk itself.
-claim never uses private_rows.read_as except [access.viewer_for]
+// A private row can only be read for its owner, once they've signed in or in a change that's made
+// for them. That takes this claim and those in access.stet. It doesn't hide a row's key, so a route
+// has to narrow each walk itself.
+claim never uses private_rows.read_as except [access.viewer_for, access.writer_for]
 
 // Any code can search an index, so what's copied into one is no longer private.
 claim never uses private_rows.Private.read_for_index except [state.ArrivalIndexes.add_keys]

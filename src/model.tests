@@ -5,8 +5,8 @@ import random
 import time
 import server/scenarios { TestClient, checkpoint, move_clock }
 import ./helpers {
-  exclusions_of, list_all, list_one, log_in, names_at, pin, post_link, sign_up, start_following,
-  with_server,
+  exclusions_of, list_all, list_one, log_in, names_at, pin, post_link, refusal, sign_up,
+  start_following, with_server,
 }
 
 const names: List<Text> = ["ann", "bo", "cy", "di", "ed", "flo"]
@@ -193,6 +193,11 @@ fn play_follow(edit reader: Reader, edit rng: random.Rng, client: TestClient, ac
   }
 
   is_pinned = rng.below(5) == 0
+  if is_pinned and reader.excluded.has(account) {
+    expect refusal(client.put("/follows/{account}", `{"pinned":true}`)) == "409 excluded"
+    return
+  }
+
   if is_pinned { pin(client, account) } else { start_following(client, account) }
   reader.follow(account, is_pinned)
 }
@@ -212,9 +217,15 @@ fn play_exclusion(edit reader: Reader, edit rng: random.Rng, client: TestClient)
     return reader.excluded.retain(name => name != account)
   }
 
-  is_own = account == reader.name
-  expect client.put("/exclusions/{account}", "").status() == if is_own { 409 } else { 204 }
-  if not is_own { reader.excluded.push(account) }
+  reply = client.put("/exclusions/{account}", "")
+  if account == reader.name {
+    expect refusal(reply) == "409 self_exclusion"
+  } else if reader.pins.has(account) {
+    expect refusal(reply) == "409 pinned"
+  } else {
+    expect reply.status() == 204
+    reader.excluded.push(account)
+  }
 }
 
 fn play_draft(edit world: World, edit rng: random.Rng, client: TestClient, who: Int) {
@@ -410,8 +421,9 @@ fn check_exclusions(reader: Reader, client: TestClient) {
 
   suggested = names_at(client.get("/suggestion"), "accounts")
   offered = names_at(client.get("/draft"), "could_add")
+  for name in reader.pins { expect suggested.words().has(name) }
   for name in excluded {
-    expect suggested.words().has(name) == reader.pins.has(name) and not offered.words().has(name)
+    expect not suggested.words().has(name) and not offered.words().has(name)
   }
 }
 

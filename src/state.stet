@@ -3,6 +3,7 @@
 import server/private_rows { Private }
 import server/saved_state { Tx }
 import server/store
+import ./access
 import ./links { Link }
 import ./topics { Topic }
 
@@ -218,6 +219,25 @@ pub State is saved_state.Stored {
     kept_own_follows =
       tx.keeps_rule("only its reader can change a follow, until the account leaves", own_follows)
     proved require kept_own_follows
+
+    (writer, pin) = (access.writer_for(tx), Private(tx.user_id, Follow { is_pinned: true }))
+    pins_none_excluded = follows.all_changes(before.follows, ((reader, account), _, row) => {
+      if row != pin { return true }
+      stored = exclusions.get(reader) else return true
+      stored.owner == writer.id() and not writer.open(stored).accounts.has(account)
+    })
+
+    excludes_no_pin = exclusions.all_changes(before.exclusions, (reader, _, row) => {
+      stored = row else return true
+      stored.owner == writer.id()
+        and writer.open(stored).accounts.all(account => follows.get((reader, account)) != pin)
+    })
+
+    kept_apart = tx.keeps_rule(
+      "no account is both pinned and excluded",
+      pins_none_excluded and excludes_no_pin,
+    )
+    proved require kept_apart
 
     lasting_arrivals = arrivals.all_changes(before.arrivals, ((reader, _), earlier, row) => {
       earlier is none or (row is none and has_left(tx, reader))

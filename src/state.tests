@@ -24,7 +24,9 @@ fn arrival_for(reader: Str, at: Moment, via: Str) -> Private<Arrival> {
   Private(reader, Arrival { at, via })
 }
 
-fn follow_by(reader: Str) -> Private<Follow> { Private(reader, Follow { is_pinned: false }) }
+fn follow_by(reader: Str, is_pinned: Bool = false) -> Private<Follow> {
+  Private(reader, Follow { is_pinned })
+}
 
 fn story_at(page: Str) -> Story { Story { link: Link("https://example.com/{page}") } }
 
@@ -155,6 +157,20 @@ test "only its reader can change a follow" {
   expect not is_allowed("ann", state => state.follows.put(("bo", "ann"), follow_by("bo")))
   expect not is_allowed("bo", state => state.follows.put(("bo", "ann"), follow_by("ann")))
   expect not is_allowed("bo", state => state.follows.remove(("cy", "ann")))
+}
+
+test "no account is both pinned and excluded" {
+  (account, is_pinned) = (each("cy", "di"), each(false, true))
+  is_both = is_pinned and account == "di"
+  expect is_both != is_allowed("ann", state => {
+    state.follows.put(("ann", account), follow_by("ann", is_pinned))
+  })
+
+  var before = sample_state()
+  before.follows.put(("bo", account), follow_by("bo", is_pinned))
+  expect is_both != passes_rules(before, saved_state.fake_tx("bo", now), state => {
+    state.exclusions.put("bo", exclusions_of("bo"))
+  })
 }
 
 // Returns whether Bo may save this arrival as he reposts the story.
