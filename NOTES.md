@@ -1,10 +1,7 @@
 # Notes
 
 ## Open questions
-- **Should an account that I've both pinned and excluded be suggested?** The brief says that pinned
-  accounts are always kept (rule 3), and the ticket on exclusions, which doesn't mention pins, that an
-  excluded one is never suggested (rule 15). The pin wins. Both requests are accepted, in either order,
-  and the account stays on my suggested list, and in a copy of it, until I unpin it.
+None.
 
 ## Rules that must always hold
 1. A story counts once toward my coverage, at the earliest time that an account on the list carried it,
@@ -25,8 +22,8 @@
 13. Two switches, with nothing changed between them, leave exactly the follows and pins that I had.
 14. Nobody else can read or change my draft, and until I switch, it changes none of my follows, timeline
     or other advice.
-15. An account that I've excluded is never suggested to me or offered in `could_add`, except that my
-    suggested list keeps it while I have it pinned (rule 3).
+15. An account that I've excluded is never suggested to me or offered in `could_add`. I can't have an
+    account both pinned and excluded.
 16. Nobody else can read or change my exclusions, and they change nobody else's advice.
 
 ## Other rules that a user would notice
@@ -124,11 +121,14 @@
 **Exclusions**
 - The suggestion, the comparison's suggested list, a copy of the suggestion and `could_add` pass over
   an excluded account for the next best. A copy that's already under way may still list it.
-- Excluding isn't blocking. The account can still be followed, pinned, listed and switched to, and none
-  of those ends the exclusion. Its posts still give a story its topics and the time that delay is
+- Excluding isn't blocking. The account can still be followed, listed and switched to, and none of
+  those ends the exclusion. Its posts still give a story its topics and the time that delay is
   counted from, and count as usual on any list that has it.
-- Excluding is refused for an unknown name (404), then for the reader's own (409 `self_exclusion`), and
-  then for going over 1,000 (409 `too_many_exclusions`). A repeat is accepted even at the limit.
+- Excluding is refused for an unknown name (404), then for the reader's own (409 `self_exclusion`) or a
+  pin (409 `pinned`), and then for going over 1,000 (409 `too_many_exclusions`). A repeat is accepted
+  even at the limit.
+- Pinning an excluded account gets 409 `excluded`, before either limit on follows, and doesn't follow it.
+- If stored data has an account both pinned and excluded, the server deletes that exclusion as it starts.
 - An account that leaves is off everyone's exclusions at once, and a newcomer with its name isn't on
   them. Its id, though not its name, stays in a reader's stored exclusions until those next change.
 - Their names are in the order of their bytes, as for follows.

@@ -70,8 +70,8 @@ Bodies are JSON. All but `/join`, `/login` and `/healthz` need the token.
 Your *draft* is a list to try out: the accounts that you've listed, plus your pins.
 
 The suggestion and `could_add` pass over an account that you've *excluded*, and take the next best. You
-can still follow it or list it. A pin outranks an exclusion, so unpin an account to stop it being
-suggested.
+can still follow it or list it, but pinning it gets 409 `excluded`, and excluding a pin gets 409
+`pinned`.
 
 A story that first reached you by your own post last month is your *find*. You have it under every
 list, so only an account that posted it before you gets any credit for it.
@@ -106,9 +106,9 @@ A *carry* is a post or a repost, and an *arrival* is an entry in a timeline.
 - (5) Each account after the pins isn't the reader's, excluded or already on the list, fits the limit,
   and adds some coverage. No other such account would have added more per post, and ties go as NOTES.md
   says. The list ends just when there's none left, or at 1,000 accounts.
-- (15) An excluded account is on the suggested list just if it's pinned, and is never in `could_add`.
-  The excluded accounts are just the members that the reader has saved as such, other than any who have
-  left.
+- (15) An excluded account is never in `could_add`, and is on the suggested list only if it's pinned,
+  which the store rules out (below). The excluded accounts are just the members that the reader has
+  saved as such, other than any who have left.
 - (9) An account that only posted the reader's finds, and never before they did, is redundant and
   gains nothing. No find is counted as lost.
 - Given two lists, the comparison has every story that either would have brought in the period, with
@@ -140,7 +140,8 @@ These parts of the advice are only tested:
 - (13) Two switches that are both accepted, with nothing changed between them, leave the reader with
   the follows and pins that they had.
 - (14) The step that saves a draft changes nothing but drafts, and the one that saves exclusions changes
-  nothing but exclusions. Each refuses just a list that has the reader's own account, or over 1,000.
+  nothing but exclusions. Each refuses just a list that has the reader's own account or over 1,000,
+  or exclusions that have a pin.
 
 The routes around those steps are held only to the store's rules, below. So it's only tested that a
 request saves the accounts that were asked for, and changes nothing else of the reader's: for example,
@@ -152,6 +153,8 @@ accepted, that a switch is whole after a crash, and what it replies.
   its member has left. The job that deletes them checks that on every call. A story never changes.
 - (7, 14, 16) Nobody posts in another's name, or alters someone else's preferences, draft, exclusions,
   follows or pins, other than to end the follows of an account that has left.
+- (15) No change leaves an account both pinned and excluded that wasn't before. Mending an earlier
+  release's data as the server starts is only tested.
 - (8) When a post is saved, its story has reached its account and every follower. It reaches nobody
   else, and arrives in no other way.
 - (10) A story is added only if no other has the same link, once both are spelled by today's rules.
@@ -167,9 +170,9 @@ The compiler refuses the other library calls that add members, which package.ste
 it out of replies, logs and files.
 
 **Privacy** (7, 14, 16). A member's preferences, their pins, whom they've listed or excluded and the `via`
-of their timeline's entries can only be read in a request that they signed in to. Of those rows, only a
-timeline's can be copied to an index. The follows, preferences, draft, exclusions and timeline entries
-that are looked up for a reader are their own.
+of their timeline's entries can only be read in a request that they signed in to, or in a change to the
+store that's made for them. Of those rows, only a timeline's can be copied to an index. The follows,
+preferences, draft, exclusions and timeline entries that are looked up for a reader are their own.
 
 That other members never learn any of this is only tested, since the proofs leave three ways open:
 - A member's own request could copy what it reads to somewhere that others see, such as a post.

@@ -406,23 +406,6 @@ test "an excluded account's post still gives a story its topic and its start" wi
   })
 }
 
-test "an account that's both pinned and excluded is suggested until it's unpinned" with scenarios {
-  is_pinned_first = each(false, true)
-  with_server(() => {
-    ann = play_anns_day()
-    if is_pinned_first { pin(ann, "Scout") }
-    exclude(ann, "Scout")
-    if not is_pinned_first { pin(ann, "Scout") }
-
-    expect exclusions_of(ann) == "Scout" and gains(ann) == "Pat 1000, Scout 2000"
-    expect ann.get("/suggestion").json_at("accounts.1.pinned") == "true"
-    expect ann.get("/comparison").json_at("suggested") == `["Pat","Scout"]`
-
-    start_following(ann, "Scout")
-    expect suggested_accounts(ann) == ["Pat", "Bo"]
-  })
-}
-
 test "a draft isn't offered an excluded account, which can still be listed and switched to"
     with scenarios {
   with_server(() => {

@@ -5,9 +5,12 @@ import json { Json }
 import server/http { Request, Response, SignedIn }
 import server/members { Members }
 import server/private_rows { Private }
+import server/rules
+import server/saved_state { Operator }
 import server/verbs { Verbs }
 import ./access { Viewer }
 import ./accounts
+import ./follows
 import ./state { database, Exclusions, State }
 
 pub fn add_routes(edit router: http.Router<Text>) {
@@ -37,6 +40,10 @@ fn ids_of(state: State, directory: Members, viewer: Viewer) -> Set<Text> {
   Set.of(viewer.open(stored).accounts).filter(account => directory.get(account) is not none)
 }
 
+pub fn has(state: State, viewer: Viewer, account: Text) -> Bool {
+  state.exclusions.get(viewer.id()) is some(stored) and viewer.open(stored).accounts.has(account)
+}
+
 // Whether the reader has excluded the member who has that name now.
 pub spec fn has_name(name: Text, state: State, directory: Members, viewer: Viewer) -> Bool {
   any account: Text {
@@ -51,17 +58,31 @@ spec fn is_stored(account: Text, state: State, viewer: Viewer) -> Bool {
 }
 
 // Replaces the reader's exclusions.
-fn save(edit state: State, reader: Str, excluded: Set<Text>) {
-  claim fails == (excluded.has(reader) or excluded.size > 1_000)
+fn save(edit state: State, viewer: Viewer, excluded: Set<Text>) {
+  claim fails
+    == (excluded.has(viewer.id())
+      or excluded.size > 1_000
+      or any account in excluded { follows.has_pin(old state, viewer.id(), account) })
+
   claim if succeeds {
-    state.exclusions.row(reader) == Private(reader, Exclusions { accounts: excluded.keys() })
+    state.exclusions.row(viewer.id())
+      == Private(viewer.id(), Exclusions { accounts: excluded.keys() })
+  }
+
+  claim if succeeds {
+    every account in excluded.keys() { not follows.has_pin(state, viewer.id(), account) }
   }
 
   // No follow, pin, draft, post or timeline changes.
   claim identical(state, State { ..old state, exclusions: state.exclusions })
 
+  reader = viewer.id()
   if excluded.has(reader) {
     fail error.conflict("You can't exclude yourself.", code: "self_exclusion")
+  }
+
+  if excluded.any(account => follows.is_pinned(state, viewer, account)) {
+    fail error.conflict("You can't exclude an account until you unpin it.", code: "pinned")
   }
 
   if excluded.size > max_exclusions {
@@ -69,6 +90,21 @@ fn save(edit state: State, reader: Str, excluded: Set<Text>) {
   }
 
   state.exclusions.put(reader, Private(reader, Exclusions { accounts: excluded.keys() }))
+}
+
+// Data from an earlier release may have an account that's both pinned and excluded. This ends those
+// exclusions, and has to run before any request does.
+pub fn remove_pinned(operator: Operator) {
+  for reader in database.state().exclusions.all().keys() {
+    database.change(rules.no_caller(), (state, tx) => {
+      tx.act_for(operator, reader)
+      tx.allow_when_full()
+      viewer = access.writer_for(tx)
+      excluded = ids_of(state, tx.members, viewer)
+      unpinned = excluded.filter(account => not follows.is_pinned(state, viewer, account))
+      if unpinned.size < excluded.size { save(edit state, viewer, unpinned) }
+    })
+  }
 }
 
 data ExclusionsResponse is Json { accounts: List<Text> }
@@ -81,21 +117,21 @@ fn list(caller: SignedIn<Text>, request: Request) -> ExclusionsResponse {
 }
 
 fn put_one(caller: SignedIn<Text>, request: Request, name: Str) -> Response {
-  viewer = access.viewer_for(caller)
   database.write(request, caller, (state, tx) => {
+    viewer = access.writer_for(tx)
     var excluded = ids_of(state, tx.members, viewer)
     excluded.add(accounts.named(tx.members, name).id)
-    save(edit state, tx.user_id, excluded)
+    save(edit state, viewer, excluded)
     http.empty(204)
   })
 }
 
 fn delete_one(caller: SignedIn<Text>, request: Request, name: Str) -> Response {
-  viewer = access.viewer_for(caller)
   database.write(request, caller, (state, tx) => {
+    viewer = access.writer_for(tx)
     var excluded = ids_of(state, tx.members, viewer)
     if not excluded.swap_remove(accounts.named(tx.members, name).id) { fail error.not_found() }
-    save(edit state, tx.user_id, excluded)
+    save(edit state, viewer, excluded)
     http.empty(204)
   })
 }

@@ -167,3 +167,11 @@ test "where stored data has both, the pin stays and the exclusion goes for good"
     expect exclusions_of(ann) == "Cy" and suggestion_of(ann) == "Pat"
   })
 }
+
+test "whatever fails during that upgrade, the next start finishes it" with scenarios {
+  with_old_data(old_data, autostart: false, () => {
+    simulate(() => start([]))
+    start([])
+    expect exclusions_of(log_in("Ann")) == "Cy" and exclusions_of(log_in("Bo")) == "Pat"
+  })
+}

@@ -7,6 +7,7 @@ import server/private_rows { Private }
 import server/verbs { Verbs }
 import ./access { Viewer }
 import ./accounts
+import ./exclusions
 import ./state { database, Follow, State }
 
 pub fn add_routes(edit router: http.Router<Text>) {
@@ -137,13 +138,17 @@ data NewFollow is Json { pinned: Bool }
 fn follow(caller: SignedIn<Text>, request: Request, name: Str, new: NewFollow) -> Response {
   database.write(request, caller, (state, tx) => {
     account = accounts.named(tx.members, name)
-    save_follow(edit state, tx.user_id, account.id, Follow { is_pinned: new.pinned })
+    save_follow(edit state, access.writer_for(tx), account.id, Follow { is_pinned: new.pinned })
     http.empty(204)
   })
 }
 
-fn save_follow(edit state: State, reader: Str, account: Str, row: Follow) {
+fn save_follow(edit state: State, viewer: Viewer, account: Str, row: Follow) {
+  reader = viewer.id()
   if account == reader { fail self_follow() }
+  if row.is_pinned and exclusions.has(state, viewer, account) {
+    fail error.conflict("You can't pin an account that you've excluded.", code: "excluded")
+  }
 
   if not state.follows.has((reader, account)) {
     if state.follows.count_under(reader) >= max_follows { fail too_many_follows() }

@@ -1,5 +1,7 @@
+import server/saved_state
 import server/scenarios { stored_rows, wait }
 import ./helpers { pin, sign_up, start_following, with_server }
+import ./state { Exclusions }
 
 test "a reader follows, pins and unfollows" with scenarios {
   with_server(() => {
@@ -41,14 +43,30 @@ test "follows end when either member leaves, and don't pass to whoever takes the
   })
 }
 
+// Returns the code that the follow is refused with, or "" if it's saved.
+fn refusal_to(edit state: State, reader: Str, account: Str, is_pinned: Bool = false) -> Text {
+  viewer = access.writer_for(saved_state.fake_tx(reader, Moment.epoch()))
+  save_follow(edit state, viewer, account, Follow { is_pinned }) catch e {
+    expect e.status == 409
+    return "{e.client_code()}"
+  }
+
+  ""
+}
+
 test "at either limit a new follow is refused, and an old one can still be pinned" {
   var state = State {}
-  (plain, pinned) = (Follow { is_pinned: false }, Follow { is_pinned: true })
-  for i in 0..1_000 { save_follow(edit state, "keen", "{i}", plain) }
-  expect save_follow(edit state, "keen", "more", plain) fails error.Error { status: 409, .. }
-  save_follow(edit state, "keen", "0", pinned)
+  for i in 0..1_000 { expect refusal_to(edit state, "keen", "{i}") == "" }
+  expect refusal_to(edit state, "keen", "more") == "too_many_follows"
+  expect refusal_to(edit state, "keen", "0", is_pinned: true) == ""
 
-  for i in 0..10_000 { save_follow(edit state, "{i}", "star", plain) }
-  expect save_follow(edit state, "more", "star", plain) fails error.Error { status: 409, .. }
-  save_follow(edit state, "0", "star", pinned)
+  for i in 0..10_000 { expect refusal_to(edit state, "{i}", "star") == "" }
+  expect refusal_to(edit state, "more", "star") == "too_many_followers"
+  expect refusal_to(edit state, "0", "star", is_pinned: true) == ""
+
+  // An exclusion is refused before either limit is.
+  for (reader, account) in [("keen", "more"), ("more", "star")] {
+    state.exclusions.put(reader, Private(reader, Exclusions { accounts: [account] }))
+    expect refusal_to(edit state, reader, account, is_pinned: true) == "excluded"
+  }
 }

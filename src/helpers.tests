@@ -7,10 +7,10 @@ import ./main
 pub fn with_server(scenario: fn()) { scenarios.run(main.main, scenario) }
 
 // Starts the server on an embedded data folder, which an earlier release saved.
-pub fn with_old_data(folder: [(Str, [u8])], scenario: fn()) {
+pub fn with_old_data(folder: [(Str, [u8])], autostart: Bool = true, scenario: fn()) {
   paths = folder.map(((name, _)) => "data/{name}")
   files = List.filled_by(paths.size, i => (paths[i][..], folder[i].1[..]))
-  scenarios.run(main.main, files: files, scenario)
+  scenarios.run(main.main, autostart, files: files, scenario)
 }
 
 pub fn sign_up(name: Str) -> TestClient { enter("/join", name) }

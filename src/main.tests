@@ -17,8 +17,9 @@ fn set_up_customer(name: Str) -> Customer {
   expect owner.put("/draft", `{"from":"suggestion"}`).status() == 204
   expect list_all(owner, "{name}-scout").status() == 204
   expect owner.post("/draft/switch", "").status() == 200
-  exclude(owner, "{name}-friend {name}-scout")
-  expect owner.delete("/exclusions/{name}-friend").status() == 204
+  _ = sign_up("{name}-bore")
+  exclude(owner, "{name}-bore {name}-scout")
+  expect owner.delete("/exclusions/{name}-bore").status() == 204
   story = post_link(friend, "news", ["law"]).text_at("story")
   expect owner.post("/stories/{story}/reposts", "").status() == 201
   expect post_link(owner, name).status() == 201

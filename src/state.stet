@@ -220,17 +220,18 @@ pub State is saved_state.Stored {
       tx.keeps_rule("only its reader can change a follow, until the account leaves", own_follows)
     proved require kept_own_follows
 
-    (writer, pin) = (access.writer_for(tx), Private(tx.user_id, Follow { is_pinned: true }))
+    writer = access.writer_for(tx)
     pins_none_excluded = follows.all_changes(before.follows, ((reader, account), _, row) => {
-      if row != pin { return true }
+      if row is none or row == Private(reader, Follow { is_pinned: false }) { return true }
       stored = exclusions.get(reader) else return true
       stored.owner == writer.id() and not writer.open(stored).accounts.has(account)
     })
 
     excludes_no_pin = exclusions.all_changes(before.exclusions, (reader, _, row) => {
       stored = row else return true
-      stored.owner == writer.id()
-        and writer.open(stored).accounts.all(account => follows.get((reader, account)) != pin)
+      stored.owner == writer.id() and writer.open(stored).accounts.all(account => {
+        follows.get((reader, account)) != Private(reader, Follow { is_pinned: true })
+      })
     })
 
     kept_apart = tx.keeps_rule(

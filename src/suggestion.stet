@@ -9,8 +9,8 @@ import ./period { day_count }
 import ./replay { Story }
 
 pub data Wishes {
-  reader: Text,        // Their own account is never suggested.
-  pinned: List<Text>,  // These are kept, even if they're excluded too.
+  reader: Text,  // Their own account is never suggested.
+  pinned: List<Text>,
   excluded: Set<Text>,
   followed: Set<Text>,  // These win ties, so that a reader isn't told to switch for nothing.
   daily_limit: Int,
