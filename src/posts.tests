@@ -113,23 +113,65 @@ test "a link to highlighted words is the story of their page" with scenarios {
   })
 }
 
-// A release that told escapes apart saved this. Bo posted /%7ex, and then Cy posted /~x.
-const old_data = embed "../test/two_spellings/"
-const bo_story = "0664a2a61c48d858af0986f1b0190e90"
-const cy_story = "0664a2a61d4aa80386a8180b5df63980"
+test "a parameter that has a semicolon keeps its page apart" with scenarios {
+  with_server(() => {
+    bo = sign_up("bo")
+    for page in ["a?utm_source=x;id=2", "a?utm_source=x;id=3"] {
+      expect post_link(bo, page).text_at("link") == "https://example.com/{page}"
+    }
+
+    expect stored_rows("stories").size == 2
+  })
+}
+
+test "escaped parentheses and quotes, and tracking in a fragment, make no second story"
+    with scenarios {
+  with_server(() => {
+    expect_one_story("wiki/A_(b)", ["wiki/A_%28b%29", "wiki/A_(b)"])
+    expect_one_story("s?q=O'Neil", ["s?q=O%27Neil", "s?q=O'Neil"])
+    expect_one_story("app#/p", ["app#/p?utm_source=x", "app#/p"])
+    expect_one_story("app#/p?id=2", ["app#/p?id=2&fbclid=y", "app#/p?id=2"])
+    expect_one_story("app", ["app#top?utm_source=a/b", "app"])
+    expect stored_rows("stories").size == 5
+  })
+}
 
 fn story_and_link(reply: scenarios.Reply, at: Str = "") -> Text {
   "{reply.text_at("{at}story")} {reply.text_at("{at}link").trim_prefix("https://example.com")}"
 }
 
-test "two stored stories of one page stay apart, and a new link joins the older" with scenarios {
-  with_old_data(old_data, () => {
-    di = sign_up("di")
-    expect story_and_link(post_link(di, "~x")) == "{bo_story} /%7ex"
-    expect story_and_link(di.get("/accounts/bo/posts"), "posts.0.") == "{bo_story} /%7ex"
-    expect story_and_link(di.get("/accounts/cy/posts"), "posts.0.") == "{cy_story} /~x"
+// Bo posted one spelling of a page and then Cy another, and each became a story with that id.
+fn expect_two_old_stories(bos: (Str, Str), cys: (Str, Str)) {
+  ((bo_story, bo_page), (cy_story, cy_page)) = (bos, cys)
+  di = sign_up("di")
+  expect story_and_link(post_link(di, cy_page)) == "{bo_story} /{bo_page}"
+  expect story_and_link(di.get("/accounts/bo/posts"), "posts.0.") == "{bo_story} /{bo_page}"
+  expect story_and_link(di.get("/accounts/cy/posts"), "posts.0.") == "{cy_story} /{cy_page}"
 
-    expect story_and_link(di.post("/stories/{cy_story}/reposts", "")) == "{cy_story} /~x"
-    expect stored_rows("stories").size == 2
-  })
+  expect story_and_link(di.post("/stories/{cy_story}/reposts", "")) == "{cy_story} /{cy_page}"
+  expect stored_rows("stories").size == 2
+}
+
+// Each was saved by a release that told its two spellings apart.
+const two_spellings = embed "../test/two_spellings/"
+const two_parentheses = embed "../test/two_parentheses/"
+
+test "two stored stories of one page stay apart, and a new link joins the older" with scenarios {
+  with_old_data(
+    two_spellings,
+    () => expect_two_old_stories(
+      ("0664a2a61c48d858af0986f1b0190e90", "%7ex"),
+      ("0664a2a61d4aa80386a8180b5df63980", "~x"),
+    ),
+  )
+}
+
+test "a new link joins the older of two stored stories with parentheses" with scenarios {
+  with_old_data(
+    two_parentheses,
+    () => expect_two_old_stories(
+      ("0668a13e0934b02cb031cac548cdff98", "wiki/A_%28b%29"),
+      ("0668a13e096f483cbbc01f1d195fd070", "wiki/A_(b)"),
+    ),
+  )
 }
