@@ -53,13 +53,13 @@ test "a normalized link stays as it is" (rest: Text) {
   if normalize("{start}{rest}") is some(link) { expect normalize(Text(link)) == link }
 }
 
-const unreserved = "ABCDEFGHIJKLMNOPQRSTUVWXYZabcdefghijklmnopqrstuvwxyz0123456789-._~"
+const plain = "ABCDEFGHIJKLMNOPQRSTUVWXYZabcdefghijklmnopqrstuvwxyz0123456789-._~()'"
 
-test "every escape has one spelling, and only an unreserved character's is plain" {
+test "every escape has one spelling, and only the listed characters' are plain" {
   (start, byte) = (each("/x", "/?x", "/#/x"), u8(each(0..256)))
   (high, low) = ((byte / 16).hex(1), (byte % 16).hex(1))
   escape = "%{each(high, high.upper_ascii())}{each(low, low.upper_ascii())}"
-  saved = if unreserved.bytes.has(byte) { "{Char(byte)}" } else { escape.upper_ascii() }
+  saved = if plain.bytes.has(byte) { "{Char(byte)}" } else { escape.upper_ascii() }
   expect normalize("https://example.com{start}{escape}")
     == Link("https://example.com{start}{saved}")
 }
@@ -78,17 +78,17 @@ test "a stored link matches by today's rules" {
 // Whatever a rule about links looks for, and a % that's no escape.
 const pieces: List<Text> = [
   "/", "/", "?", "&", "=", "#", "#/", "!", ":", "~", ":~:", ".", "..", "utm_", "gclid", "a", "4",
-  "1", "%", "%2F", "%3A", "%25", "%C3%BC", "%7E",
+  "1", "%", "%2F", "%3A", "%25", "%C3%BC", "%7E", ";", "(", ")", "'",
 ]
 
-// Changes the case of some escapes' digits, and escapes some unreserved characters.
+// Changes the case of some escapes' digits, and escapes some plain characters.
 fn respelled_at_random(text: Str, edit rng: random.Rng) -> Text {
   var typed = "", digits_left = 0
   for at, byte in text.bytes {
     spelling = if digits_left > 0 {
       digits_left -= 1
       "{Char(byte)}"
-    } else if unreserved.bytes.has(byte) and rng.below(2) == 0 {
+    } else if plain.bytes.has(byte) and rng.below(2) == 0 {
       "%{byte.hex(2)}"
     } else {
       if byte == '%' and text.slice(at + 1, at + 3)?.parse_digits(16) is not none {
@@ -117,5 +117,45 @@ test "no way of spelling a link, and no highlight, makes it another" {
     highlight = if page.has('#') { ":~:text=a/b" } else { "#:~:text=a/b" }
     typed = if may_highlight and rng.below(2) == 0 { page + highlight } else { page }
     expect normalize("https://example.com/{respelled_at_random(typed, edit rng)}") == link
+  }
+}
+
+// Parameters that may choose the page, as they're saved, and ones that never do.
+const choosing: List<Text> = [
+  "id=2", "id=3", "q", "?", "to=/a?utm_source=x", "utmost=1", "x=gclid", "q=(O'Neil)",
+  "utm_source=x;id=2", "utm_source=x;id=3", "id=2;utm_source=x", "fbclid;", ";",
+]
+
+const spare: List<Text> = ["", "utm_source=x", "UTM_a=b/c", "fbclid=y", "gclid", "utm_a=b%3Bc"]
+
+// Returns some parameters as they might be typed, and as they should be saved, each with its `?`.
+fn some_params(edit rng: random.Rng) -> (Text, Text) {
+  var typed = List<Text>(), saved = List<Text>()
+  for _ in 0..rng.below(5) {
+    is_kept = rng.below(2) == 0
+    param = if is_kept { choosing[rng.below(choosing.size)] } else { spare[rng.below(spare.size)] }
+    typed.push(param)
+    if is_kept { saved.push(param) }
+  }
+
+  (
+    if typed.is_empty() { "" } else { "?{typed.join("&")}" },
+    if saved.is_empty() { "" } else { "?{saved.join("&")}" },
+  )
+}
+
+test "a query and a fragment each keep just the parameters that may choose the page" {
+  var rng = random.new(1)
+  for _ in 0..20_000 {
+    (query, saved_query) = some_params(edit rng)
+    (params, saved_params) = some_params(edit rng)
+    route = ["", "top", "/p", "!p", "/p&gclid"][rng.below(5)]
+    highlight = ["", ":~:text=a/b", ":~:text=a?id=2;"][rng.below(3)]
+    typed = respelled_at_random("a{query}#{route}{params}{highlight}", edit rng)
+
+    is_kept = route is not "" | "top" or saved_params.has('/')
+    fragment = if is_kept { "#{route}{saved_params}" } else { "" }
+    expect normalize("https://example.com/{typed}")
+      == Link("https://example.com/a{saved_query}{fragment}")
   }
 }
