@@ -39,11 +39,13 @@ None.
   `gclid`, `mc_cid`, `mc_eid`, `msclkid`) or a fragment. A fragment is kept only if it has a `/` or
   starts with `!`, so `#gid=1` and `#gid=2` are one story. `http` and `https`, `www.` and a final `/`
   make different stories.
-- A fragment ends at its first `:~:`, and what's left is kept or dropped by that rule.
-- In the path, the query and the fragment, an escape of an ASCII letter, a digit, `-`, `.`, `_` or `~`
-  is that character, and a new story's link has it plain. Any other stays an escape, in upper case, so
-  `%2f` is `%2F` and isn't `/`. A query's `%` that starts no escape is written `%25` if it would
-  otherwise start one, so `?%%341` is `?%2541`, and not `?A`.
+- A parameter that has a `;` is never tracking. An escaped one, `%3B`, doesn't count.
+- A fragment ends at its first `:~:`. After its first `?`, tracking parameters and a spare `?` or `&` go,
+  as in a query. What's left is kept or dropped by the rule above.
+- In the path, the query and the fragment, an escape of an ASCII letter, a digit, `-`, `.`, `_`, `~`,
+  `(`, `)` or `'` is that character, and a new story's link has it plain. Any other stays an escape, in
+  upper case, so `%2f` is `%2F` and isn't `/`. A query's `%` that starts no escape is written `%25` if it
+  would otherwise start one, so `?%%341` is `?%2541`, and not `?A`.
 - Stored stories keep their ids, links and posts, and are never merged, so two old ones may be the same
   page. A newly posted link joins the oldest that it matches, even if its poster has carried the other.
   A repost goes to the story that it names.

@@ -67,6 +67,10 @@ Bodies are JSON. All but `/join`, `/login` and `/healthz` need the token.
 | `POST /draft/switch` | Makes your follows exactly your draft, and returns the names `added` and `dropped`. Your former follows become what's listed, so switching again goes back |
 | `GET /exclusions`, `PUT /exclusions/:name`, `DELETE /exclusions/:name` | The `accounts` that you don't want suggested, up to 1,000 |
 
+Two links are one *story* if they differ only in the spellings that NOTES.md lists, such as tracking
+parameters and some escapes. Only the listed spellings are recognized, so a page that's linked in any
+other way, as with `www.` or through a redirect, is a second story.
+
 Your *draft* is a list to try out: the accounts that you've listed, plus your pins.
 
 The suggestion and `could_add` pass over an account that you've *excluded*, and take the next best. You
@@ -192,7 +196,7 @@ src/model.tests plays random months through the real server, in which members po
 unfollow, exclude, edit drafts, switch and leave. It checks the timelines and all advice against a
 plain model.
 src/twins.tests checks the advice against the real timelines of readers who had the other lists.
-src/links.tests respells links at random, and src/join_code.tests tries to join by every route.
+src/links.tests builds and respells links at random, and src/join_code.tests tries to join by every route.
 
 ## Size
 All rows are kept in memory and none expire, so the server refuses new ones with 507 as it nears its

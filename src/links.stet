@@ -21,13 +21,12 @@ pub fn normalize(typed: Str) -> Link? {
   path = respell(parts.path)
   link.add(if path.is_empty() { "/" } else { url.remove_dot_segments(path) })
 
-  query = respell(parts.query else "")
-  params = query.split('&').filter(param => param != "" and not is_tracking(param))
-  if not params.is_empty() { link.add("?{params.join("&")}") }
+  link.add(kept_params(respell(parts.query else "")))
 
   // What follows `:~:` tells a browser which words to highlight.
   whole_fragment = respell(parts.fragment else "")
-  fragment = whole_fragment.cut_text(":~:").0
+  (route, route_query) = whole_fragment.cut_text(":~:").0.cut('?')
+  fragment = "{route}{kept_params(route_query else "")}"
   if is_page_route(fragment) { link.add("#{fragment}") }
   Link.of(link)
 }
@@ -38,7 +37,7 @@ pub fn Link.page(self) -> Text { Text(normalize(Text(self)) else self) }
 
 // The characters that mean the same whether or not they're escaped.
 const needs_no_escape =
-  ascii_set_where(c => c is 'a'..='z' | 'A'..='Z' | '0'..='9' | '-' | '.' | '_' | '~')
+  ascii_set_where(c => c.is_letter() or c.is_digit() or "-._~()'".bytes.has(c))
 
 // Writes those characters plain, and every other escape in upper case.
 fn respell(part: Str) -> Text {
@@ -81,9 +80,16 @@ table default_port_of(scheme: Str) -> u16? {
   else    => none
 }
 
+// Returns the query's parameters that may choose the page, after a `?` if there are any.
+fn kept_params(query: Str) -> Text {
+  params = query.split('&').filter(param => param != "" and not is_tracking(param))
+  if params.is_empty() { "" } else { "?{params.join("&")}" }
+}
+
 const tracking_params: List<Text> = ["fbclid", "gclid", "mc_cid", "mc_eid", "msclkid"]
 
 fn is_tracking(param: Str) -> Bool {
+  if param.has(';') { return false }  // Some sites start another parameter there.
   name = param.cut('=').0.lower_ascii()
   name.starts_with("utm_") or tracking_params.has(name)
 }
