@@ -449,3 +449,52 @@ test "whoever takes an excluded account's name is offered as anyone is" with sce
     expect not names_at(ann.get("/draft"), "could_add").contains("Loud")
   })
 }
+
+fn time_of(reply: Reply, field: Str = "at") -> Moment { json.decode<Moment>(reply.json_at(field)) }
+
+test "the first poster keeps the credit when the clock goes back 40 seconds" with scenarios {
+  with_server(() => {
+    (ann, bo, cy) = (sign_up("Ann"), sign_up("Bo"), sign_up("Cy"))
+    for name in ["Bo", "Cy"] { start_following(ann, name) }
+    _ = post_link(bo, "a")
+    move_clock(-40s)
+    expect verdict_on(ann, "Bo") == "lost 1, delayed 0" and redundant_follows(ann) == ["Cy"]
+
+    wait(5s)
+    first = post_link(bo, "b")
+    wait(20s)
+    expect time_of(post_link(cy, "b")) == time_of(first) + 1ms
+    for later in [0s, 1h] {
+      move_clock(later)
+      expect verdict_on(ann, "Bo") == "lost 1, delayed 1" and redundant_follows(ann) == ["Cy"]
+    }
+  })
+}
+
+test "posts and finds that are dated an hour ahead are today's, and stay first" with scenarios {
+  with_server(() => {
+    (ann, bo, cy, di) = (sign_up("Ann"), sign_up("Bo"), sign_up("Cy"), sign_up("Di"))
+    for (reader, name) in [(ann, "Bo"), (ann, "Cy"), (di, "Cy")] { start_following(reader, name) }
+    move_clock(2h)
+    firsts = [post_link(ann, "f"), post_link(bo, "a")]
+    move_clock(-1h)
+    start([])
+
+    for first in firsts {
+      again = cy.post("/stories/{first.text_at("story")}/reposts", "")
+      expect time_of(again) == time_of(first) + 1ms
+      expect time_of(di.get("/timeline"), "stories.0.at") == time_of(again)
+    }
+
+    expect post_link(cy, "c").text_at("at").starts_with("2027-03-01T10:00:")
+    expect verdict_on(ann, "Bo") == "lost 0, delayed 1"
+    expect verdict_on(ann, "Cy") == "lost 1, delayed 0"
+    expect gains(ann) == "Bo 1000, Cy 1000"
+
+    reply = ann.get("/suggestion")
+    expect totals_at(reply, "suggested") == (2, 4, 4, 2, 2_000)
+    expect reply.text_at("period.end").starts_with("2027-03-01T10:00:")
+    expect compared(ann, "limit=50") == ["c same", "a same", "f same"]
+    expect ann.get("/comparison").json_at("stories.2.current") == delivery_by("Ann", firsts[0])
+  })
+}
