@@ -41,7 +41,6 @@ data World {
 }
 
 fn World.record(edit self, post: Post) {
-  expect @posts.all(earlier => earlier.at < post.at)
   @posts.push(post)
   for edit reader in @readers {
     if reader.name != post.account and not reader.follows.has(post.account) { continue }
@@ -75,9 +74,9 @@ fn World.replace_member(edit self, name: Str) {
   }
 }
 
-// Returns the post that would have brought the page in the period. The posts were made one at a
-// time, so no two have the same time. If the page first reached the reader by their own post, then
-// that post is on every list.
+// Returns the post that would have brought the page in the period. It goes by the order that the
+// posts were made in, whatever their times. If the page first reached the reader by their own post,
+// then that post is on every list.
 fn World.first_post(self, page: Int, list: [Text], reader: Reader) -> read Post? {
   if reader.timeline.any(arrival => arrival.page == page and arrival.at < @start) { return none }
   is_find = reader.timeline.any(arrival => arrival.page == page and arrival.via == reader.name)
@@ -117,8 +116,11 @@ fn World.posts_by(self, list: [Text]) -> List<Post> {
   @posts.filter(post => post.at >= @start and list.has(post.account))
 }
 
+// A post that's dated ahead of the clock is one of today's.
+fn World.day_of(self, post: Post) -> Int { min((post.at - @start) / day_ms, 30) }
+
 fn World.same_day_count(self, list: [Text], post: Post) -> Int {
-  @posts_by(list).count(other => other.at / day_ms == post.at / day_ms)
+  @posts_by(list).count(other => @day_of(other) == @day_of(post))
 }
 
 fn World.gain(self, name: Text, list: [Text], reader: Reader) -> Int {
@@ -166,6 +168,7 @@ fn some_topics(edit rng: random.Rng) -> List<Text> {
 // Each `play_` function takes one step in both the server and the model.
 fn play_post(edit world: World, edit rng: random.Rng, client: TestClient, name: Str, page: Int) {
   var topics = List<Text>()
+  sent = checkpoint().at
   reply = if world.story_ids.get(page) is some(id) and rng.below(3) == 0 {
     client.post("/stories/{id}/reposts", "")
   } else {
@@ -179,8 +182,12 @@ fn play_post(edit world: World, edit rng: random.Rng, client: TestClient, name: 
 
   story = reply.text_at("story")
   expect world.story_ids.get_or_insert(page, story) == story
-  at = time.parse(reply.text_at("at")) else panic("a post has a time")
-  world.record(Post { account: name, page, topics, at: at.ms() })
+  at = time.parse(reply.text_at("at"))?.ms() else panic("a post has a time")
+
+  // The store's clock stands still through a step back of up to a minute.
+  next = world.posts.filter(post => post.page == page).map(post => post.at + 1).max() else 0
+  expect max(sent, next) <= at <= max(checkpoint().at + 60_000, next)
+  world.record(Post { account: name, page, topics, at })
 }
 
 // Follows, pins, unpins or unfollows the account.
@@ -272,8 +279,8 @@ fn period_start() -> Int { (checkpoint().at / day_ms - 30) * day_ms }
 
 // Posts come in bursts, and a long gap partway through puts the first of them before the period.
 // Meanwhile, readers change their follows, preferences, drafts and exclusions, and now and then one
-// leaves.
-fn play_month(edit rng: random.Rng) -> World {
+// leaves. After some posts, the clock is set back by one of the `setbacks`.
+fn play_month(edit rng: random.Rng, setbacks: [Duration]) -> World {
   var people = names.map(name => sign_up(name))
   var world = World { readers: names.map(name => Reader { name }) }
   for who, edit reader in world.readers {
@@ -291,6 +298,9 @@ fn play_month(edit rng: random.Rng) -> World {
     move_clock(1h * [0, 0, 1, 2, 6, 20][rng.below(6)])
     (poster, page) = (rng.below(names.size), rng.below(min(4 + step / 2, page_count)))
     play_post(edit world, edit rng, people[poster], names[poster], page)
+    if not setbacks.is_empty() and rng.below(3) == 0 {
+      move_clock(-setbacks[rng.below(setbacks.size)])
+    }
 
     (who, other) = (rng.below(names.size), rng.below(names.size))
     if rng.below(3) == 0 {
@@ -333,7 +343,8 @@ fn all_pages<T: Json + Owned + Copy>(client: TestClient, path: Str, limit: Int) 
 data TimelineEntry is Json { story: Text, link: Text, at: Moment, via: Text? }
 
 fn check_timeline(world: World, reader: Reader, client: TestClient) {
-  expected = reader.timeline.reversed().map(Arrival { page, at, via } => TimelineEntry {
+  arrivals = reader.timeline.sorted_by(arrival => (arrival.at, world.story_ids[arrival.page]))
+  expected = arrivals.reversed().map(Arrival { page, at, via } => TimelineEntry {
     story: world.story_ids[page],
     link: "https://example.com/{page}",
     at: Moment.from_ms(at),
@@ -382,7 +393,7 @@ data Addition is Json { account: Text, gain: Int, posts: Int, days_over: Int }
 
 fn World.days_over(self, list: [Text], reader: Reader) -> Int {
   over = @posts_by(list).filter(post => @same_day_count(list, post) > reader.limit)
-  Set.of(over.map(post => post.at / day_ms)).size
+  Set.of(over.map(post => @day_of(post))).size
 }
 
 fn check_draft(world: World, reader: Reader, client: TestClient) {
@@ -530,11 +541,10 @@ fn check_finds(reader: Reader, client: TestClient, start: Moment) {
   }
 }
 
-test "the server's timelines and advice agree with a plain model" with scenarios {
-  set_time_limit(120s)
-  var rng = random.new(each(0..80))
+fn check_month(seed: Int, setbacks: [Duration]) {
+  var rng = random.new(seed)
   with_server(() => {
-    world = play_month(edit rng)
+    world = play_month(edit rng, setbacks)
     for reader in world.readers {
       client = log_in(reader.name)
       check_timeline(world, reader, client)
@@ -550,4 +560,14 @@ test "the server's timelines and advice agree with a plain model" with scenarios
       check_two_switches(client)
     }
   })
+}
+
+test "the server's timelines and advice agree with a plain model" with scenarios {
+  set_time_limit(120s)
+  check_month(each(0..80), setbacks: [])
+}
+
+test "whoever carried a story first is first, however the clock is set back" with scenarios {
+  set_time_limit(120s)
+  check_month(each(0..40), setbacks: [1s, 40s, 1h, 9h, 50h])
 }

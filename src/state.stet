@@ -204,6 +204,14 @@ pub State is saved_state.Stored {
       tx.keeps_rule("a post is of a stored story, and keeps the time that it was made", true_posts)
     proved require kept_true_posts
 
+    ordered_posts = posts.all_changes(before.posts, ((story, _), _, row) => {
+      post = row else return true
+      before.posts.all().under(story).values().all(earlier => earlier.at < post.at)
+    })
+
+    kept_ordered_posts = tx.keeps_rule("a post is later than its story's others", ordered_posts)
+    proved require kept_ordered_posts
+
     lasting_posts = posts.all_changes(before.posts, ((_, account), _, post) => {
       post is not none or has_left(tx, account)
     })

@@ -69,7 +69,7 @@ fn post_as_bo(edit state: State, story: Str = "story", at: Moment = now) {
   state.posts.put((story, "bo"), post_at(at))
   for reader in ["bo", "cy", "di"] {
     if state.arrivals.has((reader, story)) { continue }
-    state.arrivals.put((reader, story), arrival_for(reader, now, "bo"))
+    state.arrivals.put((reader, story), arrival_for(reader, at, "bo"))
   }
 }
 
@@ -149,6 +149,14 @@ test "a post is of a stored story, and keeps the time that it was made" {
   expect not is_allowed("bo", state => post_as_bo(edit state, "unknown"))
   expect not is_allowed("bo", state => post_as_bo(edit state, at: now - 1ms))
   expect not is_allowed("ann", state => state.posts.put(("story", "ann"), post_at(now)))
+}
+
+test "a post is later than its story's others" {
+  anns = now + each(-1h, -1ms, 0s, 1h)
+  var before = sample_state()
+  before.posts.put(("story", "ann"), post_at(anns))
+  expect (anns < now)
+    == passes_rules(before, saved_state.fake_tx("bo", now), state => post_as_bo(edit state))
 }
 
 test "only its reader can change a follow" {
