@@ -25,6 +25,7 @@ None.
 15. An account that I've excluded is never suggested to me or offered in `could_add`. I can't have an
     account both pinned and excluded.
 16. Nobody else can read or change my exclusions, and they change nobody else's advice.
+17. Whoever carried a story first is first in my advice, whatever the clock does.
 
 ## Other rules that a user would notice
 **Joining**
@@ -63,14 +64,16 @@ None.
 - An account carries a story only by posting or reposting it. A story reaches a member when they, or
   an account that they follow at that time, first carry it.
 - Following brings no earlier posts, and unfollowing takes none away. A timeline is kept forever.
-- Times are the machine's. If its clock is set back by over a minute, a repost can get an earlier time
-  than its post, and the first poster can be called redundant.
+- The clock is the machine's, but for posts it stands still through a step back of up to a minute.
+  A timeline has each story at its post's time, and is in the order of those times.
+- Posts that an earlier release saved keep their times, even if those tie or are out of order.
 - When a member leaves, their posts, follows, preferences, draft, exclusions and timeline are deleted.
   The links that they shared stay as stories and in others' timelines, with no `via`. Everyone's advice
   is then worked out without them.
 
 **Advice**
-- The period, or "last month", is today so far and the 30 UTC days before it.
+- The period, or "last month", is today so far and the 30 UTC days before it. Its `end` in a reply is
+  the clock's time. A post or a find that's dated after that is shown, and its delay counted, by its own.
 - A follow is judged by today's list, as if that had been followed all month. So an account that really
   brought a story first can be called redundant because of one that was followed later.
 - Both lists are replayed as if the reader had switched to them as the period started. So the
@@ -138,6 +141,7 @@ None.
 **Limits**
 - An account may post or repost 200 times in 24 hours (429), follow 1,000 accounts and have 10,000
   followers (409). That last refusal shows that an account is full, though not who follows it.
+  A post that's dated ahead of the clock counts toward the 200 until 24 hours after its time.
 - A reader may ask for advice as often as they like, with a few requests at once, and it's never
   cached. On a large site, a few who keep asking can make others wait for theirs or get 429. Copying
   the suggestion to a draft is as much work, and gets 503 if too many copies are under way.

@@ -80,17 +80,22 @@ can still follow it or list it, but pinning it gets 409 `excluded`, and excludin
 A story that first reached you by your own post last month is your *find*. You have it under every
 list, so only an account that posted it before you gets any credit for it.
 
+A post is timed by the clock, or 1 ms after its story's latest post if that's later. Advice counts a
+post or a find that's dated ahead of the clock as one of today's. So the first to carry a story stays
+first if the clock is set back, but delays across a change of the clock are only as right as the clock.
+
 Posts, the timeline and the comparison come newest first, in pages. Pass `?limit=` (50, up to 200),
 and a page's `next` as `?from=`. A failure is `{"error": code, "message": text}`. A write that
 repeats an `idempotency-key` header gets the first reply.
 
 ## What's proved
 The numbers are those of the rules in NOTES.md. The proofs are about calls that return. They trust
-the server library for sign-in, members, tables and indexes, and the clock for the order of posts.
+the server library for sign-in, members, tables and indexes, and the clock for how long a delay was.
 A *carry* is a post or a repost, and an *arrival* is an entry in a timeline.
 
 **The advice,** from the stored rows to the record that's sent as the reply:
-- The period starts at a UTC midnight, 30 days before today.
+- The period starts at a UTC midnight, 30 days before today. Whatever is dated ahead of the clock is in
+  it, on its last day.
 - The advice uses just the stories that were posted or reposted in the period, each once, with all of
   their posts so far by members who haven't left. The follows, pins, preferences and exclusions that it
   uses are the reader's own.
@@ -153,8 +158,10 @@ that excluding an account doesn't unfollow it. It's also only tested that the se
 accepted, that a switch is whole after a crash, and what it replies.
 
 **Every change to the store,** by any route or job. Each is also checked as it's saved.
-- (6) A post or an arrival has the time that it was saved, is never edited, and is deleted only once
-  its member has left. The job that deletes them checks that on every call. A story never changes.
+- (6) A post or an arrival is never edited, and is deleted only once its member has left. The job that
+  deletes them checks that on every call. A story never changes.
+- (17) A new post is later than every stored post of its story. It has the time that it was saved, or
+  else 1 ms after the latest of those, and its arrivals have the same time.
 - (7, 14, 16) Nobody posts in another's name, or alters someone else's preferences, draft, exclusions,
   follows or pins, other than to end the follows of an account that has left.
 - (15) No change leaves an account both pinned and excluded that wasn't before. Mending an earlier
@@ -193,8 +200,8 @@ quotas, that deleting an account clears all of its rows, and keeping what was ac
 crashes, disk faults and requests at the same time.
 
 src/model.tests plays random months through the real server, in which members post, follow, pin,
-unfollow, exclude, edit drafts, switch and leave. It checks the timelines and all advice against a
-plain model.
+unfollow, exclude, edit drafts, switch and leave. In some, the clock is set back. It checks the
+timelines and all advice against a plain model.
 src/twins.tests checks the advice against the real timelines of readers who had the other lists.
 src/links.tests builds and respells links at random, and src/join_code.tests tries to join by every route.
 

@@ -46,7 +46,6 @@ type Month {
   follows: List<Followed>,
   excluded: Set<Text>,
 }
-  claim every story in @stories { story.ends_by(@period.end) }
 
 fn Month.load(state: State, directory: Members, viewer: Viewer, period: Period) -> Month {
   claim if succeeds {

@@ -24,7 +24,6 @@ pub type Candidates {
 
 pub fn gather(stories: [Story], period: Period) -> Candidates {
   from stories
-  proved require every story in stories { story.ends_by(period.end) }
 
   claim result.stories == stories and result.period == period
 
@@ -41,7 +40,6 @@ pub fn gather(stories: [Story], period: Period) -> Candidates {
 }
 
 fn add_story(edit candidates: Map<Text, Candidate>, position: Size, story: Story, period: Period) {
-  proved require story.ends_by(period.end)
   proved require every account: Text {
     every offer in offers_of(candidates, account) { offer.story < position }
   }

@@ -7,7 +7,8 @@ import ./state { Arrival, Post, State }
 import ./topics { Topic }
 
 // The stored posts, as one reader sees them in one period. A story has all the topics that anyone
-// has posted it with, and with no topics wanted, every story is on topic.
+// has posted it with, and with no topics wanted, every story is on topic. Whatever is dated after
+// the period's end has already happened, so it counts as during the period.
 pub data History {
   state: read State,
   directory: read Members,
@@ -19,7 +20,6 @@ pub data History {
 // Returns every story that was carried during the period, newest first.
 pub fn History.stories(self) -> List<Story> {
   claim @has_stories(result)
-  claim every story in result { story.ends_by(@period.end) }
 
   var names = Names(), stories = List<Story>()
   ids = @story_ids()
@@ -38,7 +38,7 @@ fn History.story_ids(self) -> List<Text> {
   claim every i in 1..result.size { result[i - 1] > result[i] }
 
   var ids = Set<Text>()
-  for row in @state.posts.all_by(it => it.time).from(@period.start).through(@period.end) {
+  for row in @state.posts.all_by(it => it.time).from(@period.start) {
     invariant every id in ids { @was_carried(id) }
     invariant every id: Text {
       every account: Text {
@@ -66,7 +66,6 @@ fn History.read_story(self, id: Text, edit names: Names) -> Story {
     invariant @has_names(names) and story.id == id and @has_read(story, _rest.rows_left())
 
     (account, post) = (row.key().1, row.value())
-    if post.at > @period.end { continue }
 
     // A member's posts are deleted soon after they leave, but not at once.
     name = names.get_or_insert_by(account, () => @directory.get(account)?.name) else continue
@@ -91,7 +90,7 @@ fn History.story_in_timeline(self, id: Text) -> Story {
   Arrival { at, via } = @viewer.open(stored)
   if at < @period.start {
     story.had_arrived = true
-  } else if via == @viewer.id() and at <= @period.end {
+  } else if via == @viewer.id() {
     story.find = @directory.get(via).map(reader => Carry { account: reader.name, at })
   }
 
@@ -110,7 +109,7 @@ spec fn History.was_carried(self, story: Text) -> Bool {
 }
 
 spec fn History.is_in_period(self, story: Text, account: Text) -> Bool {
-  @state.posts.row((story, account)) is some(post) and @period.start <= post.at <= @period.end
+  @state.posts.row((story, account)) is some(post) and @period.start <= post.at
 }
 
 spec fn History.has_story(self, story: Story) -> Bool { @has_read(story, Posts()) }
@@ -158,21 +157,17 @@ spec fn History.was_in_timeline(self, story: Text) -> Bool {
 // The reader's own post, if their timeline says that the story came by it during the period.
 spec fn History.find_of(self, story: Text) -> Carry? {
   arrival = try @viewer.sees(try @state.arrivals.row((@viewer.id(), story)))
-  if arrival.via == @viewer.id() and @period.start <= arrival.at <= @period.end {
+  if arrival.via == @viewer.id() and @period.start <= arrival.at {
     Carry { account: (try @directory.get(@viewer.id())).name, at: arrival.at }
   } else {
     none
   }
 }
 
-// A post counts unless it's from after the period, or its member has left.
+// A post counts unless its member has left.
 spec fn History.post(self, key: (Text, Text), unread: Posts) -> Post? {
   post = try @state.posts.row(key)
-  if post.at <= @period.end and @directory.get(key.1) is not none and not unread.has(key) {
-    post
-  } else {
-    none
-  }
+  if @directory.get(key.1) is not none and not unread.has(key) { post } else { none }
 }
 
 spec fn History.is_carry_of(self, carry: Carry, key: (Text, Text), unread: Posts) -> Bool {

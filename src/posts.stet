@@ -67,10 +67,21 @@ fn carry(edit state: State, tx: Tx, story: Str, post_topics: [Topic]) -> Respons
     fail error.new(429, "You can post 200 times in 24 hours.", code: "too_many_posts")
   }
 
-  new = Post { at: tx.now, topics: post_topics }
+  new = Post { at: time_for_post(state, story, tx.now), topics: post_topics }
   state.posts.insert((story, tx.user_id), new)
-  timeline.deliver(edit state, tx, story)
+  timeline.deliver(edit state, tx, story, new.at)
   Created(describe(state, story, new)).respond()
+}
+
+// Advice tells who was first by these times, so they have to rise even if the clock doesn't.
+fn time_for_post(state: State, story: Str, now: Moment) -> Moment {
+  latest = state.posts.all().under(story).values().max_by(post => post.at)?.at else return now
+  next = latest + 1ms
+  if next == latest {
+    panic("no post is dated at the last time that a Moment can hold")
+  }
+
+  max(now, next)
 }
 
 data PostsResponse { posts: List<PostResponse>, next: Text? }

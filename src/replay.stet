@@ -18,10 +18,6 @@ pub data Story {
   carries: List<Carry>,
 }
 
-pub spec fn Story.ends_by(self, end: Moment) -> Bool {
-  every carry in @carries { carry.at <= end }
-}
-
 // Whether the carry could have brought the story under this list. Following brings no earlier
 // posts, and a story arrives only once.
 pub spec fn Story.can_come_by(self, carry: Carry, list: Set<Text>, start: Moment) -> Bool {

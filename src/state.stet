@@ -197,7 +197,7 @@ pub State is saved_state.Stored {
     proved require kept_own_posts
 
     true_posts = posts.all_changes(before.posts, ((story, _), earlier, post) => {
-      post is none or (earlier is none and post?.at == tx.now and stories.has(story))
+      post is none or (earlier is none and stories.has(story))
     })
 
     kept_true_posts =
@@ -206,10 +206,16 @@ pub State is saved_state.Stored {
 
     ordered_posts = posts.all_changes(before.posts, ((story, _), _, row) => {
       post = row else return true
-      before.posts.all().under(story).values().all(earlier => earlier.at < post.at)
+      others = before.posts.all().under(story).values()
+      others.all(other => other.at < post.at)
+        and post.at >= tx.now
+        and (post.at == tx.now or others.any(other => other.at + 1ms == post.at))
     })
 
-    kept_ordered_posts = tx.keeps_rule("a post is later than its story's others", ordered_posts)
+    kept_ordered_posts = tx.keeps_rule(
+      "a post is later than its story's others, and is timed now or else 1 ms after them",
+      ordered_posts,
+    )
     proved require kept_ordered_posts
 
     lasting_posts = posts.all_changes(before.posts, ((_, account), _, post) => {
@@ -258,8 +264,8 @@ pub State is saved_state.Stored {
 
     true_arrivals = arrivals.all_changes(before.arrivals, ((reader, story), _, row) => {
       row is none
-        or (row == Private(reader, Arrival { at: tx.now, via: tx.user_id })
-          and posts.has((story, tx.user_id))
+        or (posts.get((story, tx.user_id)) is some(post)
+          and row == Private(reader, Arrival { at: post.at, via: tx.user_id })
           and not before.posts.has((story, tx.user_id))
           and (reader == tx.user_id or follows.has((reader, tx.user_id))))
     })

@@ -147,16 +147,17 @@ test "a post has to reach its account and every follower" {
 
 test "a post is of a stored story, and keeps the time that it was made" {
   expect not is_allowed("bo", state => post_as_bo(edit state, "unknown"))
-  expect not is_allowed("bo", state => post_as_bo(edit state, at: now - 1ms))
   expect not is_allowed("ann", state => state.posts.put(("story", "ann"), post_at(now)))
 }
 
-test "a post is later than its story's others" {
-  anns = now + each(-1h, -1ms, 0s, 1h)
+test "a post is later than its story's others, and is timed now or else 1 ms after them" {
+  (anns, due) = each((-1h, 0s), (-1ms, 0s), (0s, 1ms), (1h, 1h + 1ms))
+  bos = each(-1h + 1ms, -1ms, 0s, 1ms, 2ms, 1h, 1h + 1ms, 1h + 2ms)
   var before = sample_state()
-  before.posts.put(("story", "ann"), post_at(anns))
-  expect (anns < now)
-    == passes_rules(before, saved_state.fake_tx("bo", now), state => post_as_bo(edit state))
+  before.posts.put(("story", "ann"), post_at(now + anns))
+  expect (bos == due) == passes_rules(before, saved_state.fake_tx("bo", now), state => {
+    post_as_bo(edit state, at: now + bos)
+  })
 }
 
 test "only its reader can change a follow" {

@@ -14,8 +14,8 @@ pub fn add_routes(edit router: http.Router<Text>) { router.read("GET /timeline",
 
 // Records that a story which is being posted has reached its poster and their followers, unless it
 // had already.
-pub fn deliver(edit state: State, tx: Tx, story: Str) {
-  arrival = Arrival { at: tx.now, via: tx.user_id }
+pub fn deliver(edit state: State, tx: Tx, story: Str, at: Moment) {
+  arrival = Arrival { at, via: tx.user_id }
   readers = state.audience_of(tx.user_id)
   for done, reader in readers {
     invariant every earlier in readers[..done] { state.arrivals.row((earlier, story)) is not none }
