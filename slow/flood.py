@@ -1,10 +1,12 @@
 #!/usr/bin/env python3
-"""Checks that a million posts by strangers don't cost a reader their advice or their draft.
+"""Checks that a million posts by strangers, or one who keeps asking, cost a reader no advice or draft.
 
 Start it in an empty folder, with the program's path in PROGRAM and a free port in PORT.
 """
 import os
 import sys
+import threading
+import time
 from concurrent.futures import ThreadPoolExecutor
 
 sys.dont_write_bytecode = True
@@ -13,6 +15,8 @@ from load import MAX_FOLLOWS, TOPICS, Member, follow, join, start
 from load import check_advice, check_draft, check_exclusions
 
 STRANGERS, POSTS_EACH = 5_000, 200
+COPY = ("PUT", "/draft", {"from": "suggestion"})
+SUGGEST = ("GET", "/suggestion", None)
 
 
 # Advice takes the most memory when names are as long as they can be, and no story is repeated.
@@ -29,6 +33,53 @@ def post_new_links(member):
             member.call("POST", "/posts", body, 201)
 
 
+# Returns the status. Each request has a connection of its own, so they're spread over the cores.
+def ask(member, request, hang_up_after=None):
+    twin = Member(member.number)
+    twin.token = member.token
+    with twin:
+        twin.send(*request)
+        if hang_up_after:
+            return time.sleep(hang_up_after)
+        return twin.connection.getresponse().status
+
+
+def check_four_at_once(reader, member):
+    four = [SUGGEST, SUGGEST, COPY, COPY]
+    with ThreadPoolExecutor(4) as pool:
+        for _ in range(2):
+            statuses = pool.map(lambda request: ask(member, request), four)
+            time.sleep(0.5)
+            for request in [("GET", "/redundancy", None), COPY] * 10:
+                assert ask(member, request) == 429
+            assert ask(member, ("GET", "/timeline", None)) == 200
+            assert ask(reader, SUGGEST) == 200
+            assert list(statuses) == [200, 200, 204, 204]
+
+            list(pool.map(lambda _: ask(member, SUGGEST, hang_up_after=0.5), range(4)))
+            time.sleep(1)
+
+
+def check_crowding(reader, member, request):
+    is_done = threading.Event()
+
+    def keep_asking():
+        while not is_done.is_set():
+            assert ask(member, request) in (200, 204, 429)
+            time.sleep(0.05)
+
+    with ThreadPoolExecutor(60) as pool, reader:
+        askers = [pool.submit(keep_asking) for _ in range(60)]
+        try:
+            time.sleep(1)
+            for _ in range(5):
+                reader.timed("GET", "/suggestion")
+        finally:
+            is_done.set()
+        for asker in askers:
+            asker.result()
+
+
 def main():
     server = start()
     try:
@@ -43,6 +94,9 @@ def main():
         copying, longest_write = check_draft(reader, strangers[-MAX_FOLLOWS:])
         assert longest_write < copying / 2, "copying the suggestion held up another writer"
         check_exclusions(reader, strangers)
+        check_four_at_once(reader, strangers[0])
+        for request in [COPY, SUGGEST]:
+            check_crowding(reader, strangers[0], request)
     finally:
         server.kill()
         server.wait()

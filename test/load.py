@@ -38,11 +38,14 @@ class Member:
     def __exit__(self, *_):
         self.connection.close()
 
-    def call(self, method, path, body=None, status=200):
+    def send(self, method, path, body):
         headers = {"content-type": "application/json"}
         if self.token:
             headers["authorization"] = f"Bearer {self.token}"
         self.connection.request(method, path, body and json.dumps(body), headers)
+
+    def call(self, method, path, body=None, status=200):
+        self.send(method, path, body)
         response = self.connection.getresponse()
         text = response.read()
         assert response.status == status, (method, path, response.status, text)
