@@ -1,6 +1,6 @@
 import tasks
 import server/scenarios { Reply, TestClient, checkpoint, set_disk_fault, wait }
-import ./helpers { draft_of, log_in, play_anns_day, post_link, with_server }
+import ./helpers { draft_of, list_all, log_in, play_anns_day, post_link, with_server }
 
 fn copy_suggestion(reader: TestClient) -> Reply { reader.put("/draft", `{"from":"suggestion"}`) }
 
@@ -31,5 +31,72 @@ test "a member's fifth request for advice is refused, and nothing else is" with 
 
       expect copies.all(reply => reply.status() == 204)
     }
+  })
+}
+
+const advice_paths: List<Text> = [
+  "/suggestion", "/comparison", "/comparison?list=draft", "/redundancy", "/redundancy?list=draft",
+  "/draft",
+]
+
+test "every kind of advice shares the four places, and gives its own back" with scenarios {
+  (path, under_way) = (each(advice_paths), each(3, 4))
+  with_server(() => {
+    ann = play_anns_day()
+    copies = while_copying(ann, under_way, () => {
+      for _ in 0..5 {
+        expect ann.get(path).status() == if under_way < 4 { 200 } else { 429 }
+      }
+    })
+
+    expect copies.all(reply => reply.status() == 204)
+  })
+}
+
+test "a copy that's refused changes nothing, and other edits of the draft take no place"
+    with scenarios {
+  with_server(() => {
+    ann = play_anns_day()
+    _ = while_copying(ann, 4, () => {
+      statuses = tasks.map_index(3, i => match i {
+        0 => ann.put("/draft", `{"from":"current"}`).status()
+        1 => list_all(ann, "Bo Cy").status()
+        else => {
+          wait(100ms)
+          copy_suggestion(ann).status()
+        }
+      })
+
+      expect statuses == [204, 204, 429]
+    })
+
+    expect draft_of(ann) == "Bo Cy Pat"
+  })
+}
+
+fn expect_four_places(reader: TestClient) {
+  statuses = while_copying(reader, 6, () => {}).map(reply => reply.status())
+  expect statuses.sorted() == [204, 204, 204, 204, 429, 429]
+}
+
+test "a place is freed whether its request is answered, fails or is hung up on" with scenarios {
+  ending = each("answered", "failed", "hung up")
+  with_server(() => {
+    ann = play_anns_day()
+    match ending {
+      "answered" => expect_four_places(ann)
+      "failed" => {
+        set_disk_fault(:error)
+        expect tasks.map_index(4, _ => copy_suggestion(ann).status()).all(status => status >= 500)
+        set_disk_fault(:ok)
+      }
+      else => {
+        replies = while_copying(ann.with_timeout(50ms), 4, () => {})
+        expect replies.all(reply => reply.end is :gave_up)
+      }
+    }
+
+    wait(1m)
+    expect_four_places(ann)
   })
 }

@@ -10,12 +10,14 @@ import server/http
 import server/members
 import server/private_rows
 import server/saved_state
+import server/slots
 import ./access
 import ./accounts
 import ./advice
 import ./drafts
 import ./exclusions
 import ./follows
+import ./history
 import ./join_code
 import ./posts
 import ./preferences
@@ -39,6 +41,9 @@ claim never uses private_rows.Private.read_for_index except [state.ArrivalIndexe
 claim before members.sign_up_by_name(request, _) inside accounts.join {
   join_code.JoinCode.check(_, request) returned _
 }
+
+// Whichever route reads the whole month, it holds a slot meanwhile.
+claim before history.History.stories(_) inside slots.try_run { true }
 
 fn add_routes(edit router: http.Router<Text>) {
   accounts.add_routes(edit router)
