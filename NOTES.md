@@ -26,6 +26,7 @@ None.
     account both pinned and excluded.
 16. Nobody else can read or change my exclusions, and they change nobody else's advice.
 17. Whoever carried a story first is first in my advice, whatever the clock does.
+18. No member has more than four requests for advice under way, over all their sessions.
 
 ## Other rules that a user would notice
 **Joining**
@@ -142,9 +143,10 @@ None.
 - An account may post or repost 200 times in 24 hours (429), follow 1,000 accounts and have 10,000
   followers (409). That last refusal shows that an account is full, though not who follows it.
   A post that's dated ahead of the clock counts toward the 200 until 24 hours after its time.
-- A reader may ask for advice as often as they like, with a few requests at once, and it's never
-  cached. On a large site, a few who keep asking can make others wait for theirs or get 429. Copying
-  the suggestion to a draft is as much work, and gets 503 if too many copies are under way.
+- A reader may ask for advice as often as they like, and it's never cached. On a large site, several
+  who keep asking can still make others wait for theirs, or get 429 or 503.
+- A copy of the suggestion keeps its place among the four until it's saved, and is saved even if its
+  client hangs up. A repeat under an idempotency key takes a place too. A bad query or body gets its 400 first.
 - `PUT /draft` may have a body of 1 MiB, which any 1,000 names fit in. Other routes take 64 KiB (413).
 - A topic has 1 to 50 characters, both as it's typed and as it's saved, where ß is ss. A post may have
   10, and a reader 100. A daily limit is 1 to 10,000.

@@ -84,6 +84,9 @@ A post is timed by the clock, or 1 ms after its story's latest post if that's la
 post or a find that's dated ahead of the clock as one of today's. So the first to carry a story stays
 first if the clock is set back, but delays across a change of the clock are only as right as the clock.
 
+You may have four requests for advice under way, over all your sessions. That counts suggestions,
+comparisons, redundancy, `GET /draft` and copies of the suggestion. Another gets 429 `too_much_advice`.
+
 Posts, the timeline and the comparison come newest first, in pages. Pass `?limit=` (50, up to 200),
 and a page's `next` as `?from=`. A failure is `{"error": code, "message": text}`. A write that
 repeats an `idempotency-key` header gets the first reply.
@@ -180,6 +183,9 @@ The compiler refuses the other library calls that add members, which package.ste
 `JOIN_CODE` and handing it to that check are only tested, as are accepting the right code and keeping
 it out of replies, logs and files.
 
+**Crowding** (18). The month's stories are only ever read inside one of the server library's slots. That
+each member has four of them, and gets one back however a request ends, is only tested.
+
 **Privacy** (7, 14, 16). A member's preferences, their pins, whom they've listed or excluded and the `via`
 of their timeline's entries can only be read in a request that they signed in to, or in a change to the
 store that's made for them. Of those rows, only a timeline's can be copied to an index. The follows,
@@ -214,5 +220,6 @@ accounts and post 50 times a month, expect up to 5 GB more each month.
 Advice reads the whole month at each request. With a million posts of different stories
 (slow/flood.py), one takes about 2 s, and up to 500 MB while it runs. Only the process's limit caps
 that, and advice gets 503 when there's no room, so set it to well over twice what the rows take.
-Copying the suggestion to a draft costs as much, and other members' writes go on meanwhile.
+Copying the suggestion to a draft costs as much, and other members' writes go on meanwhile. While one
+member keeps sending 60 such requests at once, another's takes 3 to 8 s on four cores.
 slow/largest.sh has the most follows, followers and exclusions that are allowed.

@@ -33,15 +33,29 @@ def post_new_links(member):
             member.call("POST", "/posts", body, 201)
 
 
-# Returns the status. Each request has a connection of its own, so they're spread over the cores.
-def ask(member, request, hang_up_after=None):
-    twin = Member(member.number)
-    twin.token = member.token
-    with twin:
-        twin.send(*request)
-        if hang_up_after:
-            return time.sleep(hang_up_after)
-        return twin.connection.getresponse().status
+# Each has a connection of its own, so they're spread over the server's cores.
+def another_client(member):
+    client = Member(member.number)
+    client.token = member.token
+    return client
+
+
+def status_of(client, request):
+    client.send(*request)
+    response = client.connection.getresponse()
+    response.read()
+    return response.status
+
+
+def ask(member, request):
+    with another_client(member) as client:
+        return status_of(client, request)
+
+
+def ask_and_hang_up(member, request):
+    with another_client(member) as client:
+        client.send(*request)
+        time.sleep(0.5)
 
 
 def check_four_at_once(reader, member):
@@ -56,7 +70,7 @@ def check_four_at_once(reader, member):
             assert ask(reader, SUGGEST) == 200
             assert list(statuses) == [200, 200, 204, 204]
 
-            list(pool.map(lambda _: ask(member, SUGGEST, hang_up_after=0.5), range(4)))
+            list(pool.map(lambda _: ask_and_hang_up(member, SUGGEST), range(4)))
             time.sleep(1)
 
 
@@ -64,16 +78,17 @@ def check_crowding(reader, member, request):
     is_done = threading.Event()
 
     def keep_asking():
-        while not is_done.is_set():
-            assert ask(member, request) in (200, 204, 429)
-            time.sleep(0.05)
+        with another_client(member) as client:
+            while not is_done.is_set():
+                assert status_of(client, request) in (200, 204, 429)
 
     with ThreadPoolExecutor(60) as pool, reader:
         askers = [pool.submit(keep_asking) for _ in range(60)]
         try:
             time.sleep(1)
             for _ in range(5):
-                reader.timed("GET", "/suggestion")
+                reader.timed(*SUGGEST)
+                reader.timed(*COPY, 204)
         finally:
             is_done.set()
         for asker in askers:

@@ -7,6 +7,7 @@ import server/members { Members }
 import server/verbs { Verbs }
 import ./access { Viewer }
 import ./accounts { named }
+import ./advice_limit
 import ./candidates { Candidates }
 import ./comparison
 import ./coverage
@@ -26,9 +27,8 @@ import ./topics { Topic }
 
 pub fn add_routes(edit router: http.Router<Text>) {
   // Each of these reads the whole month. On a large site that's past a request's usual CPU time, so
-  // they go on behind other work, and each reader may have only a few under way. Their memory
-  // grows with everyone's posts, so only the process's limit applies: with a fixed one, enough
-  // posts by strangers would end every reader's advice.
+  // they go on behind other work. Their memory grows with everyone's posts, so only the process's
+  // limit applies: with a fixed one, enough posts by strangers would end every reader's advice.
   router.with(http.Options { slow: :finish, memory: system.no_limit }, group => {
     group.read("GET /redundancy", show_redundancy)
     group.read("GET /suggestion", show_suggestion)
@@ -134,14 +134,14 @@ fn show_redundancy(
   which: ListQuery,
 ) -> RedundancyResponse {
   (directory, last_month) = (database.members(), period.last_month(Clock.now()))
-  database.read(request, state => {
+  advice_limit.run(caller, () => database.read(request, state => {
     viewer = access.viewer_for(caller)
     month = Month.load(state, directory, viewer, last_month)
     match which.list {
       some(:draft) => month.redundancy_of(Set.of(drafts.names_on(state, directory, viewer)))
       none => month.redundancy()
     }
-  })
+  }))
 }
 
 fn Month.redundancy(self) -> RedundancyResponse {
@@ -203,9 +203,9 @@ spec fn SuggestionResponse.list(self) -> [Text] { @accounts.map(suggested => sug
 
 fn show_suggestion(caller: SignedIn<Text>, request: Request) -> SuggestionResponse {
   (directory, last_month) = (database.members(), period.last_month(Clock.now()))
-  database.read(request, state => {
+  advice_limit.run(caller, () => database.read(request, state => {
     Month.load(state, directory, access.viewer_for(caller), last_month).suggestion()
-  })
+  }))
 }
 
 fn Month.suggestion(self) -> SuggestionResponse {
@@ -301,11 +301,11 @@ const max_additions = 10
 
 fn show_draft(caller: SignedIn<Text>, request: Request) -> DraftResponse {
   (directory, last_month) = (database.members(), period.last_month(Clock.now()))
-  database.read(request, state => {
+  advice_limit.run(caller, () => database.read(request, state => {
     viewer = access.viewer_for(caller)
     Month.load(state, directory, viewer, last_month)
       .judge(drafts.names_on(state, directory, viewer))
-  })
+  }))
 }
 
 fn Month.judge(self, draft: [Text]) -> DraftResponse {
@@ -374,7 +374,7 @@ fn show_comparison(
   query: ComparisonQuery,
 ) -> ComparisonResponse {
   (directory, last_month) = (database.members(), period.last_month(Clock.now()))
-  database.read(request, state => {
+  advice_limit.run(caller, () => database.read(request, state => {
     viewer = access.viewer_for(caller)
     month = Month.load(state, directory, viewer, last_month)
     current = month.current_list()
@@ -398,7 +398,7 @@ fn show_comparison(
       stories: page,
       next: if rows.size > page.size { page.last()?.story } else { none },
     }
-  })
+  }))
 }
 
 fn count_outcomes(rows: [comparison.Row]) -> Counts {

@@ -10,6 +10,7 @@ import server/verbs { Verbs }
 import ./access { Viewer }
 import ./accounts
 import ./advice
+import ./advice_limit
 import ./follows
 import ./refusals
 import ./state { database, Draft, State }
@@ -17,10 +18,10 @@ import ./state { database, Draft, State }
 pub fn add_routes(edit router: http.Router<Text>) {
   router.with_errors(refusals.respond, group => {
     // A name has up to 64 bytes, and JSON may spend six on each. Working out the suggestion takes
-    // the memory that any advice does.
-    group.with(http.Options { max_body: 1 << 20, memory: system.no_limit }, large => {
-      large.write("PUT /draft", put_all)
-    })
+    // the memory that any advice does. The time limit is the usual one, but setting it keeps a busy
+    // core from stopping that work at 250 ms of CPU time.
+    for_copies = http.Options { max_body: 1 << 20, memory: system.no_limit, time_limit: 30s }
+    group.with(for_copies, large => large.write("PUT /draft", put_all))
 
     group.write("PUT /draft/:name", put_one)
     group.write("DELETE /draft/:name", delete_one)
@@ -107,11 +108,11 @@ fn put_all(caller: SignedIn<Text>, request: Request, new: NewDraft) -> Response 
     (none, some(:current)) => put_listed(caller, request, (state, directory) => {
       follows.ids_of(state, directory, caller.id)
     })
-    (none, some(:suggestion)) => {
+    (none, some(:suggestion)) => advice_limit.run(caller, () => {
       // Other writers wait for a change, so this is worked out first.
       suggested = advice.suggested_ids(caller, request)
       put_listed(caller, request, (_, _) => suggested)
-    }
+    })
     else => fail error.bad_request("Send either `accounts` or `from`.")
   }
 }
