@@ -1,7 +1,7 @@
 import server/scenarios { Reply, TestClient, day, kill, move_clock, start, wait }
 import ./helpers {
   list_all, list_one, names_at, play_anns_day, draft_of, log_in, pin, post_link, sign_up,
-  start_following, with_server, exclude, exclusions_of,
+  start_following, with_server, exclude, exclusions_of, refusal, sign_up_many,
 }
 
 // Ann reads about law, and follows Echo, Gossip and Slow. Scout is first with every story on law,
@@ -496,5 +496,30 @@ test "posts and finds that are dated an hour ahead are today's, and stay first" 
     expect reply.text_at("period.end").starts_with("2027-03-01T10:00:")
     expect compared(ann, "limit=50") == ["c same", "a same", "f same"]
     expect ann.get("/comparison").json_at("stories.2.current") == delivery_by("Ann", firsts[0])
+  })
+}
+
+// This takes about a minute, since it really signs up 10,000 followers.
+test "an account with no room is suggested only to those who follow it" with scenarios {
+  set_time_limit(5m)
+  with_server(() => {
+    (ann, bo, cy, star) = (sign_up("Ann"), sign_up("Bo"), sign_up("Cy"), sign_up("Star"))
+    for fan in sign_up_many(List.filled_by(9_999, i => "fan{i}")) { start_following(fan, "Star") }
+    start_following(cy, "Star")
+
+    for page in ["b", "a"] { _ = post_link(star, page) }
+    move_clock(3h)
+    _ = post_link(bo, "a")
+    expect gains(cy) == "Star 2000" and gains(ann) == "Bo 666"
+    expect names_at(ann.get("/draft"), "could_add") == "Bo"
+    expect ann.get("/comparison").json_at("suggested") == `["Bo"]`
+
+    expect ann.put("/draft", `{"from":"suggestion"}`).status() == 204
+    expect ann.post("/draft/switch", "").json_at("added") == `["Bo"]`
+    list_one(ann, "Star")
+    expect refusal(ann.post("/draft/switch", "")) == "409 too_many_followers"
+
+    expect cy.delete("/follows/Star").status() == 204
+    expect gains(ann) == "Star 2000"
   })
 }
