@@ -1,4 +1,9 @@
+import random
+import server/members
+import server/private_rows { Private }
+import server/saved_state
 import server/scenarios { Reply, TestClient, day, kill, move_clock, start, wait }
+import ./state { Exclusions, Follow, Post }
 import ./helpers {
   list_all, list_one, names_at, play_anns_day, draft_of, log_in, pin, post_link, sign_up,
   start_following, with_server, exclude, exclusions_of, refusal, sign_up_many,
@@ -522,4 +527,51 @@ test "an account with no room is suggested only to those who follow it" with sce
     expect cy.delete("/follows/Star").status() == 204
     expect gains(ann) == "Star 2000"
   })
+}
+
+// All the advice that names accounts to follow, for a reader with an empty draft.
+fn Month.recommendations(self) -> (List<SuggestedAccount>, List<Text>, List<Addition>) {
+  (@suggestion().accounts, @suggested_list(), @judge([]).could_add)
+}
+
+// Each account has 9,999 followers, and may get its last in the reader or in a stranger. The second
+// world has none of those strangers, and there the reader has excluded the accounts that they
+// filled.
+test "the advice passes over an account with no room just as if it were excluded" {
+  (now, names) = (Moment.from_seconds(86_400 * 20_000), ["me", "bo", "cy", "di"])
+  var tx = saved_state.fake_tx("", now), crowded = State {}, rng = random.new(1)
+  ids = names.map(name => members.add_account(edit tx, name, members.no_password(), database).id)
+  (me, plain) = (ids[0], Follow { is_pinned: false })
+  for id in ids[1..] {
+    for i in 0..9_999 { crowded.follows.put(("{i}", id), Private("{i}", plain)) }
+  }
+
+  viewer = access.writer_for(saved_state.fake_tx(me, now))
+  for _ in 0..300 {
+    var state = copy crowded, filled = List<Text>()
+    for id in ids[1..] {
+      for story in 0..4 {
+        post = Post { at: now - 1h * rng.below(12), topics: [] }
+        if rng.below(2) == 0 { state.posts.put(("{story}", id), post) }
+      }
+
+      match rng.below(3) {
+        0 => state.follows.put((me, id), Private(me, Follow { is_pinned: rng.below(3) == 0 }))
+        1 => filled.push(id)
+        else => {}
+      }
+    }
+
+    var second = copy state
+    second.exclusions.put(me, Private(me, Exclusions { accounts: filled }))
+    for id in filled { state.follows.put(("last", id), Private("last", plain)) }
+
+    (found, expected) = (
+      Month.load(state, tx.members, viewer, period.last_month(now)),
+      Month.load(second, tx.members, viewer, period.last_month(now)),
+    )
+
+    for name in found.suggested_list() { expect not filled.has(named(tx.members, name).id) }
+    expect found.recommendations() == expected.recommendations()
+  }
 }
