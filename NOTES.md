@@ -10,7 +10,7 @@ None.
 3. An account that I pinned is always on my suggested list.
 4. A suggestion never takes a day over my limit. Only my own pins can.
 5. Each account that's suggested is the one that added the most new, timely coverage per post, among
-   those that I haven't excluded.
+   those that I haven't excluded and that have room for me (rule 19).
 6. The time that a story first reached me, or that someone carried it, is never rewritten or lost,
    except that a member's own posts and timeline go when they leave.
 7. Nobody else can read or change my topics, follows, pins or timeline, or post in my name.
@@ -27,6 +27,7 @@ None.
 16. Nobody else can read or change my exclusions, and they change nobody else's advice.
 17. Whoever carried a story first is first in my advice, whatever the clock does.
 18. No member has more than four requests for advice under way, over all their sessions.
+19. Any account that's suggested or offered in `could_add` is one that I follow, or that has room for me.
 
 ## Other rules that a user would notice
 **Joining**
@@ -99,9 +100,11 @@ None.
 - The daily limit is a cap on posts and reposts of any topic, which the suggested list has to fit on
   every UTC day of the period. If the pins alone go over it, they're kept, the reply says so, and no
   account is added that posted on a day that they filled.
-- Any account but the reader's and those that they've excluded may be suggested, even one that has no
-  room for another follower. One that doesn't fit the limit is passed over, and the list ends when none
-  that fits adds anything, or at 1,000 accounts.
+- Any account may be suggested but the reader's, one that they've excluded and one with no room for them.
+  One that doesn't fit the limit is passed over, and the list ends when none that fits adds anything, or
+  at 1,000 accounts.
+- Room is judged as the advice is worked out, and isn't held. So a switch to a copy of the suggestion is
+  still refused if one of its accounts has filled up since.
 - A tie in coverage per post goes to the larger gain, then to a current follow, then to the first name.
 - A suggestion changes no follows. Each page of a comparison is worked out afresh, and names the lists
   that it used. Its `counts` follow `on_topic`, and not `outcome` or the page.
@@ -141,8 +144,8 @@ None.
 
 **Limits**
 - An account may post or repost 200 times in 24 hours (429), follow 1,000 accounts and have 10,000
-  followers (409). That last refusal shows that an account is full, though not who follows it.
-  A post that's dated ahead of the clock counts toward the 200 until 24 hours after its time.
+  followers (409). That last refusal and the advice show that an account is full, though not who follows
+  it. A post that's dated ahead of the clock counts toward the 200 until 24 hours after its time.
 - A reader may ask for advice as often as they like, and it's never cached. On a large site, several
   who keep asking can still make others wait for theirs, or get 429 or 503.
 - A copy of the suggestion keeps its place among the four until it's saved, and is saved even if its

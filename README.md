@@ -75,7 +75,8 @@ Your *draft* is a list to try out: the accounts that you've listed, plus your pi
 
 The suggestion and `could_add` pass over an account that you've *excluded*, and take the next best. You
 can still follow it or list it, but pinning it gets 409 `excluded`, and excluding a pin gets 409
-`pinned`.
+`pinned`. They also pass over an account that has no room for another follower, unless you already
+follow it. You can list that by hand too, but the switch gets 409 `too_many_followers`.
 
 A story that first reached you by your own post last month is your *find*. You have it under every
 list, so only an account that posted it before you gets any credit for it.
@@ -115,9 +116,12 @@ A *carry* is a post or a repost, and an *arrival* is an entry in a timeline.
 - (3) The suggested list starts with every pinned account.
 - (4) On each day, the suggested accounts' posts add up to no more than the limit, or than the pinned
   accounts' own if that's more. `over_limit` is true exactly when some day is over.
-- (5) Each account after the pins isn't the reader's, excluded or already on the list, fits the limit,
-  and adds some coverage. No other such account would have added more per post, and ties go as NOTES.md
-  says. The list ends just when there's none left, or at 1,000 accounts.
+- (5) Each account after the pins isn't the reader's, excluded, full or already on the list, fits the
+  limit, and adds some coverage. No other such account would have added more per post, and ties go as
+  NOTES.md says. The list ends just when there's none left, or at 1,000 accounts.
+- (19) An account that carried any of the period's stories is *full* just if it has 10,000 followers and
+  the reader isn't one. A full account is never in `could_add`, or added to the suggested list after the
+  pins.
 - (15) An excluded account is never in `could_add`, and is on the suggested list only if it's pinned,
   which the store rules out (below). The excluded accounts are just the members that the reader has
   saved as such, other than any who have left.
@@ -129,7 +133,7 @@ A *carry* is a post or a repost, and an *arrival* is an entry in a timeline.
   true.
 - A draft has just the members whom the reader listed or has pinned, other than any who have left. Its
   coverage and its verdicts follow (1) and (2), and each `days_over` is exact. `could_add` has only
-  accounts that aren't the reader's, excluded or on the draft and would add coverage, each once, with
+  accounts that aren't the reader's, excluded, full or on the draft and would add coverage, each once, with
   its exact `gain` and `posts`. They're ranked as in (5), and one is left out only for ten that rank
   higher.
 

@@ -144,7 +144,7 @@ pub spec fn are_best_additions(
 
 spec fn would_add(account: Text, list: [Text], among: Candidates, wishes: Wishes) -> Bool {
   account != wishes.reader
-    and not wishes.excluded.has(account)
+    and not wishes.passed_over.has(account)
     and gain_by(account, list, among) > 0
 }
 

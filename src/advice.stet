@@ -45,6 +45,7 @@ type Month {
   wanted: Preferences,
   follows: List<Followed>,
   excluded: Set<Text>,
+  full: Set<Text>,  // The stories' carriers that the reader doesn't follow, and that have no room.
 }
 
 fn Month.load(state: State, directory: Members, viewer: Viewer, period: Period) -> Month {
@@ -65,16 +66,39 @@ fn Month.load(state: State, directory: Members, viewer: Viewer, period: Period) 
     }
   }
 
+  claim if succeeds {
+    every name in result.full {
+      any account: Text {
+        follows.is_full_for(viewer.id(), account, state) and directory.get(account)?.name == name
+      }
+    }
+  }
+
+  claim if succeeds {
+    every story in result.stories {
+      every account: Text {
+        if state.posts.row((story.id, account)) is not none
+            and follows.is_full_for(viewer.id(), account, state)
+            and directory.get(account) is some(member) {
+          result.full.has(member.name)
+        }
+      }
+    }
+  }
+
   claim fails == (directory.get(viewer.id()) is none)
 
   wanted = preferences.of(state, viewer)
+  (stories, carriers) =
+    History { state, directory, viewer, period, wanted: Set.of(wanted.topics) }.stories()
   Month {
     period,
-    stories: History { state, directory, viewer, period, wanted: Set.of(wanted.topics) }.stories(),
+    stories,
     reader: error.found(directory.get(viewer.id())).name,
     wanted,
     follows: follows.of(state, directory, viewer),
     excluded: Set.of(exclusions.of(state, directory, viewer)),
+    full: follows.full_for(viewer.id(), carriers, state, directory),
   }
 }
 
@@ -103,12 +127,14 @@ fn Month.candidates(self) -> Candidates {
 fn Month.wishes(self) -> Wishes {
   claim result.reader == @reader and result.pinned == @pins() and result.followed == @current_list()
   claim result.daily_limit == @wanted.daily_limit and result.max_accounts == 1_000
-  claim result.excluded == @excluded
+  claim every account: Text {
+    result.passed_over.has(account) == (@excluded.has(account) or @full.has(account))
+  }
 
   Wishes {
     reader: @reader,
     pinned: @pins(),
-    excluded: @excluded,
+    passed_over: @excluded.union(@full),
     followed: @current_list(),
     daily_limit: @wanted.daily_limit,
     max_accounts: follows.max_follows,
@@ -117,6 +143,7 @@ fn Month.wishes(self) -> Wishes {
 
 fn Month.suggested_list(self) -> List<Text> {
   claim every account in @excluded { result.has(account) == @pins().has(account) }
+  claim every account in @full { result.has(account) == @pins().has(account) }
 
   suggestion.suggest(@candidates(), @wishes()).map(pick => pick.account)
 }
@@ -227,8 +254,9 @@ fn Month.suggestion(self) -> SuggestionResponse {
 
   claim if result.list().has(@reader) { @pins().has(@reader) }
 
-  // An excluded account is there just if the reader has pinned it.
+  // Only a pin could bring in an account that's excluded or has no room, and neither can be pinned.
   claim every account in @excluded { result.list().has(account) == @pins().has(account) }
+  claim every account in @full { result.list().has(account) == @pins().has(account) }
 
   // No day is over the reader's limit unless the reply says so, and then their pins alone pass it.
   claim result.over_limit == any day in 0..day_count {
@@ -316,7 +344,9 @@ fn Month.judge(self, draft: [Text]) -> DraftResponse {
 
   claim result.days_over == @candidates().count_days_over(draft, @wanted.daily_limit)
   claim suggestion.are_best_additions(result.could_add, draft, @candidates(), @wishes(), 10)
-  claim every addition in result.could_add { not @excluded.has(addition.account) }
+  claim every addition in result.could_add {
+    not @excluded.has(addition.account) and not @full.has(addition.account)
+  }
 
   (among, pins, current) = (@candidates(), Set.of(@pins()), @current_list())
   DraftResponse {

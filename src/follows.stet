@@ -115,6 +115,26 @@ pub fn has_room_for_follower(state: State, account: Str) -> Bool {
   state.follows.count_by(it => it.account, account) < max_followers
 }
 
+// Returns the names of those among these accounts that have no room for the reader.
+pub fn full_for(reader: Str, among: Set<Text>, state: State, directory: Members) -> Set<Text> {
+  claim every name: Text {
+    result.has(name) == any account in among {
+      is_full_for(reader, account, state) and directory.get(account)?.name == name
+    }
+  }
+
+  full = among.filter(account => {
+    not has_room_for_follower(state, account) and not state.follows.has((reader, account))
+  })
+
+  Set.of(accounts.names_of(full, directory))
+}
+
+pub spec fn is_full_for(reader: Str, account: Str, state: State) -> Bool {
+  state.follows.row((reader, account)) is none
+    and state.follows.count_by(it => it.account, account) >= 10_000
+}
+
 pub fn self_follow() -> error.Error {
   error.conflict("You can't follow yourself.", code: "self_follow")
 }

@@ -17,20 +17,27 @@ pub data History {
   wanted: Set<Topic>,
 }
 
-// Returns every story that was carried during the period, newest first.
-pub fn History.stories(self) -> List<Story> {
-  claim @has_stories(result)
+// Returns every story that was carried during the period, newest first, and the ids of the accounts
+// that have carried those.
+pub fn History.stories(self) -> (List<Story>, Set<Text>) {
+  claim @has_stories(result.0)
+  claim every story in result.0 {
+    every account: Text {
+      if @state.posts.row((story.id, account)) is not none { result.1.has(account) }
+    }
+  }
 
   var names = Names(), stories = List<Story>()
   ids = @story_ids()
   for done, id in ids {
     invariant stories.size == done
       and every i, story in stories { story.id == ids[i] and @has_story(story) }
+    invariant every story in stories { @has_carriers(names, story.id, Posts()) }
 
     stories.push(@read_story(id, edit names))
   }
 
-  stories
+  (stories, Set.of(names.keys()))
 }
 
 fn History.story_ids(self) -> List<Text> {
@@ -60,10 +67,13 @@ fn History.read_story(self, id: Text, edit names: Names) -> Story {
 
   claim @has_names(names)
   claim result.id == id and @has_story(result)
+  claim @has_carriers(names, id, Posts()) and every account, _ in old names { names.has(account) }
 
   var story = @story_in_timeline(id)
   for row in @state.posts.all().under(id) {
     invariant @has_names(names) and story.id == id and @has_read(story, _rest.rows_left())
+    invariant @has_carriers(names, id, _rest.rows_left())
+      and every account, _ in old names { names.has(account) }
 
     (account, post) = (row.key().1, row.value())
 
@@ -187,4 +197,11 @@ spec fn History.has_unique_names(self) -> Bool {
 
 spec fn History.has_names(self, names: Names) -> Bool {
   every id, name in names { name == @directory.get(id)?.name }
+}
+
+spec fn History.has_carriers(self, names: Names, story: Text, unread: Posts) -> Bool {
+  every account: Text {
+    key = (story, account)
+    if @state.posts.row(key) is not none and not unread.has(key) { names.has(account) }
+  }
 }

@@ -11,14 +11,14 @@ import ./replay { Story }
 pub data Wishes {
   reader: Text,  // Their own account is never suggested.
   pinned: List<Text>,
-  excluded: Set<Text>,
-  followed: Set<Text>,  // These win ties, so that a reader isn't told to switch for nothing.
+  passed_over: Set<Text>,  // These are excluded, or have no room for the reader.
+  followed: Set<Text>,     // These win ties, so that a reader isn't told to switch for nothing.
   daily_limit: Int,
   max_accounts: Int,
 }
 
 // Whether the account is never added to the reader's list, whatever it would bring.
-fn Wishes.rules_out(self, account: Str) -> Bool { account == @reader or @excluded.has(account) }
+fn Wishes.rules_out(self, account: Str) -> Bool { account == @reader or @passed_over.has(account) }
 
 // `gain` is the coverage that the account added to those before it on the list.
 pub data Pick { account: Text, gain: Int, posts: DailyPosts }
@@ -41,9 +41,9 @@ pub fn suggest(among: Candidates, wishes: Wishes) -> List<Pick> {
   claim result.sum(pick => pick.gain)
     == coverage.coverage_of(among.stories, names_of(result), among.period.start)
 
-  // An excluded account is there only if the reader has pinned it.
+  // An account that's passed over is there only if the reader has pinned it.
   claim every account in names_of(result) {
-    if wishes.excluded.has(account) { wishes.pinned.has(account) }
+    if wishes.passed_over.has(account) { wishes.pinned.has(account) }
   }
 
   // A day is over the limit only by the pinned accounts' own posts.
@@ -276,7 +276,7 @@ spec fn post_count(account: Text, among: Candidates) -> Int {
 
 spec fn may_add(account: Text, list: [Text], among: Candidates, wishes: Wishes) -> Bool {
   account != wishes.reader
-    and not wishes.excluded.has(account)
+    and not wishes.passed_over.has(account)
     and gain_by(account, list, among) > 0
     and every day in 0..day_count {
       among.posts_on(day, [account]) == 0

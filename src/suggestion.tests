@@ -13,7 +13,7 @@ fn suggested(
   wishes = Wishes {
     reader: "me",
     pinned: list_of(pinned).keys(),
-    excluded: list_of(excluded),
+    passed_over: list_of(excluded),
     followed: list_of(followed),
     daily_limit,
     max_accounts,
@@ -81,7 +81,7 @@ fn additions(stories: [Story], list: Str = "", followed: Str = "", count: Size =
   wishes = Wishes {
     reader: "me",
     pinned: [],
-    excluded: Set(),
+    passed_over: Set(),
     followed: list_of(followed),
     daily_limit: 1,
     max_accounts: 0,
