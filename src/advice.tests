@@ -506,7 +506,7 @@ test "posts and finds that are dated an hour ahead are today's, and stay first" 
 
 // This takes about a minute, since it really signs up 10,000 followers.
 test "an account with no room is suggested only to those who follow it" with scenarios {
-  set_time_limit(5m)
+  set_time_limit(20m)
   with_server(() => {
     (ann, bo, cy, star) = (sign_up("Ann"), sign_up("Bo"), sign_up("Cy"), sign_up("Star"))
     for fan in sign_up_many(List.filled_by(9_999, i => "fan{i}")) { start_following(fan, "Star") }

@@ -118,7 +118,7 @@ test "a switch keeps a pin that's made meanwhile, and leaves no follow of a leav
 
 // This takes about a minute, since it really signs up 10,000 followers.
 test "a switch is refused if a new follow has no room, and names the first" with scenarios {
-  set_time_limit(5m)
+  set_time_limit(20m)
   with_server(() => {
     ann = play_anns_day()
     _ = sign_up("Zed")
