@@ -69,10 +69,6 @@ fn save(edit state: State, viewer: Viewer, excluded: Set<Text>) {
       == Private(viewer.id(), Exclusions { accounts: excluded.keys() })
   }
 
-  claim if succeeds {
-    every account in excluded.keys() { not follows.has_pin(state, viewer.id(), account) }
-  }
-
   // No follow, pin, draft, post or timeline changes.
   claim identical(state, State { ..old state, exclusions: state.exclusions })
 

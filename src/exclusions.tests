@@ -1,5 +1,7 @@
 import tasks
-import server/scenarios { anonymous, checkpoint, power_loss, start, stored_rows, wait }
+import server/scenarios {
+  anonymous, checkpoint, kill, power_loss, set_disk_fault, start, stored_rows, wait,
+}
 import ./helpers {
   exclude, exclusions_of, follows_of, log_in, pin, play_anns_day, post_link, refusal, sign_up,
   sign_up_many, start_following, suggestion_of, with_old_data, with_server,
@@ -173,5 +175,32 @@ test "whatever fails during that upgrade, the next start finishes it" with scena
     simulate(() => start([]))
     start([])
     expect exclusions_of(log_in("Ann")) == "Cy" and exclusions_of(log_in("Bo")) == "Pat"
+  })
+}
+
+test "the server starts with a leaver's exclusions still stored" with scenarios {
+  with_server(() => {
+    (ann, _) = (sign_up("Ann"), sign_up("Bo"))
+    exclude(ann, "Bo")
+    set_disk_fault(:slow(2s))
+    expect ann.delete("/me").status() == 204
+    power_loss()
+    set_disk_fault(:ok)
+    expect stored_rows("exclusions").size == 1
+
+    start([])
+    wait(1m)
+    expect stored_rows("exclusions").is_empty()
+  })
+}
+
+test "the server starts on a full disk, and its exclusions can be read" with scenarios {
+  with_server(() => {
+    (ann, _) = (sign_up("Ann"), sign_up("Bo"))
+    exclude(ann, "Bo")
+    kill()
+    set_disk_fault(:full, optional: true)
+    start([])
+    expect exclusions_of(ann) == "Bo"
   })
 }
