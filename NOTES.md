@@ -10,7 +10,7 @@ None.
 3. An account that I pinned is always on my suggested list.
 4. A suggestion never takes a day over my limit. Only my own pins can.
 5. Each account that's suggested is the one that added the most new, timely coverage per post, among
-   those that I haven't excluded and that have room for me (rule 19).
+   those that I haven't excluded and that I follow or that have room for me (rule 19).
 6. The time that a story first reached me, or that someone carried it, is never rewritten or lost,
    except that a member's own posts and timeline go when they leave.
 7. Nobody else can read or change my topics, follows, pins or timeline, or post in my name.
@@ -75,7 +75,7 @@ None.
 
 **Advice**
 - The period, or "last month", is today so far and the 30 UTC days before it. Its `end` in a reply is
-  the clock's time. A post or a find that's dated after that is shown, and its delay counted, by its own.
+  the clock's time. A post or a find that's dated after that keeps its own time, in replies and delays.
 - A follow is judged by today's list, as if that had been followed all month. So an account that really
   brought a story first can be called redundant because of one that was followed later.
 - Both lists are replayed as if the reader had switched to them as the period started. So the
@@ -149,7 +149,8 @@ None.
 - A reader may ask for advice as often as they like, and it's never cached. On a large site, several
   who keep asking can still make others wait for theirs, or get 429 or 503.
 - A copy of the suggestion keeps its place among the four until it's saved, and is saved even if its
-  client hangs up. A repeat under an idempotency key takes a place too. A bad query or body gets its 400 first.
+  client hangs up. A repeat under an idempotency key takes a place too. A bad query or body gets its 400
+  before any 429.
 - `PUT /draft` may have a body of 1 MiB, which any 1,000 names fit in. Other routes take 64 KiB (413).
 - A topic has 1 to 50 characters, both as it's typed and as it's saved, where ß is ss. A post may have
   10, and a reader 100. A daily limit is 1 to 10,000.

@@ -133,8 +133,8 @@ A *carry* is a post or a repost, and an *arrival* is an entry in a timeline.
   true.
 - A draft has just the members whom the reader listed or has pinned, other than any who have left. Its
   coverage and its verdicts follow (1) and (2), and each `days_over` is exact. `could_add` has only
-  accounts that aren't the reader's, excluded, full or on the draft and would add coverage, each once, with
-  its exact `gain` and `posts`. They're ranked as in (5), and one is left out only for ten that rank
+  accounts that aren't the reader's, excluded, full or on the draft and would add coverage, each once,
+  with its exact `gain` and `posts`. They're ranked as in (5), and one is left out only for ten that rank
   higher.
 
 These parts of the advice are only tested:
