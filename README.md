@@ -225,5 +225,5 @@ Advice reads the whole month at each request. With a million posts of different 
 (slow/flood.py), one takes about 2 s, and up to 500 MB while it runs. Only the process's limit caps
 that, and advice gets 503 when there's no room, so set it to well over twice what the rows take.
 Copying the suggestion to a draft costs as much, and other members' writes go on meanwhile. While one
-member keeps sending 60 such requests at once, another's takes 3 to 8 s on four cores.
+member keeps sending 60 such requests at once, another's takes 3 to 10 s on four cores.
 slow/largest.sh has the most follows, followers and exclusions that are allowed.
