@@ -103,6 +103,7 @@ None.
 - Any account may be suggested but the reader's, one that they've excluded and one with no room for them.
   One that doesn't fit the limit is passed over, and the list ends when none that fits adds anything, or
   at 1,000 accounts.
+- A suggestion may keep an account that later picks made redundant.
 - Room is judged as the advice is worked out, and isn't held. So a switch to a copy of the suggestion is
   still refused if one of its accounts has filled up since.
 - A tie in coverage per post goes to the larger gain, then to a current follow, then to the first name.
@@ -154,3 +155,9 @@ None.
 - `PUT /draft` may have a body of 1 MiB, which any 1,000 names fit in. Other routes take 64 KiB (413).
 - A topic has 1 to 50 characters, both as it's typed and as it's saved, where ß is ss. A post may have
   10, and a reader 100. A daily limit is 1 to 10,000.
+
+**Storage**
+- On a full store, a switch may work and switching back get 507.
+- A copy of the suggestion that runs out of memory may get 500 `unsure`.
+- A leaver's rows stay in the data files for up to a day.
+- A journal that's cut short after a crash opens with posts missing.

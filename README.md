@@ -10,7 +10,8 @@ says how it was read.
     tmp/main
 
 It listens on `HOST` and `PORT` (127.0.0.1:8080), and keeps its data in the folder `DATA` (data/).
-Set `HOSTS` to the names that it's called by.
+Set `HOSTS` to the names that it's called by. Behind a proxy, set `STET_BEHIND_PROXY` to `https` or
+`http`, or a stranger's guesses at a member's password can keep that member from logging in.
 
 **Set `JOIN_CODE` to keep strangers out,** and give it to your colleagues. `POST /join` then needs a
 `code` that's exactly that text, and members never need it again. With fewer than 16 characters, even
@@ -88,9 +89,11 @@ first if the clock is set back, but delays across a change of the clock are only
 You may have four requests for advice under way, over all your sessions. That counts suggestions,
 comparisons, redundancy, `GET /draft` and copies of the suggestion. Another gets 429 `too_much_advice`.
 
-Posts, the timeline and the comparison come newest first, in pages. Pass `?limit=` (50, up to 200),
+The comparison is in the order that stories were first posted, and the timeline in the order that they
+arrived, each newest first. They and an account's posts come in pages. Pass `?limit=` (50, up to 200),
 and a page's `next` as `?from=`. A failure is `{"error": code, "message": text}`. A write that
-repeats an `idempotency-key` header gets the first reply.
+repeats an `idempotency-key` header gets the first reply. A key lasts about a day, and doesn't cover a
+repeated join (409), logout or leaving (401).
 
 ## What's proved
 The numbers are those of the rules in NOTES.md. The proofs are about calls that return. They trust
