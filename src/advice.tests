@@ -5,8 +5,9 @@ import server/saved_state
 import server/scenarios { Reply, TestClient, day, kill, move_clock, start, wait }
 import ./state { Exclusions, Follow, Post }
 import ./helpers {
-  list_all, list_one, names_at, play_anns_day, draft_of, log_in, pin, post_link, sign_up,
-  start_following, with_server, exclude, exclusions_of, refusal, sign_up_many,
+  copy_suggestion, draft_of, exclude, exclusions_of, list_all, list_one, log_in, names_at, pin,
+  play_anns_day, post_link, refusal, repost_story, set_preferences, sign_up, sign_up_many,
+  start_following, switch_to_draft, with_server,
 }
 
 // Ann reads about law, and follows Echo, Gossip and Slow. Scout is first with every story on law,
@@ -14,7 +15,7 @@ import ./helpers {
 fn set_up_office() -> TestClient {
   (ann, scout, slow) = (sign_up("ann"), sign_up("scout"), sign_up("slow"))
   (echo, gossip) = (sign_up("echo"), sign_up("gossip"))
-  expect ann.put("/preferences", `{"topics":["law"],"daily_limit":10}`).status() == 204
+  expect set_preferences(ann, ["law"], daily_limit: 10).status() == 204
   for name in ["echo", "gossip", "slow"] { start_following(ann, name) }
 
   for page in ["ruling", "appeal", "scoop"] { _ = post_link(scout, page, ["Law"]) }
@@ -83,7 +84,7 @@ test "one account that's early on the reader's topics replaces three follows" wi
 test "pins come first and use up the limit, and the reply says if they pass it" with scenarios {
   with_server(() => {
     ann = set_up_office()
-    expect ann.put("/preferences", `{"topics":["law"],"daily_limit":3}`).status() == 204
+    expect set_preferences(ann, ["law"], daily_limit: 3).status() == 204
     pin(ann, "gossip")
     expect suggested_accounts(ann) == ["gossip", "slow"]
     expect ann.get("/suggestion").json_at("over_limit") == "false"
@@ -139,7 +140,7 @@ test "a tight limit makes stories come later, and a pinned account's come as bef
     ann = set_up_office()
     start_following(ann, "scout")
     pin(ann, "gossip")
-    expect ann.put("/preferences", `{"topics":["law"],"daily_limit":3}`).status() == 204
+    expect set_preferences(ann, ["law"], daily_limit: 3).status() == 204
     expect compared(ann, "limit=50")
       == ["party same", "scoop never", "appeal later", "ruling later"]
   })
@@ -190,17 +191,13 @@ fn delivery_by(account: Str, post: Reply) -> Text {
   json.object().put("at", post.text_at("at")).put("via", account).finish()
 }
 
-fn repost(person: TestClient, post: Reply) {
-  expect person.post("/stories/{post.text_at("story")}/reposts", "").status() == 201
-}
-
 test "an account that only repeats the reader's own links gets no credit" with scenarios {
   with_server(() => {
     (ann, fan) = (sign_up("ann"), sign_up("fan"))
     start_following(ann, "fan")
     own = post_link(ann, "a")
     move_clock(1h)
-    repost(fan, own)
+    expect repost_story(fan, own.text_at("story")).status() == 201
 
     expect redundant_follows(ann) == ["fan"] and verdict_on(ann, "fan") == "lost 0, delayed 0"
     expect suggested_accounts(ann) == []
@@ -247,7 +244,7 @@ test "reposting what an account brought takes nothing from that account" with sc
     start_following(ann, "bo")
     first = post_link(bo, "a")
     move_clock(1h)
-    repost(ann, first)
+    expect repost_story(ann, first.text_at("story")).status() == 201
 
     expect verdict_on(ann, "bo") == "lost 1, delayed 0"
     expect ann.get("/suggestion").int_at("current.coverage") == 1_000
@@ -300,7 +297,7 @@ test "a draft may go over the limit, and changes no follows or other advice" wit
   with_server(() => {
     ann = play_anns_day()
     before = without_draft(ann)
-    expect ann.put("/draft", `{"from":"suggestion"}`).status() == 204
+    expect copy_suggestion(ann).status() == 204
     copied = ann.get("/draft")
     expect totals_at(copied, "draft") == (2, 3, 3, 3, 3_000) and copied.int_at("days_over") == 0
     expect could_add(copied) == "Loud 3000 3 1, Bo 1000 2 1, Cy 545 2 1"
@@ -322,7 +319,7 @@ test "a draft's accounts are judged as follows are, and get nothing for a find" 
     (ann, fan) = (play_anns_day(), sign_up("Fan"))
     own = post_link(ann, "z")
     move_clock(1h)
-    repost(fan, own)
+    expect repost_story(fan, own.text_at("story")).status() == 201
 
     expect names_at(ann.get("/draft"), "could_add") == "Loud Scout Bo Cy"
     expect list_all(ann, "Scout Fan Bo Scout").status() == 204
@@ -400,7 +397,7 @@ test "an excluded follow isn't suggested, but is still followed and judged" with
 test "an excluded account's post still gives a story its topic and its start" with scenarios {
   with_server(() => {
     ann = play_anns_day()
-    expect ann.put("/preferences", `{"topics":["law"],"daily_limit":20}`).status() == 204
+    expect set_preferences(ann, ["law"], daily_limit: 20).status() == 204
     _ = post_link(log_in("Loud"), "law", ["law"])
     move_clock(3h)
     _ = post_link(log_in("Bo"), "law")
@@ -418,12 +415,12 @@ test "a draft isn't offered an excluded account, which can still be listed and s
     exclude(ann, "Scout")
     expect could_add(ann.get("/draft")) == "Loud 3000 3 1, Bo 1666 2 0, Cy 973 2 0"
 
-    expect ann.put("/draft", `{"from":"suggestion"}`).status() == 204
+    expect copy_suggestion(ann).status() == 204
     expect draft_of(ann) == "Bo Pat" and names_at(ann.get("/draft"), "could_add") == "Loud"
 
     list_one(ann, "Scout")
     expect totals_at(ann.get("/draft"), "draft") == (3, 5, 5, 4, 4_000)
-    expect ann.post("/draft/switch", "").body == `{"added":["Scout"],"dropped":["Cy"]}`
+    expect switch_to_draft(ann).body == `{"added":["Scout"],"dropped":["Cy"]}`
     expect exclusions_of(ann) == "Scout" and suggested_accounts(ann) == ["Pat", "Bo"]
   })
 }
@@ -486,7 +483,7 @@ test "posts and finds that are dated an hour ahead are today's, and stay first" 
     start([])
 
     for first in firsts {
-      again = cy.post("/stories/{first.text_at("story")}/reposts", "")
+      again = repost_story(cy, first.text_at("story"))
       expect time_of(again) == time_of(first) + 1ms
       expect time_of(di.get("/timeline"), "stories.0.at") == time_of(again)
     }
@@ -519,10 +516,10 @@ test "an account with no room is suggested only to those who follow it" with sce
     expect names_at(ann.get("/draft"), "could_add") == "Bo"
     expect ann.get("/comparison").json_at("suggested") == `["Bo"]`
 
-    expect ann.put("/draft", `{"from":"suggestion"}`).status() == 204
-    expect ann.post("/draft/switch", "").json_at("added") == `["Bo"]`
+    expect copy_suggestion(ann).status() == 204
+    expect switch_to_draft(ann).json_at("added") == `["Bo"]`
     list_one(ann, "Star")
-    expect refusal(ann.post("/draft/switch", "")) == "409 too_many_followers"
+    expect refusal(switch_to_draft(ann)) == "409 too_many_followers"
 
     expect cy.delete("/follows/Star").status() == 204
     expect gains(ann) == "Star 2000"

@@ -1,8 +1,8 @@
 import tasks
 import server/scenarios { Reply, TestClient, checkpoint, set_disk_fault, wait }
-import ./helpers { draft_of, list_all, log_in, play_anns_day, post_link, with_server }
-
-fn copy_suggestion(reader: TestClient) -> Reply { reader.put("/draft", `{"from":"suggestion"}`) }
+import ./helpers {
+  copy_follows, copy_suggestion, draft_of, list_all, log_in, play_anns_day, post_link, with_server,
+}
 
 // A scene's work takes no time, so it's a slow disk that keeps these copies under way.
 fn while_copying(reader: TestClient, count: Int, meanwhile: concurrent fn()) -> List<Reply> {
@@ -59,7 +59,7 @@ test "a copy that's refused changes nothing, and other edits of the draft take n
     ann = play_anns_day()
     _ = while_copying(ann, 4, () => {
       statuses = tasks.map_index(3, i => match i {
-        0 => ann.put("/draft", `{"from":"current"}`).status()
+        0 => copy_follows(ann).status()
         1 => list_all(ann, "Bo Cy").status()
         else => {
           wait(100ms)

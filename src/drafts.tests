@@ -2,8 +2,8 @@ import json
 import tasks
 import server/scenarios { checkpoint, power_loss, start, stored_rows, wait }
 import ./helpers {
-  draft_of, list_all, list_one, log_in, pin, play_anns_day, refusal, sign_up, start_following,
-  with_server,
+  copy_suggestion, draft_of, list_all, list_one, log_in, pin, play_anns_day, refusal,
+  set_preferences, sign_up, start_following, with_server,
 }
 
 test "a draft starts as the pins, and accounts are listed and taken off one by one" with scenarios {
@@ -125,7 +125,7 @@ test "a copy of a list has its pins, and stays as it was when the list changes" 
     expect draft_of(ann) == copied
 
     for name in ["Bo", "Pat"] { expect ann.delete("/follows/{name}").status() == 204 }
-    expect ann.put("/preferences", `{"topics":[],"daily_limit":20}`).status() == 204
+    expect set_preferences(ann, [], daily_limit: 20).status() == 204
     expect draft_of(ann) == copied
   })
 }
@@ -135,7 +135,7 @@ test "members who leave as a suggestion is copied leave nothing behind" with sce
   with_server(() => {
     (ann, other) = (play_anns_day(), log_in(leaver))
     statuses = simulate(only: [], () => tasks.map_index(2, i => {
-      if i == 0 { return ann.put("/draft", `{"from":"suggestion"}`).status() }
+      if i == 0 { return copy_suggestion(ann).status() }
       status = other.delete("/me").status()
       _ = sign_up(leaver)
       status

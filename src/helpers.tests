@@ -35,6 +35,15 @@ pub fn post_link(person: TestClient, page: Str, topics: [Str] = []) -> Reply {
   person.post("/posts", body.finish())
 }
 
+pub fn repost_story(person: TestClient, story: Str) -> Reply {
+  person.post("/stories/{story}/reposts", "")
+}
+
+pub fn set_preferences(reader: TestClient, topics: [Text], daily_limit: Int) -> Reply {
+  body = json.object().put("topics", topics).put("daily_limit", daily_limit)
+  reader.put("/preferences", body.finish())
+}
+
 pub fn start_following(reader: TestClient, name: Str) {
   expect reader.put("/follows/{name}", `{"pinned":false}`).status() == 204
 }
@@ -58,6 +67,14 @@ pub fn list_all(reader: TestClient, names: Str) -> Reply {
   reader.put("/draft", json.object().put("accounts", names.words().list()).finish())
 }
 
+pub fn copy_suggestion(reader: TestClient) -> Reply {
+  reader.put("/draft", `{"from":"suggestion"}`)
+}
+
+pub fn copy_follows(reader: TestClient) -> Reply { reader.put("/draft", `{"from":"current"}`) }
+
+pub fn switch_to_draft(reader: TestClient) -> Reply { reader.post("/draft/switch", "") }
+
 // `names` has spaces between them.
 pub fn exclude(reader: TestClient, names: Str) {
   for name in names.words() { expect reader.put("/exclusions/{name}", "").status() == 204 }
@@ -80,12 +97,18 @@ pub fn suggestion_of(reader: TestClient) -> Text { names_at(reader.get("/suggest
 
 pub fn refusal(reply: Reply) -> Text { "{reply.status()} {reply.text_at("error")}" }
 
-// Plays the day that the tickets' cases start from, up to 17:00, and returns Ann. She has a
-// limit of 3, follows Bo, Cy and Pat, and has pinned Pat.
+// Returns Ann at 17:00. She has no topics and a limit of 3, follows Bo, Cy and Pat, and has pinned
+// Pat. These pages were posted that day:
+//
+//     08:00  Scout  a b
+//     11:00  Bo     a c
+//     12:00  Pat    p
+//     13:00  Loud   d e f
+//     16:00  Cy     a c
 pub fn play_anns_day() -> TestClient {
   ann = sign_up("Ann")
   posters = ["Scout", "Bo", "Pat", "Loud", "Cy"].map(name => sign_up(name))
-  expect ann.put("/preferences", `{"topics":[],"daily_limit":3}`).status() == 204
+  expect set_preferences(ann, [], daily_limit: 3).status() == 204
   for name in ["Bo", "Cy"] { start_following(ann, name) }
   pin(ann, "Pat")
 

@@ -4,7 +4,8 @@ import server/request_search
 import server/scenarios { anonymous, day, wait }
 import server/two_worlds
 import ./helpers {
-  exclude, list_all, log_in, pin, post_link, sign_up, start_following, with_server,
+  copy_suggestion, exclude, list_all, log_in, pin, post_link, repost_story, set_preferences,
+  sign_up, start_following, switch_to_draft, with_server,
 }
 
 fn set_up_customer(name: Str) -> Customer {
@@ -14,14 +15,14 @@ fn set_up_customer(name: Str) -> Customer {
   _ = sign_up("{name}-scout")
   expect owner.put("/draft/{name}-scout", "").status() == 204
   expect owner.delete("/draft/{name}-scout").status() == 204
-  expect owner.put("/draft", `{"from":"suggestion"}`).status() == 204
+  expect copy_suggestion(owner).status() == 204
   expect list_all(owner, "{name}-scout").status() == 204
-  expect owner.post("/draft/switch", "").status() == 200
+  expect switch_to_draft(owner).status() == 200
   _ = sign_up("{name}-bore")
   exclude(owner, "{name}-bore {name}-scout")
   expect owner.delete("/exclusions/{name}-bore").status() == 204
   story = post_link(friend, "news", ["law"]).text_at("story")
-  expect owner.post("/stories/{story}/reposts", "").status() == 201
+  expect repost_story(owner, story).status() == 201
   expect post_link(owner, name).status() == 201
   expect owner.get("/accounts/{name}/posts").status() == 200
   Customer { people: [owner], leavers: [(spare, spare.new_request("POST", "/logout", ""))] }
@@ -71,7 +72,7 @@ test "nobody else can tell what Ann wants to read, or what has reached her" with
     (ann, bo) = (sign_up("ann"), sign_up("bo"))
     _ = worlds.secretly(owner: ann, outsiders: [bo, anonymous()], () => {
       pin(ann, "bo")
-      ann.put("/preferences", `{"topics":["law"],"daily_limit":3}`)
+      set_preferences(ann, ["law"], daily_limit: 3)
     })
 
     expect post_link(bo, "news", ["law"]).status() == 201

@@ -5,8 +5,9 @@ import random
 import time
 import server/scenarios { TestClient, checkpoint, move_clock }
 import ./helpers {
-  exclusions_of, list_all, list_one, log_in, names_at, pin, post_link, refusal, sign_up,
-  start_following, with_server,
+  copy_follows, copy_suggestion, exclusions_of, list_all, list_one, log_in, names_at, pin,
+  post_link, refusal, repost_story, set_preferences, sign_up, start_following, switch_to_draft,
+  with_server,
 }
 
 const names: List<Text> = ["ann", "bo", "cy", "di", "ed", "flo"]
@@ -170,7 +171,7 @@ fn play_post(edit world: World, edit rng: random.Rng, client: TestClient, name: 
   var topics = List<Text>()
   sent = checkpoint().at
   reply = if world.story_ids.get(page) is some(id) and rng.below(3) == 0 {
-    client.post("/stories/{id}/reposts", "")
+    repost_story(client, id)
   } else {
     topics = some_topics(edit rng)
     post_link(client, "{page}", topics.map(topic => topic[..]))
@@ -211,8 +212,7 @@ fn play_follow(edit reader: Reader, edit rng: random.Rng, client: TestClient, ac
 
 fn play_preferences(edit reader: Reader, edit rng: random.Rng, client: TestClient) {
   (reader.topics, reader.limit) = (some_topics(edit rng), 1 + rng.below(8))
-  body = json.object().put("topics", reader.topics).put("daily_limit", reader.limit)
-  expect client.put("/preferences", body.finish()).status() == 204
+  expect set_preferences(client, reader.topics, reader.limit).status() == 204
 }
 
 // Excludes any account, even a pin or the reader's own, or undoes that.
@@ -247,11 +247,11 @@ fn play_draft(edit world: World, edit rng: random.Rng, client: TestClient, who: 
       expect list_all(client, reader.listed.join(" ")).status() == 204
     }
     1 => {
-      expect client.put("/draft", `{"from":"suggestion"}`).status() == 204
+      expect copy_suggestion(client).status() == 204
       reader.listed = suggested
     }
     2 => {
-      expect client.put("/draft", `{"from":"current"}`).status() == 204
+      expect copy_follows(client).status() == 204
       reader.listed = reader.follows
     }
     3 | 4 => {
@@ -269,7 +269,7 @@ fn play_draft(edit world: World, edit rng: random.Rng, client: TestClient, who: 
 }
 
 fn play_switch(edit reader: Reader, client: TestClient) {
-  (reply, draft) = (client.post("/draft/switch", ""), reader.draft())
+  (reply, draft) = (switch_to_draft(client), reader.draft())
   expect reply.json_at("added") == json.encode(draft.filter(name => not reader.follows.has(name)))
   expect reply.json_at("dropped") == json.encode(reader.follows.filter(name => not draft.has(name)))
   reader.listed = replace(edit reader.follows, draft)
@@ -421,7 +421,7 @@ fn check_draft(world: World, reader: Reader, client: TestClient) {
 // This asks the model nothing.
 fn check_two_switches(client: TestClient) {
   before = client.get("/follows").body
-  for _ in 0..2 { expect client.post("/draft/switch", "").status() == 200 }
+  for _ in 0..2 { expect switch_to_draft(client).status() == 200 }
   expect client.get("/follows").body == before
 }
 

@@ -1,6 +1,6 @@
 import tasks
 import server/scenarios { day, stored_rows, wait }
-import ./helpers { post_link, sign_up, with_old_data, with_server }
+import ./helpers { post_link, repost_story, sign_up, with_old_data, with_server }
 
 test "a link is one story, whoever posts or reposts it and however it's spelled" with scenarios {
   with_server(() => {
@@ -11,7 +11,7 @@ test "a link is one story, whoever posts or reposts it and however it's spelled"
 
     story = first.text_at("story")
     expect post_link(bo, "a?utm_source=x").text_at("story") == story
-    expect cy.post("/stories/{story}/reposts", "").status() == 201
+    expect repost_story(cy, story).status() == 201
     expect ann.get("/accounts/CY/posts").text_at("posts.0.story") == story
     expect post_link(bo, "b").text_at("story") != story
   })
@@ -23,7 +23,7 @@ test "posting a story again doesn't move the time that it was first carried" wit
     first = post_link(ann, "a")
     wait(1m)
     expect post_link(ann, "a").text_at("error") == "already_posted"
-    expect ann.post("/stories/{first.text_at("story")}/reposts", "").status() == 409
+    expect repost_story(ann, first.text_at("story")).status() == 409
     expect ann.get("/accounts/ann/posts").json_at("posts") == "[{first.body}]"
   })
 }
@@ -33,7 +33,7 @@ test "a bad link, an unknown story and an unknown account are refused" with scen
     ann = sign_up("ann")
     refused = ann.post("/posts", `{"link":"javascript:alert(1)"}`)
     expect refused.status() == 400 and refused.text_at("field") == "link"
-    expect ann.post("/stories/nothing/reposts", "").status() == 404
+    expect repost_story(ann, "nothing").status() == 404
     expect ann.get("/accounts/nobody/posts").status() == 404
   })
 }
@@ -148,7 +148,7 @@ fn expect_two_old_stories(bos: (Str, Str), cys: (Str, Str)) {
   expect story_and_link(di.get("/accounts/bo/posts"), "posts.0.") == "{bo_story} /{bo_page}"
   expect story_and_link(di.get("/accounts/cy/posts"), "posts.0.") == "{cy_story} /{cy_page}"
 
-  expect story_and_link(di.post("/stories/{cy_story}/reposts", "")) == "{cy_story} /{cy_page}"
+  expect story_and_link(repost_story(di, cy_story)) == "{cy_story} /{cy_page}"
   expect stored_rows("stories").size == 2
 }
 

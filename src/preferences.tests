@@ -1,5 +1,5 @@
 import server/scenarios
-import ./helpers { sign_up, with_server }
+import ./helpers { set_preferences, sign_up, with_server }
 
 test "a daily limit is saved only if it's in range" with scenarios {
   with_server(() => {
@@ -13,7 +13,7 @@ test "a daily limit is saved only if it's in range" with scenarios {
     }
 
     expect ann.get("/preferences").int_at("daily_limit") == 20
-    expect ann.put("/preferences", `{"topics":[],"daily_limit":10000}`).status() == 204
+    expect set_preferences(ann, [], daily_limit: 10_000).status() == 204
     expect ann.get("/preferences").int_at("daily_limit") == 10_000
   })
 }
@@ -21,11 +21,9 @@ test "a daily limit is saved only if it's in range" with scenarios {
 test "topics are saved in one spelling, and a blank or unprintable one is refused" with scenarios {
   with_server(() => {
     ann = sign_up("ann")
-    expect ann.put("/preferences", `{"topics":["Tax ","law","LAW"],"daily_limit":5}`).status()
-      == 204
-    for topic in ["", " ", `a\nb`, "a".repeat(51)] {
-      expect ann.put("/preferences", "\{\"topics\":[\"{topic}\"],\"daily_limit\":5}").status()
-        == 400
+    expect set_preferences(ann, ["Tax ", "law", "LAW"], daily_limit: 5).status() == 204
+    for topic in ["", " ", "a\nb", "a".repeat(51)] {
+      expect set_preferences(ann, [topic], daily_limit: 5).status() == 400
     }
 
     expect ann.get("/preferences").json_at("topics") == `["law","tax"]`
@@ -37,8 +35,7 @@ test "a reader can save the preferences that they were sent" with scenarios {
     ann = sign_up("ann")
     topic = "Maßnahmen zur Straßenreinigung in großen Gemeinden"  // 50 characters, saved as 53
     for (typed, status) in [(topic, 400), (topic.trim_suffix("den"), 204)] {
-      body = json.object().put("topics", [typed]).put("daily_limit", 5)
-      expect ann.put("/preferences", body.finish()).status() == status
+      expect set_preferences(ann, [typed], daily_limit: 5).status() == status
       expect ann.put("/preferences", ann.get("/preferences").body).status() == 204
     }
   })

@@ -1,11 +1,9 @@
 import tasks
 import server/scenarios { Reply, TestClient, kill, start, stored_rows, wait }
 import ./helpers {
-  draft_of, follows_of, list_all, list_one, log_in, names_at, play_anns_day, post_link, refusal,
-  sign_up, sign_up_many, with_server,
+  copy_follows, draft_of, follows_of, list_all, list_one, log_in, play_anns_day, post_link, refusal,
+  sign_up, sign_up_many, switch_to_draft, with_server,
 }
-
-fn switch_to_draft(reader: TestClient) -> Reply { reader.post("/draft/switch", "") }
 
 data Entry is Json { link: Text, outcome: Text = "" }
 
@@ -44,7 +42,7 @@ test "a reader switches, sees what they're missing, and switches back" with scen
 test "switching to a copy of the follows changes none" with scenarios {
   with_server(() => {
     ann = play_anns_day()
-    expect ann.put("/draft", `{"from":"current"}`).status() == 204
+    expect copy_follows(ann).status() == 204
     expect switch_to_draft(ann).body == `{"added":[],"dropped":[]}`
     expect follows_of(ann) == "Bo Cy Pat*"
   })

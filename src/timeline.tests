@@ -1,6 +1,6 @@
 import tasks
 import server/scenarios { Reply, TestClient, power_loss, start, stored_rows, wait }
-import ./helpers { post_link, sign_up, start_following, with_server }
+import ./helpers { post_link, repost_story, sign_up, start_following, with_server }
 
 test "a story reaches a reader once, when the first account that they follow carries it"
     with scenarios {
@@ -11,7 +11,7 @@ test "a story reaches a reader once, when the first account that they follow car
     expect ann.get("/timeline").int_at("stories.size") == 0
 
     wait(1m)
-    first = cy.post("/stories/{story}/reposts", "")
+    first = repost_story(cy, story)
     wait(1m)
     for person in [bo, ann] { expect post_link(person, "a").status() == 201 }
 
