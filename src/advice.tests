@@ -5,9 +5,9 @@ import server/saved_state
 import server/scenarios { Reply, TestClient, day, kill, move_clock, start, wait }
 import ./state { Exclusions, Follow, Post }
 import ./helpers {
-  copy_suggestion, draft_of, exclude, exclusions_of, list_all, list_one, log_in, names_at, pin,
-  play_anns_day, post_link, refusal, repost_story, set_preferences, sign_up, sign_up_many,
-  start_following, switch_to_draft, with_server,
+  compared, copy_suggestion, draft_of, exclude, exclusions_of, list_all, list_one, log_in, names_at,
+  pin, play_anns_day, post_link, refusal, repost_story, set_preferences, sign_up, sign_up_many,
+  start_following, suggestion_of, switch_to_draft, with_server,
 }
 
 // Ann reads about law, and follows Echo, Gossip and Slow. Scout is first with every story on law,
@@ -62,11 +62,6 @@ test "an account that has left no longer makes another redundant" with scenarios
   })
 }
 
-fn suggested_accounts(reader: TestClient) -> List<Text> {
-  reply = json.decode<SuggestionResponse>(reader.get("/suggestion").body)
-  reply.accounts.map(suggested => suggested.account)
-}
-
 test "one account that's early on the reader's topics replaces three follows" with scenarios {
   with_server(() => {
     reply = set_up_office().get("/suggestion")
@@ -86,11 +81,11 @@ test "pins come first and use up the limit, and the reply says if they pass it" 
     ann = set_up_office()
     expect set_preferences(ann, ["law"], daily_limit: 3).status() == 204
     pin(ann, "gossip")
-    expect suggested_accounts(ann) == ["gossip", "slow"]
+    expect suggestion_of(ann) == "gossip slow"
     expect ann.get("/suggestion").json_at("over_limit") == "false"
 
     pin(ann, "scout")
-    expect suggested_accounts(ann) == ["gossip", "scout"]
+    expect suggestion_of(ann) == "gossip scout"
     expect ann.get("/suggestion").json_at("over_limit") == "true"
   })
 }
@@ -99,22 +94,8 @@ test "with no topics every story counts, and a reader isn't told to follow thems
     with scenarios {
   with_server(() => {
     _ = set_up_office()
-    expect suggested_accounts(log_in("scout")) == ["gossip"]  // Slow only repeats Scout's finds.
+    expect suggestion_of(log_in("scout")) == "gossip"  // Slow only repeats Scout's finds.
   })
-}
-
-// Returns each story's page and outcome, following `next` to the end.
-fn compared(reader: TestClient, query: Str) -> List<Text> {
-  var found = List<Text>(), from = ""
-  loop {
-    reply = json.decode<ComparisonResponse>(reader.get("/comparison?{query}&from={from}").body)
-    for entry in reply.stories {
-      page = Text(entry.link).trim_prefix("https://example.com/")
-      found.push("{page} {entry.outcome.name}")
-    }
-
-    from = reply.next else return found
-  }
 }
 
 test "the comparison shows what would have come earlier or never, and what's new" with scenarios {
@@ -141,8 +122,7 @@ test "a tight limit makes stories come later, and a pinned account's come as bef
     start_following(ann, "scout")
     pin(ann, "gossip")
     expect set_preferences(ann, ["law"], daily_limit: 3).status() == 204
-    expect compared(ann, "limit=50")
-      == ["party same", "scoop never", "appeal later", "ruling later"]
+    expect compared(ann) == ["party same", "scoop never", "appeal later", "ruling later"]
   })
 }
 
@@ -159,7 +139,7 @@ test "a post from before the period, which never reached the reader, makes nobod
     reader = log_in("ann")
     expect reader.get("/timeline").text_at("stories.0.via") == "cy"
     expect redundant_follows(reader) == ["bo"]
-    expect compared(reader, "limit=50") == ["essay never"]
+    expect compared(reader) == ["essay never"]
   })
 }
 
@@ -176,7 +156,7 @@ test "a story that the reader had before the period earns nothing, though its fi
     _ = post_link(log_in("cy"), "essay")
     reader = log_in("ann")
     expect redundant_follows(reader) == ["cy"]
-    expect suggested_accounts(reader) == [] and compared(reader, "limit=50") == []
+    expect suggestion_of(reader) == "" and compared(reader) == []
   })
 }
 
@@ -200,11 +180,11 @@ test "an account that only repeats the reader's own links gets no credit" with s
     expect repost_story(fan, own.text_at("story")).status() == 201
 
     expect redundant_follows(ann) == ["fan"] and verdict_on(ann, "fan") == "lost 0, delayed 0"
-    expect suggested_accounts(ann) == []
+    expect suggestion_of(ann) == ""
     expect ann.get("/suggestion").json_at("current")
       == `{"accounts":1,"posts":1,"busiest_day":1,"stories":0,"coverage":0}`
 
-    expect compared(ann, "limit=50") == ["a same"]
+    expect compared(ann) == ["a same"]
     for side in ["current", "suggested"] {
       expect ann.get("/comparison").json_at("stories.0.{side}") == delivery_by("ann", own)
     }
@@ -226,10 +206,10 @@ test "an account that was earlier than the reader's own find gets credit for bei
     _ = post_link(fan, "a")
 
     advice = ann.get("/suggestion")
-    expect suggested_accounts(ann) == ["scout"] and advice.int_at("accounts.0.gain") == 1_000
+    expect suggestion_of(ann) == "scout" and advice.int_at("accounts.0.gain") == 1_000
     expect advice.int_at("current.coverage") == 0
 
-    expect compared(ann, "limit=50") == ["a earlier"]
+    expect compared(ann) == ["a earlier"]
     expect ann.get("/comparison").json_at("stories.0.current") == delivery_by("ann", own)
     expect ann.get("/comparison").json_at("stories.0.suggested") == delivery_by("scout", first)
 
@@ -309,7 +289,7 @@ test "a draft may go over the limit, and changes no follows or other advice" wit
     expect compared(ann, "list=draft") == ["p same", "c same", "b new", "a earlier"]
     expect ann.get("/comparison?list=draft").json_at("suggested") == `["Bo","Pat","Scout"]`
 
-    expect without_draft(ann) == before and suggested_accounts(ann) == ["Pat", "Scout"]
+    expect without_draft(ann) == before and suggestion_of(ann) == "Pat Scout"
     expect draft_of(log_in("Bo")) == ""
   })
 }
@@ -355,7 +335,7 @@ fn gains(reader: TestClient) -> Text {
 test "the next best takes an excluded account's place, for that reader alone" with scenarios {
   with_server(() => {
     ann = play_anns_day()
-    expect exclusions_of(ann) == "" and suggested_accounts(ann) == ["Pat", "Scout"]
+    expect exclusions_of(ann) == "" and suggestion_of(ann) == "Pat Scout"
     exclude(ann, "Scout Scout")
 
     for is_restarted in [false, true] {
@@ -367,10 +347,10 @@ test "the next best takes an excluded account's place, for that reader alone" wi
       expect exclusions_of(ann) == "Scout" and gains(ann) == "Pat 1000, Bo 1666"
       expect totals_at(ann.get("/suggestion"), "suggested") == (2, 3, 3, 3, 2_666)
       expect totals_at(ann.get("/suggestion"), "current") == (3, 5, 5, 3, 2_666)
-      expect compared(ann, "limit=50") == ["p same", "c same", "a same"]
+      expect compared(ann) == ["p same", "c same", "a same"]
 
       bo = log_in("Bo")
-      expect exclusions_of(bo) == "" and suggested_accounts(bo) == ["Loud", "Scout", "Pat"]
+      expect exclusions_of(bo) == "" and suggestion_of(bo) == "Loud Scout Pat"
     }
   })
 }
@@ -380,15 +360,15 @@ test "an excluded follow isn't suggested, but is still followed and judged" with
     ann = play_anns_day()
     follows_before = ann.get("/follows").body
     exclude(ann, "Scout Bo")
-    expect exclusions_of(ann) == "Bo Scout" and suggested_accounts(ann) == ["Pat", "Cy"]
+    expect exclusions_of(ann) == "Bo Scout" and suggestion_of(ann) == "Pat Cy"
     expect totals_at(ann.get("/suggestion"), "suggested") == (2, 3, 3, 3, 1_973)
-    expect compared(ann, "limit=50") == ["p same", "c later", "a later"]
+    expect compared(ann) == ["p same", "c later", "a later"]
 
     expect ann.get("/follows").body == follows_before
     expect verdict_on(ann, "Bo") == "lost 0, delayed 2" and redundant_follows(ann) == ["Cy"]
 
     expect ann.delete("/exclusions/Scout").status() == 204
-    expect suggested_accounts(ann) == ["Pat", "Scout"]
+    expect suggestion_of(ann) == "Pat Scout"
     story = post_link(log_in("Bo"), "h").text_at("story")
     expect ann.get("/timeline").text_at("stories.0.story") == story
   })
@@ -401,7 +381,7 @@ test "an excluded account's post still gives a story its topic and its start" wi
     _ = post_link(log_in("Loud"), "law", ["law"])
     move_clock(3h)
     _ = post_link(log_in("Bo"), "law")
-    expect suggested_accounts(ann) == ["Pat", "Loud"]
+    expect suggestion_of(ann) == "Pat Loud"
 
     exclude(ann, "Loud")
     expect gains(ann) == "Pat 0, Bo 666"
@@ -421,7 +401,7 @@ test "a draft isn't offered an excluded account, which can still be listed and s
     list_one(ann, "Scout")
     expect totals_at(ann.get("/draft"), "draft") == (3, 5, 5, 4, 4_000)
     expect switch_to_draft(ann).body == `{"added":["Scout"],"dropped":["Cy"]}`
-    expect exclusions_of(ann) == "Scout" and suggested_accounts(ann) == ["Pat", "Bo"]
+    expect exclusions_of(ann) == "Scout" and suggestion_of(ann) == "Pat Bo"
   })
 }
 
@@ -434,7 +414,7 @@ test "ten accounts are still offered when some of the best are excluded" with sc
 
     exclude(ann, "Loud Scout N01")
     expect names_at(ann.get("/draft"), "could_add") == "{newcomers[1..].join(" ")} Bo"
-    expect suggested_accounts(ann) == ["Pat", "N02", "N03"]
+    expect suggestion_of(ann) == "Pat N02 N03"
   })
 }
 
@@ -496,7 +476,7 @@ test "posts and finds that are dated an hour ahead are today's, and stay first" 
     reply = ann.get("/suggestion")
     expect totals_at(reply, "suggested") == (2, 4, 4, 2, 2_000)
     expect reply.text_at("period.end").starts_with("2027-03-01T10:00:")
-    expect compared(ann, "limit=50") == ["c same", "a same", "f same"]
+    expect compared(ann) == ["c same", "a same", "f same"]
     expect ann.get("/comparison").json_at("stories.2.current") == delivery_by("Ann", firsts[0])
   })
 }

@@ -95,6 +95,28 @@ pub fn draft_of(reader: TestClient) -> Text { names_at(reader.get("/draft"), "ac
 
 pub fn suggestion_of(reader: TestClient) -> Text { names_at(reader.get("/suggestion"), "accounts") }
 
+data Entry is Json { link: Text, outcome: Text? }
+data Entries is Json { stories: List<Entry>, next: Text? }
+
+// Returns the pages of example.com in a timeline or a comparison, in order, each with any outcome.
+// It follows `next` to the end.
+pub fn pages_in(reader: TestClient, route: Str, query: Str = "") -> List<Text> {
+  var found = List<Text>(), from = ""
+  loop {
+    reply = json.decode<Entries>(reader.get("{route}?{query}&from={from}").body)
+    for entry in reply.stories {
+      page = entry.link.trim_prefix("https://example.com/")
+      found.push(if entry.outcome is some(outcome) { "{page} {outcome}" } else { Text(page) })
+    }
+
+    from = reply.next else return found
+  }
+}
+
+pub fn compared(reader: TestClient, query: Str = "") -> List<Text> {
+  pages_in(reader, "/comparison", query)
+}
+
 pub fn refusal(reply: Reply) -> Text { "{reply.status()} {reply.text_at("error")}" }
 
 // Returns Ann at 17:00. She has no topics and a limit of 3, follows Bo, Cy and Pat, and has pinned

@@ -105,34 +105,17 @@ test "nobody else can tell whom Ann pinned, or what came from an account that sh
   })
 }
 
-test "nobody else can tell whom Ann has listed" with scenarios {
+test "nobody else can tell whom Ann has listed or excluded, even by their own advice"
+    with scenarios {
   set_time_limit(5m)
+  path = each("/draft/cy", "/exclusions/cy")
   two_worlds.run(with_server, worlds => {
     (ann, bo, cy) = (sign_up("ann"), sign_up("bo"), sign_up("cy"))
     start_following(bo, "ann")
     expect post_link(cy, "early").status() == 201
-    _ = worlds.secretly(
-      owner: ann,
-      outsiders: [bo, cy, anonymous()],
-      () => ann.put("/draft/cy", ""),
-    )
+    _ = worlds.secretly(owner: ann, outsiders: [bo, cy, anonymous()], () => ann.put(path, ""))
     expect post_link(cy, "news").status() == 201
     worlds.also_get(["/comparison?list=draft", "/redundancy?list=draft"])
-  })
-}
-
-test "nobody else can tell whom Ann has excluded, even by their own advice" with scenarios {
-  set_time_limit(5m)
-  two_worlds.run(with_server, worlds => {
-    (ann, bo, cy) = (sign_up("ann"), sign_up("bo"), sign_up("cy"))
-    start_following(bo, "ann")
-    expect post_link(cy, "early").status() == 201
-    _ = worlds.secretly(
-      owner: ann,
-      outsiders: [bo, cy, anonymous()],
-      () => ann.put("/exclusions/cy", ""),
-    )
-    expect post_link(cy, "news").status() == 201
   })
 }
 

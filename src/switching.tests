@@ -1,18 +1,8 @@
 import tasks
 import server/scenarios { Reply, TestClient, kill, start, stored_rows, wait }
 import ./helpers {
-  copy_follows, draft_of, follows_of, list_all, list_one, log_in, play_anns_day, post_link, refusal,
-  sign_up, sign_up_many, switch_to_draft, with_server,
-}
-
-data Entry is Json { link: Text, outcome: Text = "" }
-
-// Returns the pages in a timeline or a comparison, in order, each with any outcome.
-fn pages_in(reply: Reply) -> Text {
-  json.decode<List<Entry>>(reply.json_at("stories"))
-    .map(entry => Text("{entry.link.trim_prefix("https://example.com/")} {entry.outcome}".trim()))
-    .sorted()
-    .join(", ")
+  compared, copy_follows, draft_of, follows_of, list_all, list_one, log_in, pages_in, play_anns_day,
+  post_link, refusal, sign_up, sign_up_many, switch_to_draft, with_server,
 }
 
 test "a reader switches, sees what they're missing, and switches back" with scenarios {
@@ -26,13 +16,13 @@ test "a reader switches, sees what they're missing, and switches back" with scen
 
     expect follows_of(ann) == "Pat* Scout"
     for (name, page) in [("Scout", "g"), ("Bo", "h")] { _ = post_link(log_in(name), page) }
-    expect pages_in(ann.get("/timeline")) == "a, c, g, p"
+    expect pages_in(ann, "/timeline") == ["g", "p", "c", "a"]
 
     kill()
     start([])
     expect draft_of(ann) == "Bo Cy Pat"
-    expect pages_in(ann.get("/comparison?list=draft"))
-      == "a later, b never, c new, g never, h new, p same"
+    expect compared(ann, "list=draft")
+      == ["h new", "g never", "p same", "c new", "b never", "a later"]
 
     expect switch_to_draft(ann).body == `{"added":["Bo","Cy"],"dropped":["Scout"]}`
     expect follows_of(ann) == "Bo Cy Pat*" and draft_of(ann) == "Pat Scout"
@@ -94,7 +84,7 @@ test "two switches at once undo each other, and lose no post of an account on bo
     }))
 
     expect statuses == [200, 201, 200, 201] and follows_of(ann) == "Bo Cy Pat*"
-    expect pages_in(ann.get("/timeline")) == "1, 3, a, c, p"
+    expect pages_in(ann, "/timeline").sorted() == ["1", "3", "a", "c", "p"]
   })
 }
 
