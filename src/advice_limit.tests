@@ -1,7 +1,8 @@
 import tasks
 import server/scenarios { Reply, TestClient, checkpoint, set_disk_fault, wait }
 import ./helpers {
-  copy_follows, copy_suggestion, draft_of, list_all, log_in, play_anns_day, post_link, with_server,
+  copy_follows, copy_suggestion, draft_of, list_all, log_in, play_anns_day, post_link, refusal,
+  sign_up, with_server,
 }
 
 // A scene's work takes no time, so it's a slow disk that keeps these copies under way.
@@ -31,6 +32,17 @@ test "a member's fifth request for advice is refused, and nothing else is" with 
 
       expect copies.all(reply => reply.status() == 204)
     }
+  })
+}
+
+test "a bad query or body gets 400, even with no place free" with scenarios {
+  with_server(() => {
+    ann = sign_up("Ann")
+    _ = while_copying(ann, 4, () => {
+      expect refusal(ann.get("/suggestion")) == "429 too_much_advice"
+      expect ann.get("/comparison?outcome=sometimes").status() == 400
+      expect ann.put("/draft", `{}`).status() == 400
+    })
   })
 }
 

@@ -100,3 +100,22 @@ test "posts and finds that are dated an hour ahead are today's, and stay first" 
     expect ann.get("/comparison").json_at("stories.2.current") == delivery_by("Ann", firsts[0])
   })
 }
+
+test "when the clock goes back past midnight, a post that's now ahead of it counts as today's"
+    with scenarios {
+  with_server(() => {
+    (ann, bo) = (sign_up("Ann"), sign_up("Bo"))
+    start_following(ann, "Bo")
+    move_clock(14h + 30m)
+    expect post_link(bo, "a").text_at("at").starts_with("2027-03-01T23:30:")
+    move_clock(1h)
+    _ = post_link(bo, "b")
+    before = ann.get("/suggestion")
+    expect before.int_at("current.posts") == 2 and before.int_at("current.busiest_day") == 1
+
+    move_clock(-1h)
+    after = ann.get("/suggestion")
+    expect time_of(after, "period.start") == time_of(before, "period.start") - day
+    expect after.int_at("current.posts") == 2 and after.int_at("current.busiest_day") == 2
+  })
+}

@@ -1,6 +1,8 @@
-import server/scenarios
+import server/scenarios { move_clock }
 import ./advice_helpers { set_up_office }
-import ./helpers { compared, pin, set_preferences, start_following, with_server }
+import ./helpers {
+  compared, pages_in, pin, post_link, set_preferences, sign_up, start_following, with_server,
+}
 
 test "the comparison shows what would have come earlier or never, and what's new" with scenarios {
   with_server(() => {
@@ -27,5 +29,20 @@ test "a tight limit makes stories come later, and a pinned account's come as bef
     pin(ann, "gossip")
     expect set_preferences(ann, ["law"], daily_limit: 3).status() == 204
     expect compared(ann) == ["party same", "scoop never", "appeal later", "ruling later"]
+  })
+}
+
+test "the comparison goes by when a story was first posted, and the timeline by when it arrived"
+    with scenarios {
+  with_server(() => {
+    (ann, bo, cy) = (sign_up("Ann"), sign_up("Bo"), sign_up("Cy"))
+    start_following(ann, "Bo")
+    for (poster, page) in [(cy, "a"), (bo, "b"), (bo, "a")] {
+      _ = post_link(poster, page)
+      move_clock(1h)
+    }
+
+    expect pages_in(ann, "/timeline") == ["a", "b"] and compared(ann) == ["b same", "a earlier"]
+    expect ann.get("/comparison").json_at("suggested") == `["Cy","Bo"]`
   })
 }

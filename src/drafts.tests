@@ -116,6 +116,15 @@ test "a list of names replaces what's listed, and a refusal changes nothing" wit
   })
 }
 
+test "a null `accounts` or `from` counts as left out" with scenarios {
+  with_server(() => {
+    (ann, _) = (sign_up("Ann"), sign_up("Bo"))
+    expect ann.put("/draft", `{"accounts":null,"from":"current"}`).status() == 204
+    expect ann.put("/draft", `{"accounts":["Bo"],"from":null}`).status() == 204
+    expect draft_of(ann) == "Bo"
+  })
+}
+
 test "a copy of a list has its pins, and stays as it was when the list changes" with scenarios {
   (source, copied) = each(("current", "Bo Cy Pat"), ("suggestion", "Pat Scout"))
   with_server(() => {

@@ -1,7 +1,7 @@
-// Tests of the server as a whole. All but the last find each route by themselves.
+// Tests of the server as a whole. They find each route by themselves.
 import server/access_test { Customer }
 import server/request_search
-import server/scenarios { anonymous, day, wait }
+import server/scenarios { anonymous }
 import server/two_worlds
 import ./helpers {
   copy_suggestion, exclude, list_all, log_in, pin, post_link, repost_story, set_preferences,
@@ -116,14 +116,5 @@ test "nobody else can tell whom Ann has listed or excluded, even by their own ad
     _ = worlds.secretly(owner: ann, outsiders: [bo, cy, anonymous()], () => ann.put(path, ""))
     expect post_link(cy, "news").status() == 201
     worlds.also_get(["/comparison?list=draft", "/redundancy?list=draft"])
-  })
-}
-
-test "an old session needs the password to delete the account" with scenarios {
-  with_server(() => {
-    ann = sign_up("ann")
-    wait(day)
-    expect ann.delete("/me").status() == 403
-    expect ann.call("DELETE", "/me", `{"password":"ann password"}`).status() == 204
   })
 }

@@ -1,6 +1,6 @@
 import tasks
-import server/scenarios { day, stored_rows, wait }
-import ./helpers { post_link, repost_story, sign_up, with_old_data, with_server }
+import server/scenarios { day, move_clock, stored_rows, wait }
+import ./helpers { post_link, refusal, repost_story, sign_up, with_old_data, with_server }
 
 test "a link is one story, whoever posts or reposts it and however it's spelled" with scenarios {
   with_server(() => {
@@ -38,6 +38,22 @@ test "a bad link, an unknown story and an unknown account are refused" with scen
   })
 }
 
+test "a post may have ten topics, counting repeats, and a body of 64 KiB" with scenarios {
+  with_server(() => {
+    ann = sign_up("Ann")
+    eleven = "a b c d e f g h i j k".words().list()
+    expect post_link(ann, "a", eleven[..10]).status() == 201
+    for typed in [eleven, eleven.map(_ => "a")] {
+      refused = post_link(ann, "b", typed)
+      expect refused.status() == 400 and refused.text_at("field") == "topics"
+    }
+
+    for (size, status) in [(70_000, 413), (65_536, 201)] {
+      expect ann.post("/posts", `{"link":"https://example.com/c"}`.pad_end(size)).status() == status
+    }
+  })
+}
+
 test "an account may post 200 times in 24 hours, and its posts come in pages" with scenarios {
   with_server(() => {
     ann = sign_up("ann")
@@ -51,6 +67,18 @@ test "an account may post 200 times in 24 hours, and its posts come in pages" wi
     expect page.text_at("posts.0.link") == "https://example.com/last"
     rest = ann.get("/accounts/ann/posts?from={page.text_at("next")}")
     expect rest.int_at("posts.size") == 1 and rest.json_at("next") == "null"
+  })
+}
+
+test "a post that's dated ahead of the clock counts until 24 hours after its time" with scenarios {
+  with_server(() => {
+    bo = sign_up("Bo")
+    for i in 0..200 { expect post_link(bo, "{i}").status() == 201 }
+    move_clock(-2h)
+    move_clock(25h)
+    expect refusal(post_link(bo, "last")) == "429 too_many_posts"
+    move_clock(1h + 1m)
+    expect post_link(bo, "last").text_at("at").starts_with("2027-03-02T09:01:")
   })
 }
 

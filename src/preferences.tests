@@ -40,3 +40,13 @@ test "a reader can save the preferences that they were sent" with scenarios {
     }
   })
 }
+
+test "a reader may have 100 topics" with scenarios {
+  with_server(() => {
+    ann = sign_up("Ann")
+    for (count, status) in [(100, 204), (101, 400)] {
+      typed = List.filled_by(count, i => "topic {i}")
+      expect set_preferences(ann, typed, daily_limit: 20).status() == status
+    }
+  })
+}

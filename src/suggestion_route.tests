@@ -1,6 +1,9 @@
-import server/scenarios
-import ./advice_helpers { set_up_office }
-import ./helpers { log_in, pin, set_preferences, suggestion_of, with_server }
+import server/scenarios { move_clock }
+import ./advice_helpers { gains, redundant_follows, set_up_office, verdict_on }
+import ./helpers {
+  copy_suggestion, log_in, pin, post_link, set_preferences, sign_up, suggestion_of, switch_to_draft,
+  with_server,
+}
 
 test "one account that's early on the reader's topics replaces three follows" with scenarios {
   with_server(() => {
@@ -35,5 +38,19 @@ test "with no topics every story counts, and a reader isn't told to follow thems
   with_server(() => {
     _ = set_up_office()
     expect suggestion_of(log_in("scout")) == "gossip"  // Slow only repeats Scout's finds.
+  })
+}
+
+test "a suggestion keeps an account that a later pick made redundant" with scenarios {
+  with_server(() => {
+    (ann, bo, cy) = (sign_up("Ann"), sign_up("Bo"), sign_up("Cy"))
+    for (poster, page) in [(ann, "f"), (cy, "a")] { _ = post_link(poster, page) }
+    move_clock(1h)
+    for (poster, page) in [(bo, "a"), (cy, "b"), (cy, "f")] { _ = post_link(poster, page) }
+    expect gains(ann) == "Bo 857, Cy 1143"
+
+    expect copy_suggestion(ann).status() == 204 and switch_to_draft(ann).status() == 200
+    expect redundant_follows(ann) == ["Bo"] and verdict_on(ann, "Cy") == "lost 1, delayed 1"
+    expect suggestion_of(ann) == "Bo Cy"
   })
 }
