@@ -14,7 +14,7 @@ import ./coverage
 import ./drafts
 import ./exclusions
 import ./follows { Followed }
-import ./history { History }
+import ./history { Carried, History }
 import ./links { Link }
 import ./paging { PageSize }
 import ./period { day_count, Period }
@@ -44,8 +44,10 @@ type Month {
   reader: Text,
   wanted: Preferences,
   follows: List<Followed>,
-  excluded: Set<Text>,
-  full: Set<Text>,  // The stories' carriers that the reader doesn't follow, and that have no room.
+
+  // The accounts that the reader has excluded, and the stories' carriers that have no room for
+  // them.
+  passed_over: Set<Text>,
 }
 
 fn Month.load(state: State, directory: Members, viewer: Viewer, period: Period) -> Month {
@@ -60,17 +62,19 @@ fn Month.load(state: State, directory: Members, viewer: Viewer, period: Period) 
       and follows.are_follows_of(viewer.id(), result.follows, state, directory)
   }
 
+  // Only an account that's excluded or full is passed over.
   claim if succeeds {
-    every name: Text {
-      result.excluded.has(name) == exclusions.has_name(name, state, directory, viewer)
+    every name in result.passed_over {
+      exclusions.has_name(name, state, directory, viewer) or any account: Text {
+        follows.is_full_for(viewer.id(), account, state) and directory.get(account)?.name == name
+      }
     }
   }
 
+  // Every excluded account is, and so is every full one that has carried any of the stories.
   claim if succeeds {
-    every name in result.full {
-      any account: Text {
-        follows.is_full_for(viewer.id(), account, state) and directory.get(account)?.name == name
-      }
+    every name: Text {
+      if exclusions.has_name(name, state, directory, viewer) { result.passed_over.has(name) }
     }
   }
 
@@ -80,7 +84,7 @@ fn Month.load(state: State, directory: Members, viewer: Viewer, period: Period) 
         if state.posts.row((story.id, account)) is not none
             and follows.is_full_for(viewer.id(), account, state)
             and directory.get(account) is some(member) {
-          result.full.has(member.name)
+          result.passed_over.has(member.name)
         }
       }
     }
@@ -89,16 +93,17 @@ fn Month.load(state: State, directory: Members, viewer: Viewer, period: Period) 
   claim fails == (directory.get(viewer.id()) is none)
 
   wanted = preferences.of(state, viewer)
-  (stories, carriers) =
-    History { state, directory, viewer, period, wanted: Set.of(wanted.topics) }.stories()
+  history = History { state, directory, viewer, period, wanted: Set.of(wanted.topics) }
+  Carried { stories, carriers } = history.carried()
+  excluded = Set.of(exclusions.of(state, directory, viewer))
+  full = follows.full_for(viewer.id(), Set.of(carriers.keys()), state, directory)
   Month {
     period,
     stories,
     reader: error.found(directory.get(viewer.id())).name,
     wanted,
     follows: follows.of(state, directory, viewer),
-    excluded: Set.of(exclusions.of(state, directory, viewer)),
-    full: follows.full_for(viewer.id(), carriers, state, directory),
+    passed_over: excluded.union(full),
   }
 }
 
@@ -127,14 +132,12 @@ fn Month.candidates(self) -> Candidates {
 fn Month.wishes(self) -> Wishes {
   claim result.reader == @reader and result.pinned == @pins() and result.followed == @current_list()
   claim result.daily_limit == @wanted.daily_limit and result.max_accounts == 1_000
-  claim every account: Text {
-    result.passed_over.has(account) == (@excluded.has(account) or @full.has(account))
-  }
+  claim result.passed_over == @passed_over
 
   Wishes {
     reader: @reader,
     pinned: @pins(),
-    passed_over: @excluded.union(@full),
+    passed_over: @passed_over,
     followed: @current_list(),
     daily_limit: @wanted.daily_limit,
     max_accounts: follows.max_follows,
@@ -142,8 +145,7 @@ fn Month.wishes(self) -> Wishes {
 }
 
 fn Month.suggested_list(self) -> List<Text> {
-  claim every account in @excluded { result.has(account) == @pins().has(account) }
-  claim every account in @full { result.has(account) == @pins().has(account) }
+  claim every account in @passed_over { result.has(account) == @pins().has(account) }
 
   suggestion.suggest(@candidates(), @wishes()).map(pick => pick.account)
 }
@@ -255,8 +257,7 @@ fn Month.suggestion(self) -> SuggestionResponse {
   claim if result.list().has(@reader) { @pins().has(@reader) }
 
   // Only a pin could bring in an account that's excluded or has no room, and neither can be pinned.
-  claim every account in @excluded { result.list().has(account) == @pins().has(account) }
-  claim every account in @full { result.list().has(account) == @pins().has(account) }
+  claim every account in @passed_over { result.list().has(account) == @pins().has(account) }
 
   // No day is over the reader's limit unless the reply says so, and then their pins alone pass it.
   claim result.over_limit == any day in 0..day_count {
@@ -344,9 +345,7 @@ fn Month.judge(self, draft: [Text]) -> DraftResponse {
 
   claim result.days_over == @candidates().count_days_over(draft, @wanted.daily_limit)
   claim suggestion.are_best_additions(result.could_add, draft, @candidates(), @wishes(), 10)
-  claim every addition in result.could_add {
-    not @excluded.has(addition.account) and not @full.has(addition.account)
-  }
+  claim every addition in result.could_add { not @passed_over.has(addition.account) }
 
   (among, pins, current) = (@candidates(), Set.of(@pins()), @current_list())
   DraftResponse {

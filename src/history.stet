@@ -7,8 +7,8 @@ import ./state { Arrival, Post, State }
 import ./topics { Topic }
 
 // The stored posts, as one reader sees them in one period. A story has all the topics that anyone
-// has posted it with, and with no topics wanted, every story is on topic. Whatever is dated after
-// the period's end has already happened, so it counts as during the period.
+// has posted it with, and with no topics wanted, every story is on topic. Whatever is dated ahead
+// of the clock has already happened, so it counts as during the period.
 pub data History {
   state: read State,
   directory: read Members,
@@ -17,27 +17,31 @@ pub data History {
   wanted: Set<Topic>,
 }
 
-// Returns every story that was carried during the period, newest first, and the ids of the accounts
-// that have carried those.
-pub fn History.stories(self) -> (List<Story>, Set<Text>) {
-  claim @has_stories(result.0)
-  claim every story in result.0 {
+// Each account that has carried some stories, by its id, with its name unless it has left.
+pub type Carriers = Map<Text, Text?>
+
+// Every story that was carried during the period, newest first, and whoever has carried those.
+pub data Carried { stories: List<Story>, carriers: Carriers }
+
+pub fn History.carried(self) -> Carried {
+  claim @has_stories(result.stories)
+  claim every story in result.stories {
     every account: Text {
-      if @state.posts.row((story.id, account)) is not none { result.1.has(account) }
+      if @state.posts.row((story.id, account)) is not none { result.carriers.has(account) }
     }
   }
 
-  var names = Names(), stories = List<Story>()
+  var stories = List<Story>(), carriers = Carriers()
   ids = @story_ids()
   for done, id in ids {
     invariant stories.size == done
       and every i, story in stories { story.id == ids[i] and @has_story(story) }
-    invariant every story in stories { @has_carriers(names, story.id, Posts()) }
+    invariant every story in stories { @has_carriers(carriers, story.id, Posts()) }
 
-    stories.push(@read_story(id, edit names))
+    stories.push(@read_story(id, edit carriers))
   }
 
-  (stories, Set.of(names.keys()))
+  Carried { stories, carriers }
 }
 
 fn History.story_ids(self) -> List<Text> {
@@ -59,26 +63,25 @@ fn History.story_ids(self) -> List<Text> {
   ids.keys().sorted().reversed()
 }
 
-// The names that have been looked up so far, by their members' ids.
-type Names = Map<Text, Text?>
+// Returns the story with all of its posts, and adds their accounts to `carriers`.
+fn History.read_story(self, id: Text, edit carriers: Carriers) -> Story {
+  proved require @has_names(carriers)
 
-fn History.read_story(self, id: Text, edit names: Names) -> Story {
-  proved require @has_names(names)
-
-  claim @has_names(names)
+  claim @has_names(carriers)
   claim result.id == id and @has_story(result)
-  claim @has_carriers(names, id, Posts()) and every account, _ in old names { names.has(account) }
+  claim @has_carriers(carriers, id, Posts())
+    and every account, _ in old carriers { carriers.has(account) }
 
   var story = @story_in_timeline(id)
   for row in @state.posts.all().under(id) {
-    invariant @has_names(names) and story.id == id and @has_read(story, _rest.rows_left())
-    invariant @has_carriers(names, id, _rest.rows_left())
-      and every account, _ in old names { names.has(account) }
+    invariant @has_names(carriers) and story.id == id and @has_read(story, _rest.rows_left())
+    invariant @has_carriers(carriers, id, _rest.rows_left())
+      and every account, _ in old carriers { carriers.has(account) }
 
     (account, post) = (row.key().1, row.value())
 
     // A member's posts are deleted soon after they leave, but not at once.
-    name = names.get_or_insert_by(account, () => @directory.get(account)?.name) else continue
+    name = carriers.get_or_insert_by(account, () => @directory.get(account)?.name) else continue
     story.carries.push(Carry { account: name, at: post.at })
     if post.topics.any(topic => @wanted.has(topic)) { story.is_on_topic = true }
   }
@@ -195,13 +198,13 @@ spec fn History.has_unique_names(self) -> Bool {
   }
 }
 
-spec fn History.has_names(self, names: Names) -> Bool {
-  every id, name in names { name == @directory.get(id)?.name }
+spec fn History.has_names(self, carriers: Carriers) -> Bool {
+  every id, name in carriers { name == @directory.get(id)?.name }
 }
 
-spec fn History.has_carriers(self, names: Names, story: Text, unread: Posts) -> Bool {
+spec fn History.has_carriers(self, carriers: Carriers, story: Text, unread: Posts) -> Bool {
   every account: Text {
     key = (story, account)
-    if @state.posts.row(key) is not none and not unread.has(key) { names.has(account) }
+    if @state.posts.row(key) is not none and not unread.has(key) { carriers.has(account) }
   }
 }

@@ -43,7 +43,7 @@ claim before members.sign_up_by_name(request, _) inside accounts.join {
 }
 
 // Whichever route reads the whole month, it holds a slot meanwhile.
-claim before history.History.stories(_) inside slots.try_run { true }
+claim before history.History.carried(_) inside slots.try_run { true }
 
 fn add_routes(edit router: http.Router<Text>) {
   accounts.add_routes(edit router)
