@@ -1,24 +1,18 @@
 // The routes that replay last month to tell a reader who is worth following.
-import error
 import json { Json }
-import system
 import server/http { Request, SignedIn }
 import server/members { Members }
 import server/verbs { Verbs }
 import ./access { Viewer }
 import ./accounts { named }
-import ./advice_limit
 import ./candidates { Candidates }
 import ./comparison
 import ./coverage
 import ./drafts
-import ./exclusions
-import ./follows { Followed }
-import ./history { Carried, History }
+import ./month { Month, route_options }
 import ./links { Link }
 import ./paging { PageSize }
 import ./period { day_count, Period }
-import ./preferences
 import ./redundancy { Verdict }
 import ./replay { Carry, Outcome, Story }
 import ./state { database, Preferences, State }
@@ -26,128 +20,12 @@ import ./suggestion { Addition, Pick, Wishes }
 import ./topics { Topic }
 
 pub fn add_routes(edit router: http.Router<Text>) {
-  // Each of these reads the whole month. On a large site that's past a request's usual CPU time, so
-  // they go on behind other work. Their memory grows with everyone's posts, so only the process's
-  // limit applies: with a fixed one, enough posts by strangers would end every reader's advice.
-  router.with(http.Options { slow: :finish, memory: system.no_limit }, group => {
+  router.with(route_options, group => {
     group.read("GET /redundancy", show_redundancy)
     group.read("GET /suggestion", show_suggestion)
     group.read("GET /comparison", show_comparison)
     group.read("GET /draft", show_draft)
   })
-}
-
-// All that one reader's advice is worked out from.
-type Month {
-  period: Period,
-  stories: List<Story>,
-  reader: Text,
-  wanted: Preferences,
-  follows: List<Followed>,
-
-  // The accounts that the reader has excluded, and the stories' carriers that have no room for
-  // them.
-  passed_over: Set<Text>,
-}
-
-fn Month.load(state: State, directory: Members, viewer: Viewer, period: Period) -> Month {
-  claim if succeeds {
-    stored = History { state, directory, viewer, period, wanted: Set.of(result.wanted.topics) }
-    result.period == period and stored.has_stories(result.stories)
-  }
-
-  claim if succeeds {
-    directory.get(viewer.id())?.name == result.reader
-      and preferences.are_preferences_of(viewer.id(), result.wanted, state)
-      and follows.are_follows_of(viewer.id(), result.follows, state, directory)
-  }
-
-  // Only an account that's excluded or full is passed over.
-  claim if succeeds {
-    every name in result.passed_over {
-      exclusions.has_name(name, state, directory, viewer) or any account: Text {
-        follows.is_full_for(viewer.id(), account, state) and directory.get(account)?.name == name
-      }
-    }
-  }
-
-  // Every excluded account is, and so is every full one that has carried any of the stories.
-  claim if succeeds {
-    every name: Text {
-      if exclusions.has_name(name, state, directory, viewer) { result.passed_over.has(name) }
-    }
-  }
-
-  claim if succeeds {
-    every story in result.stories {
-      every account: Text {
-        if state.posts.row((story.id, account)) is not none
-            and follows.is_full_for(viewer.id(), account, state)
-            and directory.get(account) is some(member) {
-          result.passed_over.has(member.name)
-        }
-      }
-    }
-  }
-
-  claim fails == (directory.get(viewer.id()) is none)
-
-  wanted = preferences.of(state, viewer)
-  history = History { state, directory, viewer, period, wanted: Set.of(wanted.topics) }
-  Carried { stories, carriers } = history.carried()
-  excluded = Set.of(exclusions.of(state, directory, viewer))
-  full = follows.full_for(viewer.id(), Set.of(carriers.keys()), state, directory)
-  Month {
-    period,
-    stories,
-    reader: error.found(directory.get(viewer.id())).name,
-    wanted,
-    follows: follows.of(state, directory, viewer),
-    passed_over: excluded.union(full),
-  }
-}
-
-fn Month.current_list(self) -> Set<Text> {
-  claim every account: Text {
-    result.has(account) == @follows.any(follow => follow.account == account)
-  }
-
-  Set.of(@follows.map(follow => follow.account))
-}
-
-fn Month.pins(self) -> List<Text> {
-  claim every account: Text {
-    result.has(account) == @follows.any(follow => follow.pinned and follow.account == account)
-  }
-
-  @follows.filter(follow => follow.pinned).map(follow => follow.account)
-}
-
-fn Month.candidates(self) -> Candidates {
-  claim result.stories == @stories and result.period == @period
-
-  candidates.gather(@stories, @period)
-}
-
-fn Month.wishes(self) -> Wishes {
-  claim result.reader == @reader and result.pinned == @pins() and result.followed == @current_list()
-  claim result.daily_limit == @wanted.daily_limit and result.max_accounts == 1_000
-  claim result.passed_over == @passed_over
-
-  Wishes {
-    reader: @reader,
-    pinned: @pins(),
-    passed_over: @passed_over,
-    followed: @current_list(),
-    daily_limit: @wanted.daily_limit,
-    max_accounts: follows.max_follows,
-  }
-}
-
-fn Month.suggested_list(self) -> List<Text> {
-  claim every account in @passed_over { result.has(account) == @pins().has(account) }
-
-  suggestion.suggest(@candidates(), @wishes()).map(pick => pick.account)
 }
 
 // `?list=draft` asks about the reader's draft, in place of the route's usual list.
@@ -162,32 +40,31 @@ fn show_redundancy(
   request: Request,
   which: ListQuery,
 ) -> RedundancyResponse {
-  (directory, last_month) = (database.members(), period.last_month(Clock.now()))
-  advice_limit.run(caller, () => database.read(request, state => {
-    viewer = access.viewer_for(caller)
-    month = Month.load(state, directory, viewer, last_month)
+  Month.advise(caller, request, (month, state, directory, viewer) => {
     match which.list {
-      some(:draft) => month.redundancy_of(Set.of(drafts.names_on(state, directory, viewer)))
-      none => month.redundancy()
+      some(:draft) => redundancy_of(month, Set.of(drafts.names_on(state, directory, viewer)))
+      none => redundancy_of_follows(month)
     }
-  }))
+  })
 }
 
-fn Month.redundancy(self) -> RedundancyResponse {
-  claim result.follows.map(verdict => verdict.account) == @current_list().keys()
+fn redundancy_of_follows(month: Month) -> RedundancyResponse {
+  claim result.follows.map(verdict => verdict.account) == month.current_list().keys()
   claim every verdict in result.follows {
-    verdict.is_accurate(@stories, @current_list(), @period.start)
+    verdict.is_accurate(month.stories, month.current_list(), month.period.start)
   }
 
-  @redundancy_of(@current_list())
+  redundancy_of(month, month.current_list())
 }
 
-fn Month.redundancy_of(self, list: Set<Text>) -> RedundancyResponse {
+fn redundancy_of(month: Month, list: Set<Text>) -> RedundancyResponse {
   claim result.follows.map(verdict => verdict.account) == list.keys()
-  claim every verdict in result.follows { verdict.is_accurate(@stories, list, @period.start) }
+  claim every verdict in result.follows {
+    verdict.is_accurate(month.stories, list, month.period.start)
+  }
 
-  verdicts = redundancy.verdicts(@stories, list, Set.of(@pins()), @period.start)
-  RedundancyResponse { period: @period, follows: verdicts }
+  verdicts = redundancy.verdicts(month.stories, list, Set.of(month.pins()), month.period.start)
+  RedundancyResponse { period: month.period, follows: verdicts }
 }
 
 // What a list would have sent. `stories` counts those that earn coverage.
@@ -231,69 +108,70 @@ data SuggestionResponse is Json {
 spec fn SuggestionResponse.list(self) -> [Text] { @accounts.map(suggested => suggested.account) }
 
 fn show_suggestion(caller: SignedIn<Text>, request: Request) -> SuggestionResponse {
-  (directory, last_month) = (database.members(), period.last_month(Clock.now()))
-  advice_limit.run(caller, () => database.read(request, state => {
-    Month.load(state, directory, access.viewer_for(caller), last_month).suggestion()
-  }))
+  Month.advise(caller, request, (month, _, _, _) => suggestion_for(month))
 }
 
-fn Month.suggestion(self) -> SuggestionResponse {
-  claim suggestion.is_built_greedily(result.list(), @candidates(), @wishes())
+fn suggestion_for(month: Month) -> SuggestionResponse {
+  claim suggestion.is_built_greedily(result.list(), month.candidates(), month.wishes())
   claim every i, suggested in result.accounts {
-    suggested.gain == suggestion.gain_by(suggested.account, result.list()[..i], @candidates())
+    suggested.gain == suggestion.gain_by(suggested.account, result.list()[..i], month.candidates())
   }
 
-  claim result.suggested.coverage == coverage.coverage_of(@stories, result.list(), @period.start)
+  claim result.suggested.coverage
+    == coverage.coverage_of(month.stories, result.list(), month.period.start)
   claim result.current.coverage
-    == coverage.coverage_of(@stories, @current_list().keys(), @period.start)
+    == coverage.coverage_of(month.stories, month.current_list().keys(), month.period.start)
 
   claim result.accounts.sum(suggested => suggested.gain) == result.suggested.coverage
 
   // No pin is dropped, and the reader isn't told to follow themselves.
-  claim every follow in @follows {
+  claim every follow in month.follows {
     if follow.pinned { result.list().has(follow.account) }
   }
 
-  claim if result.list().has(@reader) { @pins().has(@reader) }
+  claim if result.list().has(month.reader) { month.pins().has(month.reader) }
 
   // Only a pin could bring in an account that's excluded or has no room, and neither can be pinned.
-  claim every account in @passed_over { result.list().has(account) == @pins().has(account) }
+  claim every account in month.passed_over {
+    result.list().has(account) == month.pins().has(account)
+  }
 
   // No day is over the reader's limit unless the reply says so, and then their pins alone pass it.
   claim result.over_limit == any day in 0..day_count {
-    @candidates().posts_on(day, result.list()) > @wanted.daily_limit
+    month.candidates().posts_on(day, result.list()) > month.wanted.daily_limit
   }
 
   claim every day in 0..day_count {
-    @candidates().posts_on(day, result.list())
-      <= max(@wanted.daily_limit, @candidates().posts_on(day, @pins()))
+    month.candidates().posts_on(day, result.list())
+      <= max(month.wanted.daily_limit, month.candidates().posts_on(day, month.pins()))
   }
 
-  among = @candidates()
-  picks = suggestion.suggest(among, @wishes())
-  (list, accounts) = (picks.map(pick => pick.account), picks.map(pick => @describe(pick)))
+  among = month.candidates()
+  picks = suggestion.suggest(among, month.wishes())
+  (list, accounts) =
+    (picks.map(pick => pick.account), picks.map(pick => describe_pick(month, pick)))
   prove list == suggestion.names_of(picks) and accounts.map(suggested => suggested.account) == list
   prove every i, pick in picks {
     pick.gain == suggestion.gain_by(pick.account, list[..i], among)
   }
 
-  prove every account in @pins() { list.has(account) }
+  prove every account in month.pins() { list.has(account) }
   suggested = totals_of(list, among)
   SuggestionResponse {
-    period: @period,
-    topics: @wanted.topics,
-    daily_limit: @wanted.daily_limit,
-    over_limit: suggested.busiest_day > @wanted.daily_limit,
+    period: month.period,
+    topics: month.wanted.topics,
+    daily_limit: month.wanted.daily_limit,
+    over_limit: suggested.busiest_day > month.wanted.daily_limit,
     accounts,
-    current: totals_of(@current_list().keys(), among),
+    current: totals_of(month.current_list().keys(), among),
     suggested,
   }
 }
 
-fn Month.describe(self, pick: Pick) -> SuggestedAccount {
+fn describe_pick(month: Month, pick: Pick) -> SuggestedAccount {
   claim result.account == pick.account and result.gain == pick.gain
 
-  follow = @follows.first_where(follow => follow.account == pick.account)
+  follow = month.follows.first_where(follow => follow.account == pick.account)
   SuggestedAccount {
     account: pick.account,
     pinned: follow?.pinned == true,
@@ -301,17 +179,6 @@ fn Month.describe(self, pick: Pick) -> SuggestedAccount {
     posts: pick.posts.sum(),
     gain: pick.gain,
   }
-}
-
-// Returns the suggested accounts by their members' ids, since a name may pass to a newcomer before
-// the caller uses it.
-pub fn suggested_ids(caller: SignedIn<Text>, request: Request) -> Set<Text> {
-  (directory, last_month) = (database.members(), period.last_month(Clock.now()))
-  names = database.read(request, state => {
-    Month.load(state, directory, access.viewer_for(caller), last_month).suggested_list()
-  })
-
-  Set.of(names.map(name => named(directory, name).id))
 }
 
 data DraftAccount is Json { account: Text, pinned: Bool, followed: Bool }
@@ -329,35 +196,38 @@ data DraftResponse is Json {
 const max_additions = 10
 
 fn show_draft(caller: SignedIn<Text>, request: Request) -> DraftResponse {
-  (directory, last_month) = (database.members(), period.last_month(Clock.now()))
-  advice_limit.run(caller, () => database.read(request, state => {
-    viewer = access.viewer_for(caller)
-    Month.load(state, directory, viewer, last_month)
-      .judge(drafts.names_on(state, directory, viewer))
-  }))
+  Month.advise(caller, request, (month, state, directory, viewer) => {
+    judge(month, drafts.names_on(state, directory, viewer))
+  })
 }
 
-fn Month.judge(self, draft: [Text]) -> DraftResponse {
+fn judge(month: Month, draft: [Text]) -> DraftResponse {
   claim result.accounts.map(entry => entry.account) == draft
-  claim result.draft.coverage == coverage.coverage_of(@stories, draft, @period.start)
+  claim result.draft.coverage == coverage.coverage_of(month.stories, draft, month.period.start)
   claim result.current.coverage
-    == coverage.coverage_of(@stories, @current_list().keys(), @period.start)
+    == coverage.coverage_of(month.stories, month.current_list().keys(), month.period.start)
 
-  claim result.days_over == @candidates().count_days_over(draft, @wanted.daily_limit)
-  claim suggestion.are_best_additions(result.could_add, draft, @candidates(), @wishes(), 10)
-  claim every addition in result.could_add { not @passed_over.has(addition.account) }
+  claim result.days_over == month.candidates().count_days_over(draft, month.wanted.daily_limit)
+  claim suggestion.are_best_additions(
+    result.could_add,
+    draft,
+    month.candidates(),
+    month.wishes(),
+    10,
+  )
+  claim every addition in result.could_add { not month.passed_over.has(addition.account) }
 
-  (among, pins, current) = (@candidates(), Set.of(@pins()), @current_list())
+  (among, pins, current) = (month.candidates(), Set.of(month.pins()), month.current_list())
   DraftResponse {
-    period: @period,
-    daily_limit: @wanted.daily_limit,
+    period: month.period,
+    daily_limit: month.wanted.daily_limit,
     accounts: draft.map(account => {
       DraftAccount { account, pinned: pins.has(account), followed: current.has(account) }
     }),
     current: totals_of(current.keys(), among),
     draft: totals_of(draft, among),
-    days_over: among.days_over(draft, @wanted.daily_limit),
-    could_add: suggestion.best_additions(draft, among, @wishes(), max_additions),
+    days_over: among.days_over(draft, month.wanted.daily_limit),
+    could_add: suggestion.best_additions(draft, among, month.wishes(), max_additions),
   }
 }
 
@@ -402,10 +272,7 @@ fn show_comparison(
   which: ListQuery,
   query: ComparisonQuery,
 ) -> ComparisonResponse {
-  (directory, last_month) = (database.members(), period.last_month(Clock.now()))
-  advice_limit.run(caller, () => database.read(request, state => {
-    viewer = access.viewer_for(caller)
-    month = Month.load(state, directory, viewer, last_month)
+  Month.advise(caller, request, (month, state, directory, viewer) => {
     current = month.current_list()
     suggested = Set.of(match which.list {
       some(:draft) => drafts.names_on(state, directory, viewer)
@@ -427,7 +294,7 @@ fn show_comparison(
       stories: page,
       next: if rows.size > page.size { page.last()?.story } else { none },
     }
-  }))
+  })
 }
 
 fn count_outcomes(rows: [comparison.Row]) -> Counts {

@@ -5,8 +5,8 @@ import server/saved_state
 import ./state { Exclusions, Follow, Post }
 
 // All the advice that names accounts to follow, for a reader with an empty draft.
-fn Month.recommendations(self) -> (List<SuggestedAccount>, List<Text>, List<Addition>) {
-  (@suggestion().accounts, @suggested_list(), @judge([]).could_add)
+fn recommendations(month: Month) -> (List<SuggestedAccount>, List<Text>, List<Addition>) {
+  (suggestion_for(month).accounts, month.suggested_list(), judge(month, []).could_add)
 }
 
 // Each account has 9,999 followers, and may get its last in the reader or in a stranger. The second
@@ -47,6 +47,6 @@ test "the advice passes over an account with no room just as if it were excluded
     )
 
     for name in found.suggested_list() { expect not filled.has(named(tx.members, name).id) }
-    expect found.recommendations() == expected.recommendations()
+    expect recommendations(found) == recommendations(expected)
   }
 }

@@ -9,9 +9,8 @@ import server/private_rows { Private }
 import server/verbs { Verbs }
 import ./access { Viewer }
 import ./accounts
-import ./advice
-import ./advice_limit
 import ./follows
+import ./month { Month }
 import ./refusals
 import ./state { database, Draft, State }
 
@@ -108,9 +107,7 @@ fn put_all(caller: SignedIn<Text>, request: Request, new: NewDraft) -> Response 
     (none, some(:current)) => put_listed(caller, request, (state, directory) => {
       follows.ids_of(state, directory, caller.id)
     })
-    (none, some(:suggestion)) => advice_limit.run(caller, () => {
-      // Other writers wait for a change, so this is worked out first.
-      suggested = advice.suggested_ids(caller, request)
+    (none, some(:suggestion)) => Month.save_suggestion(caller, request, suggested => {
       put_listed(caller, request, (_, _) => suggested)
     })
     else => fail error.bad_request("Send either `accounts` or `from`.")
