@@ -1,5 +1,5 @@
 // A reader's draft, which is the accounts that they've listed plus whatever they have pinned, and
-// the routes that edit it. Accounts are known by their members' ids here.
+// the routes that show and edit it. Accounts are known by their members' ids here.
 import error
 import json { Json }
 import system
@@ -9,12 +9,14 @@ import server/private_rows { Private }
 import server/verbs { Verbs }
 import ./access { Viewer }
 import ./accounts
+import ./draft_advice { DraftResponse }
 import ./follows
-import ./month { Month }
+import ./month { Month, route_options }
 import ./refusals
 import ./state { database, Draft, State }
 
 pub fn add_routes(edit router: http.Router<Text>) {
+  router.with(route_options, group => group.read("GET /draft", show))
   router.with_errors(refusals.respond, group => {
     // A name has up to 64 bytes, and JSON may spend six on each. Working out the suggestion takes
     // the memory that any advice does. The time limit is the usual one, but setting it keeps a busy
@@ -94,6 +96,17 @@ fn id_of(name: Str, directory: Members) -> Text {
   }
 
   account.id
+}
+
+// `?list=draft` asks about the reader's draft, in place of another route's usual list.
+pub type ListName = draft
+pub data ListQuery { list: ListName? = none }
+pub ListQuery is http.Query { null_is_none = false }
+
+fn show(caller: SignedIn<Text>, request: Request) -> DraftResponse {
+  Month.advise(caller, request, (month, state, directory, viewer) => {
+    draft_advice.judge(month, names_on(state, directory, viewer))
+  })
 }
 
 type Source = suggestion | current

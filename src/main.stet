@@ -13,7 +13,7 @@ import server/saved_state
 import server/slots
 import ./access
 import ./accounts
-import ./advice
+import ./comparison_route
 import ./drafts
 import ./exclusions
 import ./follows
@@ -21,7 +21,9 @@ import ./history
 import ./join_code
 import ./posts
 import ./preferences
+import ./redundancy_route
 import ./state { database }
+import ./suggestion_route
 import ./switching
 import ./timeline
 
@@ -47,12 +49,14 @@ claim before history.History.carried(_) inside slots.try_run { true }
 
 fn add_routes(edit router: http.Router<Text>) {
   accounts.add_routes(edit router)
-  advice.add_routes(edit router)
+  comparison_route.add_routes(edit router)
   drafts.add_routes(edit router)
   exclusions.add_routes(edit router)
   follows.add_routes(edit router)
   posts.add_routes(edit router)
   preferences.add_routes(edit router)
+  redundancy_route.add_routes(edit router)
+  suggestion_route.add_routes(edit router)
   switching.add_routes(edit router)
   timeline.add_routes(edit router)
   router.health("/healthz", () => true)

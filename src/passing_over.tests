@@ -1,11 +1,23 @@
 // The advice passes over accounts that the reader has excluded, and those with no room for them.
+import random
+import server/members
+import server/private_rows { Private }
+import server/saved_state
 import server/scenarios { kill, move_clock, start }
+import ./access
+import ./accounts
 import ./advice_helpers { could_add, gains, redundant_follows, totals_at, verdict_on }
+import ./draft_advice
 import ./helpers {
   compared, copy_suggestion, draft_of, exclude, exclusions_of, list_one, log_in, names_at,
   play_anns_day, post_link, refusal, set_preferences, sign_up, sign_up_many, start_following,
   suggestion_of, switch_to_draft, with_server,
 }
+import ./month { Month }
+import ./period
+import ./state { database, Exclusions, Follow, Post, State }
+import ./suggestion { Addition }
+import ./suggestion_route { SuggestedAccount, suggestion_for }
 
 test "the next best takes an excluded account's place, for that reader alone" with scenarios {
   with_server(() => {
@@ -130,4 +142,54 @@ test "an account with no room is suggested only to those who follow it" with sce
     expect cy.delete("/follows/Star").status() == 204
     expect gains(ann) == "Star 2000"
   })
+}
+
+// All the advice that names accounts to follow, for a reader with an empty draft.
+fn recommendations(month: Month) -> (List<SuggestedAccount>, List<Text>, List<Addition>) {
+  (suggestion_for(month).accounts, month.suggested_list(), draft_advice.judge(month, []).could_add)
+}
+
+// Each account has 9,999 followers, and may get its last in the reader or in a stranger. The second
+// world has none of those strangers, and there the reader has excluded the accounts that they
+// filled.
+test "the advice passes over an account with no room just as if it were excluded" {
+  (now, names) = (Moment.from_seconds(86_400 * 20_000), ["me", "bo", "cy", "di"])
+  var tx = saved_state.fake_tx("", now), crowded = State {}, rng = random.new(1)
+  ids = names.map(name => members.add_account(edit tx, name, members.no_password(), database).id)
+  (me, plain) = (ids[0], Follow { is_pinned: false })
+  for id in ids[1..] {
+    for i in 0..9_999 { crowded.follows.put(("{i}", id), Private("{i}", plain)) }
+  }
+
+  viewer = access.writer_for(saved_state.fake_tx(me, now))
+  for _ in 0..300 {
+    var state = copy crowded, filled = List<Text>()
+    for id in ids[1..] {
+      for story in 0..4 {
+        post = Post { at: now - 1h * rng.below(12), topics: [] }
+        if rng.below(2) == 0 { state.posts.put(("{story}", id), post) }
+      }
+
+      match rng.below(3) {
+        0 => state.follows.put((me, id), Private(me, Follow { is_pinned: rng.below(3) == 0 }))
+        1 => filled.push(id)
+        else => {}
+      }
+    }
+
+    var second = copy state
+    second.exclusions.put(me, Private(me, Exclusions { accounts: filled }))
+    for id in filled { state.follows.put(("last", id), Private("last", plain)) }
+
+    (found, expected) = (
+      Month.load(state, tx.members, viewer, period.last_month(now)),
+      Month.load(second, tx.members, viewer, period.last_month(now)),
+    )
+
+    for name in found.suggested_list() {
+      expect not filled.has(accounts.named(tx.members, name).id)
+    }
+
+    expect recommendations(found) == recommendations(expected)
+  }
 }
