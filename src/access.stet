@@ -7,13 +7,14 @@ import server/saved_state { Tx }
 // Who is asking. The field is private, so that handlers can't read a row themselves.
 pub check Viewer { reader: Reader }
 
+// For a route that only reads.
 pub fn viewer_for(caller: http.SignedIn<Text>) -> Viewer {
   claim result.reader.owner == caller.id
 
   Viewer { reader: private_rows.read_as(caller.id) }
 }
 
-// The member whom a change is made for, which is whom the store's rules are about.
+// For a change. It's the member whom that's made for, which is whom the store's rules are about.
 pub fn writer_for(tx: Tx) -> Viewer {
   claim result.reader.owner == tx.user_id
 

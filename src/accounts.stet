@@ -29,6 +29,15 @@ pub fn named(directory: members.Members, name: Str) -> members.Member {
   error.found(directory.any_by_name(name))
 }
 
+// A stored list keeps the ids of those who have left, until its reader next edits it.
+pub fn still_members(ids: [Text], directory: members.Members) -> Set<Text> {
+  claim every id: Text {
+    result.has(id) == (ids.has(id) and directory.get(id) is not none)
+  }
+
+  Set.of(ids).filter(id => directory.get(id) is not none)
+}
+
 // Returns the names of those who haven't left, in order.
 pub fn names_of(ids: Set<Text>, directory: members.Members) -> List<Text> {
   claim every name: Text {

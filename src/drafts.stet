@@ -60,7 +60,7 @@ fn listed_by(state: State, directory: Members, viewer: Viewer) -> Set<Text> {
   }
 
   stored = state.drafts.get(viewer.id()) else return Set()
-  Set.of(viewer.open(stored).listed).filter(account => directory.get(account) is not none)
+  accounts.still_members(viewer.open(stored).listed, directory)
 }
 
 pub spec fn is_on_draft(account: Text, state: State, directory: Members, viewer: Viewer) -> Bool {
@@ -75,15 +75,16 @@ pub spec fn is_listed(account: Text, state: State, viewer: Viewer) -> Bool {
 }
 
 // Replaces what the reader has listed.
-fn save_listed(edit state: State, reader: Str, listed: Set<Text>) {
-  claim fails == (listed.has(reader) or listed.size > 1_000)
+fn save_listed(edit state: State, viewer: Viewer, listed: Set<Text>) {
+  claim fails == (listed.has(viewer.id()) or listed.size > 1_000)
   claim if succeeds {
-    state.drafts.row(reader) == Private(reader, Draft { listed: listed.keys() })
+    state.drafts.row(viewer.id()) == Private(viewer.id(), Draft { listed: listed.keys() })
   }
 
   // No follow, pin, post or timeline changes.
   claim identical(state, State { ..old state, drafts: state.drafts })
 
+  reader = viewer.id()
   if listed.has(reader) { fail follows.self_follow() }
   if listed.size > follows.max_follows { fail follows.too_many_follows() }
   state.drafts.put(reader, Private(reader, Draft { listed: listed.keys() }))
@@ -114,14 +115,14 @@ data NewDraft is Json { accounts: List<Text>? = none, from: Source? = none }
 
 fn put_all(caller: SignedIn<Text>, request: Request, new: NewDraft) -> Response {
   match (new.accounts, new.from) {
-    (some(names), none) => put_listed(caller, request, (_, directory) => {
+    (some(names), none) => put_listed(caller, request, (_, directory, _) => {
       Set.of(Set.of(names).map(name => id_of(name, directory)))
     })
-    (none, some(:current)) => put_listed(caller, request, (state, directory) => {
-      follows.ids_of(state, directory, caller.id)
+    (none, some(:current)) => put_listed(caller, request, (state, directory, viewer) => {
+      follows.ids_of(state, directory, viewer.id())
     })
     (none, some(:suggestion)) => Month.save_suggestion(caller, request, suggested => {
-      put_listed(caller, request, (_, _) => suggested)
+      put_listed(caller, request, (_, _, _) => suggested)
     })
     else => fail error.bad_request("Send either `accounts` or `from`.")
   }
@@ -131,27 +132,28 @@ fn put_all(caller: SignedIn<Text>, request: Request, new: NewDraft) -> Response 
 inline fn put_listed(
   caller: SignedIn<Text>,
   request: Request,
-  choose: pure fn(State, Members) -> Set<Text> fails error.Error,
+  choose: pure fn(State, Members, Viewer) -> Set<Text> fails error.Error,
 ) -> Response {
   database.write(request, caller, (state, tx) => {
-    save_listed(edit state, tx.user_id, choose(state, tx.members))
+    viewer = access.writer_for(tx)
+    save_listed(edit state, viewer, choose(state, tx.members, viewer))
     http.empty(204)
   })
 }
 
 fn put_one(caller: SignedIn<Text>, request: Request, name: Str) -> Response {
-  viewer = access.viewer_for(caller)
   database.write(request, caller, (state, tx) => {
+    viewer = access.writer_for(tx)
     var listed = listed_by(state, tx.members, viewer)
     listed.add(id_of(name, tx.members))
-    save_listed(edit state, tx.user_id, listed)
+    save_listed(edit state, viewer, listed)
     http.empty(204)
   })
 }
 
 fn delete_one(caller: SignedIn<Text>, request: Request, name: Str) -> Response {
-  viewer = access.viewer_for(caller)
   database.write(request, caller, (state, tx) => {
+    viewer = access.writer_for(tx)
     account = id_of(name, tx.members)
     if follows.is_pinned(state, viewer, account) {
       fail error.conflict("A pinned account is on your draft until you unpin it.", code: "pinned")
@@ -159,7 +161,7 @@ fn delete_one(caller: SignedIn<Text>, request: Request, name: Str) -> Response {
 
     var listed = listed_by(state, tx.members, viewer)
     if not listed.swap_remove(account) { fail error.not_found("That isn't on your draft.") }
-    save_listed(edit state, tx.user_id, listed)
+    save_listed(edit state, viewer, listed)
     http.empty(204)
   })
 }

@@ -37,7 +37,7 @@ fn ids_of(state: State, directory: Members, viewer: Viewer) -> Set<Text> {
   }
 
   stored = state.exclusions.get(viewer.id()) else return Set()
-  Set.of(viewer.open(stored).accounts).filter(account => directory.get(account) is not none)
+  accounts.still_members(viewer.open(stored).accounts, directory)
 }
 
 pub fn has(state: State, viewer: Viewer, account: Text) -> Bool {

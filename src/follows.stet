@@ -182,7 +182,8 @@ fn save_follow(edit state: State, viewer: Viewer, account: Str, row: Follow) {
 
 fn unfollow(caller: SignedIn<Text>, request: Request, name: Str) -> Response {
   database.write(request, caller, (state, tx) => {
-    key = (tx.user_id, accounts.named(tx.members, name).id)
+    viewer = access.writer_for(tx)
+    key = (viewer.id(), accounts.named(tx.members, name).id)
     if not state.follows.has(key) { fail error.not_found() }
     state.follows.remove(key)
     http.empty(204)

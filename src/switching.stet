@@ -21,10 +21,8 @@ data Switched is Json { added: List<Text>, dropped: List<Text> }
 
 // It's all one change, so no crash or post can come between its edits.
 fn post_switch(caller: SignedIn<Text>, request: Request) -> Response {
-  viewer = access.viewer_for(caller)
   database.write(request, caller, (state, tx) => {
-    if viewer.id() != tx.user_id { panic("a change is made for its caller") }
-    http.json_of(200, switch(edit state, tx.members, viewer))
+    http.json_of(200, switch(edit state, tx.members, access.writer_for(tx)))
   })
 }
 
