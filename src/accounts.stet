@@ -23,10 +23,14 @@ pub fn add_routes(edit router: http.Router<Text>) {
   })
 }
 
-// Fails with 404 if there's no such account. A name is only a handle here, so one that looks like
-// an email address needn't be confirmed.
+// A name is only a handle here, so one that looks like an email address needn't be confirmed.
+pub fn find(directory: members.Members, name: Str) -> members.Member? {
+  directory.any_by_name(name)
+}
+
+// Fails with 404 if there's no such account.
 pub fn named(directory: members.Members, name: Str) -> members.Member {
-  error.found(directory.any_by_name(name))
+  error.found(find(directory, name))
 }
 
 // A stored list keeps the ids of those who have left, until its reader next edits it.

@@ -17,16 +17,15 @@ import ./state { database, Draft, State }
 
 pub fn add_routes(edit router: http.Router<Text>) {
   router.with(route_options, group => group.read("GET /draft", show))
-  router.with_errors(refusals.respond, group => {
-    // A name has up to 64 bytes, and JSON may spend six on each. Working out the suggestion takes
-    // the memory that any advice does. The time limit is the usual one, but setting it keeps a busy
-    // core from stopping that work at 250 ms of CPU time.
-    for_copies = http.Options { max_body: 1 << 20, memory: system.no_limit, time_limit: 30s }
-    group.with(for_copies, large => large.write("PUT /draft", put_all))
 
-    group.write("PUT /draft/:name", put_one)
-    group.write("DELETE /draft/:name", delete_one)
-  })
+  // A name has up to 64 bytes, and JSON may spend six on each. Working out the suggestion takes the
+  // memory that any advice does. The time limit is the usual one, but setting it keeps a busy core
+  // from stopping that work at 250 ms of CPU time.
+  for_copies = http.Options { max_body: 1 << 20, memory: system.no_limit, time_limit: 30s }
+  router.with(for_copies, group => group.write("PUT /draft", put_all))
+
+  router.write("PUT /draft/:name", put_one)
+  router.write("DELETE /draft/:name", delete_one)
 }
 
 pub fn of(state: State, directory: Members, viewer: Viewer) -> Set<Text> {
@@ -90,8 +89,9 @@ fn save_listed(edit state: State, viewer: Viewer, listed: Set<Text>) {
   state.drafts.put(reader, Private(reader, Draft { listed: listed.keys() }))
 }
 
+// A request may send many names, so the refusal says which one is unknown.
 fn id_of(name: Str, directory: Members) -> Text {
-  account = accounts.named(directory, name) catch _ {
+  account = accounts.find(directory, name) else {
     unknown = error.new(404, code: "not_found")
     fail refusals.naming(name, `No account is named {account}.`, unknown)
   }

@@ -22,6 +22,7 @@ import ./join_code
 import ./posts
 import ./preferences
 import ./redundancy_route
+import ./refusals
 import ./state { database }
 import ./suggestion_route
 import ./switching
@@ -94,7 +95,7 @@ fn main() {
         port,
         http_config,
         sign_in,
-        http.coded_errors,
+        refusals.respond,
         add_routes,
         store: database.upkeep(),
       )

@@ -9,9 +9,11 @@ pub fn naming(account: Str, sentence: Literal, take refusal: error.Error) -> err
   error.with_sentence(refusal, sentence, [("account", Text(account))])
 }
 
-// For `Router.with_errors`. Any other failure is left to the server.
-pub fn respond(_: Request, failure: error.Error) -> Response {
-  (sentence, [("account", account)]) = (failure.sentence() else fail failure) else fail failure
+// The server answers every failure by this, so any route may use `naming`.
+pub fn respond(request: Request, failure: error.Error) -> Response {
+  some((sentence, [("account", account)])) =
+    failure.sentence() else return http.coded_errors(request, failure)
+
   message = sentence.replace(`{account}`, account)
   body = json.object().put("error", failure.client_code()).put("message", message)
   http.json(failure.status, body.finish())

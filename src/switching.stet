@@ -14,7 +14,7 @@ import ./refusals
 import ./state { database, Draft, Follow, State }
 
 pub fn add_routes(edit router: http.Router<Text>) {
-  router.with_errors(refusals.respond, group => group.write("POST /draft/switch", post_switch))
+  router.write("POST /draft/switch", post_switch)
 }
 
 data Switched is Json { added: List<Text>, dropped: List<Text> }
