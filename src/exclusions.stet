@@ -23,7 +23,10 @@ const max_exclusions = 1_000
 
 // Returns the names of the accounts that the reader has excluded, in order.
 pub fn of(state: State, directory: Members, viewer: Viewer) -> List<Text> {
-  claim every name: Text { result.has(name) == has_name(name, state, directory, viewer) }
+  claim every name: Text {
+    result.has(name) == has_exclusion_named(name, state, directory, viewer)
+  }
+
   claim result.is_sorted()
 
   accounts.names_of(ids_of(state, directory, viewer), directory)
@@ -33,25 +36,33 @@ pub fn of(state: State, directory: Members, viewer: Viewer) -> List<Text> {
 fn ids_of(state: State, directory: Members, viewer: Viewer) -> Set<Text> {
   claim every account: Text {
     result.has(account)
-      == (is_stored(account, state, viewer) and directory.get(account) is not none)
+      == (has_exclusion(account, state, viewer) and directory.get(account) is not none)
   }
 
   stored = state.exclusions.get(viewer.id()) else return Set()
   accounts.still_members(viewer.open(stored).accounts, directory)
 }
 
-pub fn has(state: State, viewer: Viewer, account: Text) -> Bool {
+// `account` is an id, as it is for `follows.is_pinned`.
+pub fn is_excluded(state: State, viewer: Viewer, account: Text) -> Bool {
+  claim result == has_exclusion(account, state, viewer)
+
   state.exclusions.get(viewer.id()) is some(stored) and viewer.open(stored).accounts.has(account)
 }
 
 // Whether the reader has excluded the member who has that name now.
-pub spec fn has_name(name: Text, state: State, directory: Members, viewer: Viewer) -> Bool {
+pub spec fn has_exclusion_named(
+  name: Text,
+  state: State,
+  directory: Members,
+  viewer: Viewer,
+) -> Bool {
   any account: Text {
-    is_stored(account, state, viewer) and directory.get(account)?.name == name
+    has_exclusion(account, state, viewer) and directory.get(account)?.name == name
   }
 }
 
-spec fn is_stored(account: Text, state: State, viewer: Viewer) -> Bool {
+spec fn has_exclusion(account: Text, state: State, viewer: Viewer) -> Bool {
   state.exclusions.row(viewer.id()) is some(stored)
     and viewer.sees(stored) is some(exclusions)
     and exclusions.accounts.has(account)
@@ -90,7 +101,7 @@ fn save(edit state: State, viewer: Viewer, excluded: Set<Text>) {
 
 // Data from an earlier release may have an account that's both pinned and excluded. This ends those
 // exclusions, and has to run before any request does.
-pub fn remove_pinned(operator: Operator) {
+pub fn upgrade_old_data(operator: Operator) {
   for reader in database.state().exclusions.all().keys() {
     database.change(rules.no_caller(), (state, tx) => {
       tx.act_for(operator, reader)

@@ -32,7 +32,7 @@ pub fn of(state: State, directory: Members, viewer: Viewer) -> List<Followed> {
   for row in state.follows.all().under(viewer.id()) {
     invariant every followed in follows {
       any account: Text {
-        is_stored(followed, (viewer.id(), account), state, directory)
+        matches_row(followed, (viewer.id(), account), state, directory)
       }
     }
 
@@ -41,7 +41,7 @@ pub fn of(state: State, directory: Members, viewer: Viewer) -> List<Followed> {
       if state.follows.row(key) is not none
           and directory.get(account) is not none
           and not _rest.rows_left().has(key) {
-        any followed in follows { is_stored(followed, key, state, directory) }
+        any followed in follows { matches_row(followed, key, state, directory) }
       }
     }
 
@@ -61,17 +61,22 @@ pub spec fn are_follows_of(
   directory: Members,
 ) -> Bool {
   invents_none = every followed in follows {
-    any account: Text { is_stored(followed, (reader, account), state, directory) }
+    any account: Text { matches_row(followed, (reader, account), state, directory) }
   }
 
   invents_none and every account: Text {
     if state.follows.row((reader, account)) is not none and directory.get(account) is not none {
-      any followed in follows { is_stored(followed, (reader, account), state, directory) }
+      any followed in follows { matches_row(followed, (reader, account), state, directory) }
     }
   }
 }
 
-spec fn is_stored(followed: Followed, key: (Text, Text), state: State, directory: Members) -> Bool {
+spec fn matches_row(
+  followed: Followed,
+  key: (Text, Text),
+  state: State,
+  directory: Members,
+) -> Bool {
   state.follows.row(key) == Private(key.0, Follow { is_pinned: followed.pinned })
     and directory.get(key.1)?.name == followed.account
 }
@@ -166,7 +171,7 @@ fn follow(caller: SignedIn<Text>, request: Request, name: Str, new: NewFollow) -
 fn save_follow(edit state: State, viewer: Viewer, account: Str, row: Follow) {
   reader = viewer.id()
   if account == reader { fail self_follow() }
-  if row.is_pinned and exclusions.has(state, viewer, account) {
+  if row.is_pinned and exclusions.is_excluded(state, viewer, account) {
     fail error.conflict("You can't pin an account that you've excluded.", code: "excluded")
   }
 

@@ -33,8 +33,8 @@ import ./timeline
 // has to narrow each walk itself.
 claim never uses private_rows.read_as except [access.viewer_for, access.writer_for]
 
-// Only the mending of old data makes a change for a member who didn't ask for it.
-claim never uses saved_state.Tx.act_for except [exclusions.remove_pinned]
+// Only the upgrade of old data makes a change for a member who didn't ask for it.
+claim never uses saved_state.Tx.act_for except [exclusions.upgrade_old_data]
 
 // Any code can search an index, so what's copied into one is no longer private.
 claim never uses private_rows.Private.read_for_index except [state.ArrivalIndexes.add_keys]
@@ -85,7 +85,7 @@ fn main() {
   store = database.open()
   operator = store.operator()
   with saved_state.Store = take store, settings.Given = settings.give(code) {
-    exclusions.remove_pinned(operator)
+    exclusions.upgrade_old_data(operator)
 
     // Up to four cores serve requests. They share what's provided above, and each has its own
     // copy of anything that's created inside this call.

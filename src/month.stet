@@ -89,7 +89,7 @@ pub fn Month.load(state: State, directory: Members, viewer: Viewer, period: Peri
   // Only an account that's excluded or full is passed over.
   claim if succeeds {
     every name in result.passed_over {
-      exclusions.has_name(name, state, directory, viewer) or any account: Text {
+      exclusions.has_exclusion_named(name, state, directory, viewer) or any account: Text {
         follows.is_full_for(viewer.id(), account, state) and directory.get(account)?.name == name
       }
     }
@@ -98,7 +98,9 @@ pub fn Month.load(state: State, directory: Members, viewer: Viewer, period: Peri
   // Every excluded account is, and so is every full one that has carried any of the stories.
   claim if succeeds {
     every name: Text {
-      if exclusions.has_name(name, state, directory, viewer) { result.passed_over.has(name) }
+      if exclusions.has_exclusion_named(name, state, directory, viewer) {
+        result.passed_over.has(name)
+      }
     }
   }
 
