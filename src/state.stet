@@ -1,5 +1,7 @@
 // The stored data, and the rules that it follows. Rows are kept in memory, and each change is
 // synced to a log on disk before its response is sent.
+part state_rules
+
 import server/private_rows { Private }
 import server/saved_state { Tx }
 import server/store
@@ -145,9 +147,6 @@ pub fn State.remove_some_of_member(edit self, edit tx: Tx, _member_id: Str) -> B
   posts.size > 0
 }
 
-// Whether this change is deleting the rows of that member, who has left.
-fn has_left(tx: Tx, member: Str) -> Bool { member == tx.user_id and tx.members.get(member) is none }
-
 pub State is saved_state.Stored {
   keeps_members = true
 
@@ -155,136 +154,20 @@ pub State is saved_state.Stored {
   // saved. `stet prove` shows that none of them breaks one.
   fn rules(before: State, after: State, edit tx: Tx) {
     // A new table won't compile until it's listed here.
-    State { preferences, stories, posts, follows, arrivals, drafts, exclusions } = after
+    State {
+      preferences: _,
+      stories: _,
+      posts: _,
+      follows: _,
+      arrivals: _,
+      drafts: _,
+      exclusions: _,
+    } = after
 
-    own_preferences = preferences.all_changes(before.preferences, (reader, _, row) => {
-      reader == tx.user_id and (row is none or row?.owner == reader)
-    })
-
-    kept_own_preferences =
-      tx.keeps_rule("a reader can change only their own preferences", own_preferences)
-    proved require kept_own_preferences
-
-    own_drafts = drafts.all_changes(before.drafts, (reader, _, row) => {
-      reader == tx.user_id and (row is none or row?.owner == reader)
-    })
-
-    kept_own_drafts = tx.keeps_rule("a reader can change only their own draft", own_drafts)
-    proved require kept_own_drafts
-
-    own_exclusions = exclusions.all_changes(before.exclusions, (reader, _, row) => {
-      reader == tx.user_id and (row is none or row?.owner == reader)
-    })
-
-    kept_own_exclusions =
-      tx.keeps_rule("a reader can change only their own exclusions", own_exclusions)
-    proved require kept_own_exclusions
-
-    fixed_stories = stories.all_old_rows(before.stories, _ => false)
-    kept_fixed_stories = tx.keeps_rule("a story never changes", fixed_stories)
-    proved require kept_fixed_stories
-
-    new_pages = stories.all_changes(before.stories, (_, _, row) => match row {
-      some(story) => stories.count_by(it => it.page, story.link.page()) == 1
-      none => true
-    })
-
-    kept_new_pages = tx.keeps_rule("a new story is the only one of its page", new_pages)
-    proved require kept_new_pages
-
-    own_posts = posts.all_changes(before.posts, ((_, account), _, _) => account == tx.user_id)
-    kept_own_posts = tx.keeps_rule("a member can change only their own posts", own_posts)
-    proved require kept_own_posts
-
-    true_posts = posts.all_changes(before.posts, ((story, _), earlier, post) => {
-      post is none or (earlier is none and stories.has(story))
-    })
-
-    kept_true_posts =
-      tx.keeps_rule("a post is of a stored story, and keeps the time that it was made", true_posts)
-    proved require kept_true_posts
-
-    ordered_posts = posts.all_changes(before.posts, ((story, _), _, row) => {
-      post = row else return true
-      others = before.posts.all().under(story).values()
-      others.all(other => other.at < post.at)
-        and post.at >= tx.now
-        and (post.at == tx.now or others.any(other => other.at + 1ms == post.at))
-    })
-
-    kept_ordered_posts = tx.keeps_rule(
-      "a post is later than its story's others, and is timed now or else 1 ms after them",
-      ordered_posts,
-    )
-    proved require kept_ordered_posts
-
-    lasting_posts = posts.all_changes(before.posts, ((_, account), _, post) => {
-      post is not none or has_left(tx, account)
-    })
-
-    kept_lasting_posts = tx.keeps_rule("a post stays until its account leaves", lasting_posts)
-    proved require kept_lasting_posts
-
-    own_follows = follows.all_changes(before.follows, ((reader, account), _, row) => match row {
-      some(follow) => reader == tx.user_id and follow.owner == reader
-      none => reader == tx.user_id or has_left(tx, account)
-    })
-
-    kept_own_follows =
-      tx.keeps_rule("only its reader can change a follow, until the account leaves", own_follows)
-    proved require kept_own_follows
-
-    writer = access.writer_for(tx)
-    pins_none_excluded = follows.all_changes(before.follows, ((reader, account), _, row) => {
-      if row is none or row == Private(reader, Follow { is_pinned: false }) { return true }
-      stored = exclusions.get(reader) else return true
-      stored.owner == writer.id() and not writer.open(stored).accounts.has(account)
-    })
-
-    excludes_no_pin = exclusions.all_changes(before.exclusions, (reader, _, row) => {
-      stored = row else return true
-      stored.owner == writer.id() and writer.open(stored).accounts.all(account => {
-        follows.get((reader, account)) != Private(reader, Follow { is_pinned: true })
-      })
-    })
-
-    kept_apart = tx.keeps_rule(
-      "no account is both pinned and excluded",
-      pins_none_excluded and excludes_no_pin,
-    )
-    proved require kept_apart
-
-    lasting_arrivals = arrivals.all_changes(before.arrivals, ((reader, _), earlier, row) => {
-      earlier is none or (row is none and has_left(tx, reader))
-    })
-
-    kept_lasting_arrivals =
-      tx.keeps_rule("an arrival stays as it is until its reader leaves", lasting_arrivals)
-    proved require kept_lasting_arrivals
-
-    true_arrivals = arrivals.all_changes(before.arrivals, ((reader, story), _, row) => {
-      row is none
-        or (posts.get((story, tx.user_id)) is some(post)
-          and row == Private(reader, Arrival { at: post.at, via: tx.user_id })
-          and not before.posts.has((story, tx.user_id))
-          and (reader == tx.user_id or follows.has((reader, tx.user_id))))
-    })
-
-    kept_true_arrivals = tx.keeps_rule(
-      "a story arrives only as the reader, or an account they follow, posts it",
-      true_arrivals,
-    )
-    proved require kept_true_arrivals
-
-    // This doesn't call `audience_of`, or a mistake there would change the rule too.
-    delivered = posts.all_changes(before.posts, ((story, account), _, post) => {
-      if post is none { return true }
-      followers = follows.all_with_key(it => it.account, account).keys()
-      arrivals.has((account, story))
-        and followers.all(((reader, _)) => arrivals.has((reader, story)))
-    })
-
-    kept_delivered = tx.keeps_rule("a post has reached its account and every follower", delivered)
-    proved require kept_delivered
+    keep_owner_rules(before, after, edit tx)
+    keep_story_rules(before, after, edit tx)
+    keep_post_rules(before, after, edit tx)
+    keep_pins_and_exclusions_apart(before, after, edit tx)
+    keep_timeline_rules(before, after, edit tx)
   }
 }

@@ -145,7 +145,7 @@ test "a post has to reach its account and every follower" {
   })
 }
 
-test "a post is of a stored story, and keeps the time that it was made" {
+test "a post is of a stored story, and is never edited" {
   expect not is_allowed("bo", state => post_as_bo(edit state, "unknown"))
   expect not is_allowed("ann", state => state.posts.put(("story", "ann"), post_at(now)))
 }
