@@ -24,12 +24,7 @@ pub fn best_additions(
     }
 
     account = Text(bid.account)
-    prove not list.has(account) by {
-      if list.has(account) {
-        coverage.only_members_matter(among.stories, list, list + [account], among.period.start)
-      }
-    }
-
+    proof gainer_is_new(account, list, among)
     days_over = among.days_over(list + [account], wishes.daily_limit)
     additions.push(Addition { account, gain: bid.gain, posts: bid.posts, days_over })
   }
@@ -70,7 +65,7 @@ fn ranked_bids(list: [Text], among: Candidates, wishes: Wishes) -> List<Bid> {
   bids
 }
 
-// An account that's on the list gains nothing, and so makes no bid.
+// Returns every account's bid, whether or not it fits.
 fn Lineup.bids(self, candidates: Map<Text, Candidate>, wishes: Wishes) -> List<Bid> {
   from candidates
 
@@ -88,11 +83,7 @@ fn Lineup.bids(self, candidates: Map<Text, Candidate>, wishes: Wishes) -> List<B
       @is_bid_of(bid, candidates, wishes) and not _rest.has(bid.account)
     }
 
-    gain = @gain_from(candidate)
-    if wishes.rules_out(account) or gain == 0 { continue }
-
-    is_followed = wishes.followed.has(account)
-    bids.push(Bid { account, gain, posts: candidate.posts.sum(), is_followed })
+    bids.push(@bid_from(account, candidate, wishes) else continue)
   }
 
   bids

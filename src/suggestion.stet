@@ -184,6 +184,18 @@ fn Lineup.has_room_for(self, candidate: Candidate, daily_limit: Int) -> Bool {
 
 data Bid { account: Str, gain: Int, posts: Int, is_followed: Bool }
 
+// Returns none if the account is ruled out or would add nothing, as one that's on the list
+// wouldn't.
+fn Lineup.bid_from(self, account: Str, candidate: Candidate, wishes: Wishes) -> Bid? {
+  from account
+
+  if wishes.rules_out(account) { return none }
+  gain = @gain_from(candidate)
+  if gain == 0 { return none }
+
+  Bid { account, gain, posts: candidate.posts.sum(), is_followed: wishes.followed.has(account) }
+}
+
 // Returns none if no account that fits would add anything.
 fn Lineup.best_bid(self, candidates: Map<Text, Candidate>, wishes: Wishes) -> Bid? {
   from candidates
@@ -225,12 +237,8 @@ fn Lineup.best_bid(self, candidates: Map<Text, Candidate>, wishes: Wishes) -> Bi
       }
     }
 
-    if wishes.rules_out(account) or not @has_room_for(candidate, wishes.daily_limit) { continue }
-    gain = @gain_from(candidate)
-    if gain == 0 { continue }
-
-    is_followed = wishes.followed.has(account)
-    bid = Bid { account, gain, posts: candidate.posts.sum(), is_followed }
+    if not @has_room_for(candidate, wishes.daily_limit) { continue }
+    bid = @bid_from(account, candidate, wishes) else continue
     if best is some(leader) and not bid.beats(leader) { continue }
     best = bid
   }

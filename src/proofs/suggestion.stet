@@ -146,14 +146,20 @@ proof fn gains_add_up(picks: [Pick], among: Candidates) {
   }
 }
 
+proof fn gainer_is_new(account: Text, list: [Text], among: Candidates) {
+  claim if gain_by(account, list, among) > 0 { not list.has(account) }
+
+  if list.has(account) {
+    coverage.only_members_matter(among.stories, list, list + [account], among.period.start)
+  }
+}
+
 proof fn best_is_new(account: Text, list: [Text], among: Candidates, wishes: Wishes) {
   require is_best_next(account, list, among, wishes)
 
   claim not list.has(account)
 
-  if list.has(account) {
-    coverage.only_members_matter(among.stories, list, list + [account], among.period.start)
-  }
+  gainer_is_new(account, list, among)
 }
 
 proof fn repeats_gain_nothing(pick: Pick, earlier: [Text], among: Candidates) {
