@@ -167,7 +167,12 @@ pub State is saved_state.Stored {
     keep_owner_rules(before, after, edit tx)
     keep_story_rules(before, after, edit tx)
     keep_post_rules(before, after, edit tx)
-    keep_pins_and_exclusions_apart(before, after, edit tx)
     keep_timeline_rules(before, after, edit tx)
+
+    // Leave a `proved require` here. Without one, those of the groups above would have to be proved
+    // of any two states, and not just of the changes that this program makes.
+    apart = keeps_pins_and_exclusions_apart(before, after, tx)
+    kept_apart = tx.keeps_rule("no account is both pinned and excluded", apart)
+    proved require kept_apart
   }
 }

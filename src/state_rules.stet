@@ -96,29 +96,6 @@ fn keep_post_rules(before: State, after: State, edit tx: Tx) {
   proved require kept_lasting_posts
 }
 
-// A change to either table could break this, so it looks at both.
-fn keep_pins_and_exclusions_apart(before: State, after: State, edit tx: Tx) {
-  State { follows, exclusions, .. } = after
-
-  writer = access.writer_for(tx)
-  pins_none_excluded = follows.all_changes(before.follows, ((reader, account), _, row) => {
-    if row is none or row == Private(reader, Follow { is_pinned: false }) { return true }
-    stored = exclusions.get(reader) else return true
-    stored.owner == writer.id() and not writer.open(stored).accounts.has(account)
-  })
-
-  excludes_no_pin = exclusions.all_changes(before.exclusions, (reader, _, row) => {
-    stored = row else return true
-    stored.owner == writer.id() and writer.open(stored).accounts.all(account => {
-      follows.get((reader, account)) != Private(reader, Follow { is_pinned: true })
-    })
-  })
-
-  kept_apart =
-    tx.keeps_rule("no account is both pinned and excluded", pins_none_excluded and excludes_no_pin)
-  proved require kept_apart
-}
-
 // A timeline has just what was posted by its reader and their follows, from when it first came.
 fn keep_timeline_rules(before: State, after: State, edit tx: Tx) {
   State { posts, follows, arrivals, .. } = after
@@ -154,4 +131,25 @@ fn keep_timeline_rules(before: State, after: State, edit tx: Tx) {
 
   kept_delivered = tx.keeps_rule("a post has reached its account and every follower", delivered)
   proved require kept_delivered
+}
+
+// A change to either table could pin an account and exclude it too, so this looks at both.
+fn keeps_pins_and_exclusions_apart(before: State, after: State, tx: Tx) -> Bool {
+  State { follows, exclusions, .. } = after
+
+  writer = access.writer_for(tx)
+  pins_none_excluded = follows.all_changes(before.follows, ((reader, account), _, row) => {
+    if row is none or row == Private(reader, Follow { is_pinned: false }) { return true }
+    stored = exclusions.get(reader) else return true
+    stored.owner == writer.id() and not writer.open(stored).accounts.has(account)
+  })
+
+  excludes_no_pin = exclusions.all_changes(before.exclusions, (reader, _, row) => {
+    stored = row else return true
+    stored.owner == writer.id() and writer.open(stored).accounts.all(account => {
+      follows.get((reader, account)) != Private(reader, Follow { is_pinned: true })
+    })
+  })
+
+  pins_none_excluded and excludes_no_pin
 }
