@@ -91,10 +91,11 @@ pub proof fn counts_once_at_the_earliest(story: Story, list: [Text], start: Mome
     }
 
   if scored_from(story, start) is some(broke) {
-    // The best carry is the earliest, since a later one is never worth more.
+    // The best carry is the earliest.
     prove every other in story.carries {
       if list.has(other.account) { worth(other.at - broke) <= worth(first.at - broke) }
     } by {
+      // A later one is never worth more.
       sooner_is_never_worth_less(first.at - broke, other.at - broke)
     }
   }

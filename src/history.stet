@@ -36,6 +36,8 @@ pub fn History.carried(self) -> Carried {
   for done, id in ids {
     invariant stories.size == done
       and every i, story in stories { story.id == ids[i] and @has_story(story) }
+
+    // No carrier is ever dropped, so they're all there for each story so far.
     invariant every story in stories { @has_carriers(carriers, story.id, Posts()) }
 
     stories.push(@read_story(id, edit carriers))
