@@ -16,7 +16,7 @@ pub fn points_after(delay: Duration) -> Points {
   full_points * half_delay.ms() / (half_delay.ms() + delay.ms())
 }
 
-// This is NOTES.md's formula, with its numbers written out so that the code's can't change it.
+// This is README.md's formula, with its numbers written out so that the code's can't change it.
 pub spec fn worth(delay: Duration) -> Int {
   opaque
 

@@ -1,5 +1,6 @@
 // Plays random months through the real server, and checks its timelines and advice against a slow
-// model. The model is written from SPEC.md and NOTES.md, and shares no code with the server.
+// model. The model is written from SPEC.md, README.md and NOTES.md, and shares no code with the
+// server.
 import json { Json }
 import random
 import time
